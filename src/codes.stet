@@ -1,0 +1,6 @@
+// The index joins all the sequences into one text of codes. A symbol's code is its rank, counted
+// from 1, and each sequence is followed by a separator. No symbol has the separator's code, so no
+// fragment can match across it.
+
+pub const separator = 0
+pub const first_symbol_code = 1
