@@ -1,0 +1,57 @@
+import sim
+import tasks
+
+fn less(a: Int, b: Int) -> Bool { a < b }
+
+test "a symbol's code is its rank, and a separator follows each sequence" {
+  (alphabet, text) = rank_symbols<Int, u32>([[70, -5, 70], [], [0]], less)
+  expect text == [3, 1, 3, 0, 0, 2, 0]
+  expect alphabet.code_count() == 4
+  expect alphabet.encode([0, 70], less) == some([2, 3])
+  expect alphabet.encode([0, each(-6, 1, 71)], less) is none
+}
+
+test "codes count the different symbols that come before" (sequences: List<List<u8>>) {
+  // Numbers with the same tens tie, and larger ones come first.
+  (alphabet, text) = rank_symbols<u8, u32>(sequences, (a, b) => a / 10 > b / 10)
+  tens = Set.of(sequences.flatten().map(number => number / 10))
+  var expected = List<u32>()
+  for sequence in sequences {
+    for number in sequence { expected.push(u32(1 + tens.count(ten => ten > number / 10))) }
+    expected.push(0)
+  }
+
+  expect text == expected and text.size == text_size(sequences)
+  expect alphabet.code_count() == tens.size + 1
+}
+
+fn comparisons_to_rank(symbols: List<Int>) -> Int {
+  var comparisons = 0
+  _ = rank_symbols<Int, u32>([symbols], (a, b) => {
+    comparisons += 1
+    a < b
+  })
+
+  comparisons
+}
+
+test "ranking takes no more comparisons than a few sorts would" {
+  size = 1 << 13
+  run_length = each(1, 2, 90)
+  step = each(1, -1, 5003)
+  symbols = List.filled_by(size, at => at / run_length * step % size)
+  expect comparisons_to_rank(symbols) <= 4 * size * 13
+}
+
+test "a few different symbols take a few comparisons each, however many there are" {
+  expect comparisons_to_rank(List.filled_by(20_000, at => at % 4)) <= 5 * 20_000
+}
+
+test "a comparison that uses <= is refused" {
+  sim.allow_panics(2)
+  (alphabet, _) = rank_symbols<Int, u32>([[1]], less)
+  expect tasks.isolated(
+    () => rank_symbols<Int, u32>([[1]], (a, b) => a <= b)
+  ) fails tasks.StopReport { .. }
+  expect tasks.isolated(() => alphabet.encode([1], (a, b) => a <= b)) fails tasks.StopReport { .. }
+}
