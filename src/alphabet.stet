@@ -1,6 +1,5 @@
 // Turns the user's symbols into codes. This is the only module that compares symbols.
 
-import ./cell { Cell }
 import ./codes { first_symbol_code, separator }
 
 // The different symbols of some sequences, in order. Symbols that tie share one entry.
@@ -20,71 +19,66 @@ pub fn Alphabet.encode(self, fragment: [Symbol], before: fn(Symbol, Symbol) -> B
   codes
 }
 
-// Returns the sequences' alphabet, and their text: each one's codes, and then a separator. Code has
-// to be able to hold the text's size.
+// Returns the sequences' alphabet. A symbol's code isn't known until all have been seen, so `emit`
+// is given an id for each code of the text, and the list that's returned has the code for each id.
+// No id is as large as the text's size.
 //
 // Sorting every symbol would be wasteful when few are different, as in a genome. So each is looked
 // up among those already sorted, and only the ones that aren't found are sorted, in batches.
-pub fn rank_symbols<Symbol: Copy, Code: Cell>(
+pub fn rank_symbols<Symbol: Copy>(
   sequences: [List<Symbol>],
   before: fn(Symbol, Symbol) -> Bool,
-) -> (Alphabet<Symbol>, List<Code>) {
-  var ranking = Ranking<Symbol, Code> { same_as: [Code.from_int(separator)] }, text = List<Code>()
-  text.reserve(text_size(sequences))
+  emit: fn(Int),
+) -> (Alphabet<Symbol>, List<Int>) {
+  var ranking = Ranking<Symbol> {}
   for sequence in sequences {
-    for symbol in sequence { text.push(ranking.id_for(symbol, before)) }
-    text.push(Code.from_int(separator))
+    for symbol in sequence { emit(ranking.id_for(symbol, before)) }
+    emit(separator_id)
   }
 
   ranking.sort(before)
   codes = ranking.codes_by_id()
-  for edit id in text { id = codes[id.to_int()] }
-  (Alphabet { symbols: take ranking.symbols }, text)
+  (Alphabet { symbols: take ranking.symbols }, codes)
 }
 
-// The size of the text that rank_symbols returns.
-pub fn text_size<Symbol>(sequences: [List<Symbol>]) -> Size {
-  sequences.sum(sequence => sequence.size + 1)
-}
+const separator_id = 0
 
-// A symbol's code isn't known until all have been seen, so it first gets an id.
-type Ranking<Symbol, Id: Cell> {
+type Ranking<Symbol> {
   // The first sorted_count of these are in order, with no ties. The rest are the current batch.
   symbols: List<Symbol> = [],
   sorted_count: Size = 0,
 
   // The id of each of those symbols.
-  ids: List<Id> = [],
+  ids: List<Int> = [],
 
   // A batch can give one symbol several ids. For each id, this is the one that was kept.
-  same_as: List<Id>,
+  same_as: List<Int> = [separator_id],
 }
 
-inline fn Ranking.id_for<Symbol: Copy, Id: Cell>(
+inline fn Ranking.id_for<Symbol: Copy>(
   edit self,
   symbol: Symbol,
   before: fn(Symbol, Symbol) -> Bool,
-) -> Id {
+) -> Int {
   from symbol
 
   if find(@symbols[..@sorted_count], symbol, before) is some(at) { return @ids[at] }
-  id = Id.from_int(@same_as.size)
+  id = @same_as.size
   @symbols.push(symbol)
   @ids.push(id)
   @same_as.push(id)
 
-  // Waiting until the batch is as large as the sorted part keeps the total cost to that of one
-  // sort.
+  // Waiting until the batch is as large as the sorted part keeps the total cost to that of a sort.
   if @symbols.size > 2 * @sorted_count { @sort(before) }
   id
 }
 
 // Sorts the batch in with the other symbols, and keeps only the first of any that tie.
-fn Ranking.sort<Symbol: Copy, Id: Cell>(edit self, before: fn(Symbol, Symbol) -> Bool) {
-  var symbols = List<Symbol>(), ids = List<Id>()
+fn Ranking.sort<Symbol: Copy>(edit self, before: fn(Symbol, Symbol) -> Bool) {
+  var symbols = List<Symbol>(), ids = List<Int>()
   for at in @symbols.sorted_indexes(before) {
     if symbols.last() is some(last) and not before(last, @symbols[at]) {
-      @same_as[@ids[at].to_int()] = ids[ids.size - 1]
+      @same_as[@ids[at]] = ids[ids.size - 1]
     } else {
       symbols.push(@symbols[at])
       ids.push(@ids[at])
@@ -97,13 +91,10 @@ fn Ranking.sort<Symbol: Copy, Id: Cell>(edit self, before: fn(Symbol, Symbol) ->
 }
 
 // Returns the code for each id. Every symbol has to have been sorted.
-fn Ranking.codes_by_id(self) -> List<Id> {
-  var codes = List.filled(@same_as.size, Id.from_int(separator))
-  for rank, id in @ids { codes[id.to_int()] = Id.from_int(first_symbol_code + rank) }
-
-  // The id that's kept is the earliest, so its code is ready by the time that it's needed.
-  for id, kept in @same_as { codes[id] = codes[kept.to_int()] }
-  codes
+fn Ranking.codes_by_id(self) -> List<Int> {
+  var kept_codes = List.filled(@same_as.size, separator)
+  for rank, id in @ids { kept_codes[id] = first_symbol_code + rank }
+  @same_as.map(kept => kept_codes[kept])
 }
 
 // Returns the position of the sorted symbol that ties with this one, if there is one.

@@ -3,8 +3,19 @@ import tasks
 
 fn less(a: Int, b: Int) -> Bool { a < b }
 
+// Returns the alphabet and the text.
+fn ranked<Symbol: Copy + Owned>(
+  sequences: [List<Symbol>],
+  before: fn(Symbol, Symbol) -> Bool,
+) -> (Alphabet<Symbol>, List<Int>) {
+  var ids = List<Int>()
+  (alphabet, codes) = rank_symbols(sequences, before, id => ids.push(id))
+  expect ids.all(id => id < ids.size)
+  (alphabet, ids.map(id => codes[id]))
+}
+
 test "a symbol's code is its rank, and a separator follows each sequence" {
-  (alphabet, text) = rank_symbols<Int, u32>([[70, -5, 70], [], [0]], less)
+  (alphabet, text) = ranked<Int>([[70, -5, 70], [], [0]], less)
   expect text == [3, 1, 3, 0, 0, 2, 0]
   expect alphabet.code_count() == 4
   expect alphabet.encode([0, 70], less) == some([2, 3])
@@ -13,21 +24,21 @@ test "a symbol's code is its rank, and a separator follows each sequence" {
 
 test "codes count the different symbols that come before" (sequences: List<List<u8>>) {
   // Numbers with the same tens tie, and larger ones come first.
-  (alphabet, text) = rank_symbols<u8, u32>(sequences, (a, b) => a / 10 > b / 10)
+  (alphabet, text) = ranked(sequences, (a, b) => a / 10 > b / 10)
   tens = Set.of(sequences.flatten().map(number => number / 10))
-  var expected = List<u32>()
+  var expected = List<Int>()
   for sequence in sequences {
-    for number in sequence { expected.push(u32(1 + tens.count(ten => ten > number / 10))) }
+    for number in sequence { expected.push(1 + tens.count(ten => ten > number / 10)) }
     expected.push(0)
   }
 
-  expect text == expected and text.size == text_size(sequences)
+  expect text == expected
   expect alphabet.code_count() == tens.size + 1
 }
 
 fn comparisons_to_rank(symbols: List<Int>) -> Int {
   var comparisons = 0
-  _ = rank_symbols<Int, u32>([symbols], (a, b) => {
+  _ = ranked<Int>([symbols], (a, b) => {
     comparisons += 1
     a < b
   })
@@ -49,9 +60,7 @@ test "a few different symbols take a few comparisons each, however many there ar
 
 test "a comparison that uses <= is refused" {
   sim.allow_panics(2)
-  (alphabet, _) = rank_symbols<Int, u32>([[1]], less)
-  expect tasks.isolated(
-    () => rank_symbols<Int, u32>([[1]], (a, b) => a <= b)
-  ) fails tasks.StopReport { .. }
+  (alphabet, _) = ranked<Int>([[1]], less)
+  expect tasks.isolated(() => ranked<Int>([[1]], (a, b) => a <= b)) fails tasks.StopReport { .. }
   expect tasks.isolated(() => alphabet.encode([1], (a, b) => a <= b)) fails tasks.StopReport { .. }
 }

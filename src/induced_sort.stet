@@ -24,7 +24,7 @@ pub fn sort_suffixes<Code: Cell, Position: Cell>(text: [Code], code_count: Size)
 // passes only use a suffix to place the one before it, and the suffix at 0 has none.
 fn sort_into<Code: Cell, Position: Cell>(text: [Code], code_count: Size, edit order: [Position]) {
   require order.size == text.size
-  decreases text.size
+  decreases (order.size, 1)
 
   if text.size < 2 { return }
   bounds = bucket_bounds<Code, Position>(text, code_count)
@@ -140,7 +140,7 @@ inline fn induce_rising<Code: Cell, Position: Cell>(
 // start, sorted as whole suffixes.
 fn sort_valleys<Code: Cell, Position: Cell>(text: [Code], count: Int, edit order: [Position]) {
   require 1 < count <= order.size / 2
-  decreases order.size
+  decreases (order.size, 0)
 
   rest = order.size - count
   name_count = name_segments(text, order[rest..], edit order[..rest])
@@ -158,6 +158,8 @@ fn sort_valleys<Code: Cell, Position: Cell>(text: [Code], count: Int, edit order
   }
 
   order[..count].fill(Position.from_int(0))
+
+  // allow(deep-input): each level's text is at most half as long, so there are fewer than 64.
   sort_into(order[rest..], name_count, edit order[..rest][..count])
 
   // Turn each position in the shorter text back into its valley.

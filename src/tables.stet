@@ -1,0 +1,79 @@
+// The part of the index that deals only in codes and positions, whatever the symbols were.
+
+import ./alphabet { Alphabet, rank_symbols }
+import ./cell { Cell }
+import ./common_prefixes { common_prefix_lengths }
+import ./induced_sort { sort_suffixes }
+import ./search
+
+type Columns<Code: Cell, Position: Cell> {
+  text: List<Code>,
+
+  // The suffix array: where each suffix starts, from the smallest suffix to the largest.
+  order: List<Position>,
+
+  // For each position, the length of the prefix that its suffix shares with the one before it in
+  // the order.
+  shared: List<Position>,
+}
+
+// The columns are kept in the narrowest numbers that will hold them.
+pub type Tables =
+  | few_codes(Columns<u8, u32>)
+  | many_codes(Columns<u32, u32>)
+  | long_text(Columns<u64, u64>)
+
+// Ranks the sequences' symbols, and sorts their suffixes. A text of more than max_short_size codes
+// gets 64-bit numbers. Tests lower that size, to reach the case without billions of symbols.
+pub fn build<Symbol: Copy>(
+  sequences: [List<Symbol>],
+  before: fn(Symbol, Symbol) -> Bool,
+  max_short_size: u32 = u32.max_value(),
+) -> (Alphabet<Symbol>, Tables) {
+  size = sequences.sum(sequence => sequence.size + 1)
+  if size > max_short_size {
+    var ids = List<u64>()
+    ids.reserve(size)
+    (alphabet, codes) = rank_symbols(sequences, before, id => ids.push(u64(id)))
+    text = to_text<u64, u64>(ids, codes)
+    tables = Tables.long_text(Columns.new(text, alphabet.code_count()))
+    return (alphabet, tables)
+  }
+
+  var ids = List<u32>()
+  ids.reserve(size)
+  (alphabet, codes) = rank_symbols(sequences, before, id => ids.push(u32(id)))
+  code_count = alphabet.code_count()
+  tables: Tables = if code_count <= 256 {
+    :few_codes(Columns.new(to_text<u32, u8>(ids, codes), code_count))
+  } else {
+    :many_codes(Columns.new(to_text<u32, u32>(ids, codes), code_count))
+  }
+
+  (alphabet, tables)
+}
+
+// This takes its lists so that they're freed before the other columns are allocated.
+fn to_text<Id: Cell, Code: Cell>(take ids: List<Id>, take codes: List<Int>) -> List<Code> {
+  ids.map(id => Code.from_int(codes[id.to_int()]))
+}
+
+fn Columns.new(take text: List<Code>, code_count: Size) -> Columns<Code, Position> {
+  order = sort_suffixes<Code, Position>(text, code_count)
+  shared = common_prefix_lengths(text, order)
+  Columns { text, order, shared }
+}
+
+// Returns how many suffixes start with these codes.
+pub fn Tables.count(self, fragment: [Int]) -> Size {
+  match self {
+    :few_codes(columns) => columns.count(fragment)
+    :many_codes(columns) => columns.count(fragment)
+    :long_text(columns) => columns.count(fragment)
+  }
+}
+
+fn Columns.count(self, fragment: [Int]) -> Size {
+  (start, end) = search.matching_slots(@text, @order, fragment)
+  end - start
+}

@@ -1,0 +1,126 @@
+import ./src/samples
+import ./tests/naive
+
+fn less<T: Ordered>(a: T, b: T) -> Bool { a < b }
+
+fn index_of(words: [Str]) -> SuffixArray<u8> {
+  SuffixArray.new(words.map(word => word.bytes.list()), less)
+}
+
+test "overlapping occurrences are counted" {
+  index = index_of(["banana", "aaaa"])
+  expect index.count("ana", less) == 2
+  expect index.count("aa", less) == 3
+  expect index.count("a", less) == 7
+}
+
+test "a fragment that isn't there isn't found" {
+  expect index_of(["banana"]).count(each("nab", "x", "anx", "bananas", "bananaa"), less) == 0
+}
+
+test "no match runs into the next sequence" {
+  index = index_of(["ab", "", "cd"])
+  expect index.count(each("bc", "abcd", "da"), less) == 0
+}
+
+test "no byte is reserved, even when all of them are in use" {
+  last = each(254, 255)
+  bytes = List.filled_by(last + 1, at => u8(at))
+  index = SuffixArray.new([bytes, bytes], less)
+  for byte in bytes {
+    expect index.count([byte], less) == 2
+    expect index.count([u8(last), byte], less) == 0
+  }
+}
+
+test "an empty fragment occurs at every offset, including each end" {
+  expect index_of(["ab", ""]).count("", less) == 4
+}
+
+test "an index of no sequences has nothing" { expect index_of([]).count(each("", "a"), less) == 0 }
+
+data Token { kind: Text, line: Int }
+
+test "only the comparison decides which symbols are the same" {
+  tokens: List<Token> = [
+    Token { kind: "name", line: 1 },
+    Token { kind: "dot", line: 1 },
+    Token { kind: "name", line: 2 },
+  ]
+
+  index = SuffixArray.new([tokens], (a, b) => a.kind > b.kind)
+  expect index.count([Token { kind: "name", line: 9 }], (a, b) => a.kind > b.kind) == 2
+}
+
+test "symbols can borrow" {
+  line = "to be or not to {"be"}"
+  index = SuffixArray.new([line.words().list()], less)
+  expect index.count(["to", "be"], less) == 2
+}
+
+test "changing the sequences afterwards doesn't change the index" {
+  var sequences: List<List<Text>> = [["a", "b"]]
+  index = SuffixArray.new(sequences, less)
+  sequences[0][0].add("x")
+  sequences.clear()
+  expect index.count(["a", "b"], less) == 1
+}
+
+// The tests below compare the index with a naive scan, at each width that its tables can have.
+type Width = few_codes | many_codes | long_text
+
+fn expect_naive_answers(take sequences: List<List<Int>>, fragments: [List<Int>], width: Width) {
+  if width == :many_codes { sequences.push(List.filled_by(256, at => 1000 + at)) }
+  max_short_size = if width == :long_text { 0 } else { u32.max_value() }
+  (alphabet, built) = tables.build(sequences, less, max_short_size)
+  expect match width {
+    :few_codes => built is :few_codes(_)
+    :many_codes => built is :many_codes(_)
+    :long_text => built is :long_text(_) or sequences.is_empty()
+  }
+
+  index = SuffixArray { alphabet, tables: built }
+  for fragment in fragments {
+    expected = naive.scan(sequences, fragment)
+    expect index.count(fragment, less) == expected.size
+  }
+}
+
+fn as_ints(codes: [u8]) -> List<Int> { codes.map(code => Int(code)) }
+
+// Cuts a text into sequences at each 0.
+fn split(text: [u8]) -> List<List<Int>> { text.split(0).map(as_ints) }
+
+test "every small collection has the naive answers for every short fragment" {
+  var fragments = List<List<Int>>()
+  samples.each_text(3, 3, fragment => fragments.push(as_ints(fragment)))
+  samples.each_text(3, 7, text => expect_naive_answers(split(text), fragments, :few_codes))
+}
+
+type Letter = Int where -1 <= it <= 1
+
+test "any collection has the naive answers" (
+  sequences: List<List<Letter>>,
+  fragment: List<Letter>,
+  width: Width,
+) {
+  widened = sequences.map(sequence => sequence.map(letter => Int(letter)))
+  expect_naive_answers(widened, widened + [fragment.map(letter => Int(letter))], width)
+}
+
+test "a repetitive collection has the naive answers for long fragments and near misses" (
+  seed: u32,
+  width: Width,
+) {
+  text =
+    samples.repetitive_text(seed, 400, 12).map(code => if code == 0 { 0 } else { 1 + code % 3 })
+  joined = as_ints(text.filter(code => code != 0))
+  var fragments = List<List<Int>>()
+  for start in 0..joined.size by 7 {
+    fragment = joined[start..].first_items(1 + start % 23).list()
+    fragments.push(fragment + [2])
+    fragments.push(fragment)
+  }
+
+  expect_naive_answers(split(text), fragments, width)
+}
