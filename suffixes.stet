@@ -1,15 +1,20 @@
 // An index over sequences of any ordered symbol. Build it once, and then ask how often a fragment
-// occurs.
+// occurs, and where.
 //
 // Occurrences may overlap, but none runs from one sequence into the next. No symbol is reserved.
 
 pub module
 
 import ./src/alphabet { Alphabet }
+import ./src/layout { Layout }
 import ./src/tables { Tables }
 
+// A place where a fragment starts. Its `sequence` is a position in the list that was indexed, and
+// its `offset` is a position in that sequence.
+pub type Occurrence = layout.Occurrence
+
 // It keeps its own copy of what it needs from the sequences, and never changes once it's built.
-pub type SuffixArray<Symbol> { alphabet: Alphabet<Symbol>, tables: Tables }
+pub type SuffixArray<Symbol> { alphabet: Alphabet<Symbol>, tables: Tables, layout: Layout }
 
 // Indexes the sequences. This costs a sort of the symbols, and then time that's linear in their
 // total length.
@@ -21,7 +26,7 @@ pub fn SuffixArray.new<Symbol: Copy>(
   before: fn(Symbol, Symbol) -> Bool,
 ) -> SuffixArray<Symbol> {
   (alphabet, tables) = tables.build(sequences, before)
-  SuffixArray { alphabet, tables }
+  SuffixArray { alphabet, tables, layout: Layout.new(sequences.map(sequence => sequence.size)) }
 }
 
 // Returns how often the fragment occurs. An empty one occurs at every offset of every sequence,
@@ -31,4 +36,15 @@ pub fn SuffixArray.new<Symbol: Copy>(
 pub fn SuffixArray.count(self, fragment: [Symbol], before: fn(Symbol, Symbol) -> Bool) -> Size {
   codes = @alphabet.encode(fragment, before) else return 0
   @tables.count(codes)
+}
+
+// Returns each occurrence that `count` counts, ordered by sequence and then by offset. This takes
+// as long as counting, plus constant time for each.
+pub fn SuffixArray.locate(
+  self,
+  fragment: [Symbol],
+  before: fn(Symbol, Symbol) -> Bool,
+) -> List<Occurrence> {
+  codes = @alphabet.encode(fragment, before) else return []
+  @tables.locate(codes).map(position => @layout.occurrence_at(position))
 }

@@ -7,11 +7,21 @@ fn index_of(words: [Str]) -> SuffixArray<u8> {
   SuffixArray.new(words.map(word => word.bytes.list()), less)
 }
 
+fn as_pairs(occurrences: [Occurrence]) -> List<(Int, Int)> {
+  occurrences.map(at => (Int(at.sequence), Int(at.offset)))
+}
+
 test "overlapping occurrences are counted" {
   index = index_of(["banana", "aaaa"])
   expect index.count("ana", less) == 2
   expect index.count("aa", less) == 3
   expect index.count("a", less) == 7
+}
+
+test "occurrences are listed by sequence, and then by offset" {
+  index = index_of(["banana", "", "anagram"])
+  expect as_pairs(index.locate("ana", less)) == [(0, 1), (0, 3), (2, 0)]
+  expect index.locate(each("nab", "x"), less).is_empty()
 }
 
 test "a fragment that isn't there isn't found" {
@@ -35,6 +45,7 @@ test "no byte is reserved, even when all of them are in use" {
 
 test "an empty fragment occurs at every offset, including each end" {
   expect index_of(["ab", ""]).count("", less) == 4
+  expect as_pairs(index_of(["ab", ""]).locate("", less)) == [(0, 0), (0, 1), (0, 2), (1, 0)]
 }
 
 test "an index of no sequences has nothing" { expect index_of([]).count(each("", "a"), less) == 0 }
@@ -79,10 +90,11 @@ fn expect_naive_answers(take sequences: List<List<Int>>, fragments: [List<Int>],
     :long_text => built is :long_text(_) or sequences.is_empty()
   }
 
-  index = SuffixArray { alphabet, tables: built }
+  index = SuffixArray { ..SuffixArray.new(sequences, less), alphabet, tables: built }
   for fragment in fragments {
     expected = naive.scan(sequences, fragment)
     expect index.count(fragment, less) == expected.size
+    expect as_pairs(index.locate(fragment, less)) == expected
   }
 }
 

@@ -77,3 +77,23 @@ fn Columns.count(self, fragment: [Int]) -> Size {
   (start, end) = search.matching_slots(@text, @order, fragment)
   end - start
 }
+
+// Returns where the suffixes that start with these codes are in the text, in ascending order.
+pub fn Tables.locate(self, fragment: [Int]) -> List<Size> {
+  match self {
+    :few_codes(columns) => columns.locate(fragment)
+    :many_codes(columns) => columns.locate(fragment)
+    :long_text(columns) => columns.locate(fragment)
+  }
+}
+
+fn Columns.locate(self, fragment: [Int]) -> List<Size> {
+  (start, end) = search.matching_slots(@text, @order, fragment)
+  ascending(@order[start..end])
+}
+
+fn ascending<Position: Cell>(suffixes: [Position]) -> List<Size> {
+  var positions = suffixes.map(suffix => suffix.to_int())
+  positions.sort_by_int(position => position)  // A radix sort keeps the cost linear.
+  positions
+}
