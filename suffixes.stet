@@ -1,5 +1,5 @@
 // An index over sequences of any ordered symbol. Build it once, and then ask how often a fragment
-// occurs, and where.
+// occurs, where it occurs, and which fragments are the longest to appear twice.
 //
 // Occurrences may overlap, but none runs from one sequence into the next. No symbol is reserved.
 
@@ -46,5 +46,30 @@ pub fn SuffixArray.locate(
   before: fn(Symbol, Symbol) -> Bool,
 ) -> List<Occurrence> {
   codes = @alphabet.encode(fragment, before) else return []
-  @tables.locate(codes).map(position => @layout.occurrence_at(position))
+  @occurrences_at(@tables.locate(codes))
+}
+
+// A fragment that occurs more than once. Its occurrences are ordered as `locate` orders them.
+pub type Repeat { pub readonly length: Size, pub readonly occurrences: List<Occurrence> }
+  where length > 0 and occurrences.size >= 2
+
+// Returns every fragment that's longest among those that occur at least twice, whether in one
+// sequence or in several, ordered by first occurrence. If no symbol occurs twice, there are none.
+//
+// This takes time that's linear in the sequences' total length.
+pub fn SuffixArray.longest_repeats(self) -> List<Repeat> {
+  (length, repeats) = @tables.longest_repeats()
+  repeats.map(positions => Repeat { length, occurrences: @occurrences_at(positions) })
+}
+
+// Returns the repeat's symbols at its first occurrence. Pass the sequences that were indexed.
+pub fn Repeat.fragment<Symbol>(self, sequences: [List<Symbol>]) -> [Symbol] {
+  from sequences
+
+  first = @occurrences[0]
+  sequences[first.sequence][first.offset..first.offset + @length]
+}
+
+fn SuffixArray.occurrences_at(self, positions: [Size]) -> List<Occurrence> {
+  positions.map(position => @layout.occurrence_at(position))
 }

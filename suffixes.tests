@@ -50,6 +50,34 @@ test "an empty fragment occurs at every offset, including each end" {
 
 test "an index of no sequences has nothing" { expect index_of([]).count(each("", "a"), less) == 0 }
 
+// Describes each longest repeat, as its text and its occurrences.
+fn repeats_in(words: [Str]) -> List<Text> {
+  sequences = words.map(word => word.bytes.list())
+  SuffixArray.new(sequences, less).longest_repeats().map(repeat => {
+    "{repeat.fragment(sequences).utf8_lossy()} {as_pairs(repeat.occurrences)}"
+  })
+}
+
+test "a repeat may overlap itself" {
+  expect repeats_in(["banana"]) == ["ana [(0, 1), (0, 3)]"]
+  expect repeats_in(["aaaa"]) == ["aaa [(0, 0), (0, 1)]"]
+}
+
+test "no repeat runs into the next sequence" {
+  expect repeats_in(["ab", "ab", "ab"]) == ["ab [(0, 0), (1, 0), (2, 0)]"]
+  expect repeats_in(["a", "b", "ab"]) == ["a [(0, 0), (2, 0)]", "b [(1, 0), (2, 1)]"]
+}
+
+test "repeats that tie are all returned, in the order that they first appear" {
+  expect repeats_in(["yz-ab", "ab+yz"]) == ["yz [(0, 0), (1, 3)]", "ab [(0, 3), (1, 0)]"]
+}
+
+test "there's no repeat if no symbol occurs twice" {
+  expect repeats_in([]).is_empty()
+  expect repeats_in(["", ""]).is_empty()
+  expect repeats_in(["abc", "d"]).is_empty()
+}
+
 data Token { kind: Text, line: Int }
 
 test "only the comparison decides which symbols are the same" {
@@ -95,6 +123,13 @@ fn expect_naive_answers(take sequences: List<List<Int>>, fragments: [List<Int>],
     expected = naive.scan(sequences, fragment)
     expect index.count(fragment, less) == expected.size
     expect as_pairs(index.locate(fragment, less)) == expected
+  }
+
+  repeats = index.longest_repeats()
+  expect repeats.map(repeat => repeat.fragment(sequences).list())
+    == naive.longest_repeats(sequences)
+  for repeat in repeats {
+    expect as_pairs(repeat.occurrences) == naive.scan(sequences, repeat.fragment(sequences))
   }
 }
 

@@ -97,3 +97,29 @@ fn ascending<Position: Cell>(suffixes: [Position]) -> List<Size> {
   positions.sort_by_int(position => position)  // A radix sort keeps the cost linear.
   positions
 }
+
+// Returns the length of the longest repeats, and a list of positions for each of them. Each list is
+// ascending, and the lists are ordered by their first positions.
+pub fn Tables.longest_repeats(self) -> (Size, List<List<Size>>) {
+  match self {
+    :few_codes(columns) => columns.longest_repeats()
+    :many_codes(columns) => columns.longest_repeats()
+    :long_text(columns) => columns.longest_repeats()
+  }
+}
+
+fn Columns.longest_repeats(self) -> (Size, List<List<Size>>) {
+  longest = @shared.max() else return (0, [])
+  if longest.to_int() == 0 { return (0, []) }
+
+  // A repeat is a run of two or more slots, each sharing that length with the one before it.
+  var repeats = List<List<Size>>(), run_start = 0
+  for slot in 1..=@order.size {
+    if slot < @order.size and @shared[@order[slot].to_int()] == longest { continue }
+    if slot - run_start > 1 { repeats.push(ascending(@order[run_start..slot])) }
+    run_start = slot
+  }
+
+  repeats.sort_by_int(positions => positions[0])
+  (longest.to_int(), repeats)
+}
