@@ -3,17 +3,17 @@
 import ./codes { first_symbol_code, separator }
 
 // The different symbols of some sequences, in order. Symbols that tie share one entry.
-pub type Alphabet<Symbol> { symbols: List<Symbol> }
+pub type Alphabet<Symbol> { entries: List<Entry<Symbol>> }
 
 // How many codes there are, including the separator.
-pub fn Alphabet.code_count(self) -> Size { first_symbol_code + @symbols.size }
+pub fn Alphabet.code_count(self) -> Size { first_symbol_code + @entries.size }
 
 // Returns a fragment's codes, or none if it has a symbol that the sequences don't.
 pub fn Alphabet.encode(self, fragment: [Symbol], before: fn(Symbol, Symbol) -> Bool) -> List<Int>? {
   var codes = List<Int>()
   codes.reserve(fragment.size)
   for symbol in fragment {
-    codes.push(first_symbol_code + try find(@symbols, symbol, before))
+    codes.push(first_symbol_code + try find(@entries, symbol, before))
   }
 
   codes
@@ -38,21 +38,24 @@ pub fn rank_symbols<Symbol: Copy>(
 
   ranking.sort(before)
   codes = ranking.codes_by_id()
-  (Alphabet { symbols: take ranking.symbols }, codes)
+  (Alphabet { entries: take ranking.entries }, codes)
 }
 
 const separator_id = 0
 
+type Entry<Symbol> { symbol: Symbol, id: Int }
+
 type Ranking<Symbol> {
   // The first sorted_count of these are in order, with no ties. The rest are the current batch.
-  symbols: List<Symbol> = [],
+  entries: List<Entry<Symbol>> = [],
   sorted_count: Size = 0,
-
-  // The id of each of those symbols.
-  ids: List<Int> = [],
 
   // A batch can give one symbol several ids. For each id, this is the one that was kept.
   same_as: List<Int> = [separator_id],
+
+  // While most symbols are new, looking each one up first would cost more than it saves.
+  are_most_new: Bool = false,
+  seen_since_sort: Size = 0,
 }
 
 inline fn Ranking.id_for<Symbol: Copy>(
@@ -62,49 +65,54 @@ inline fn Ranking.id_for<Symbol: Copy>(
 ) -> Int {
   from symbol
 
-  if find(@symbols[..@sorted_count], symbol, before) is some(at) { return @ids[at] }
+  @seen_since_sort += 1
+  if not @are_most_new and find(@entries[..@sorted_count], symbol, before) is some(rank) {
+    return @entries[rank].id
+  }
+
   id = @same_as.size
-  @symbols.push(symbol)
-  @ids.push(id)
+  @entries.push(Entry { symbol, id })
   @same_as.push(id)
 
   // Waiting until the batch is as large as the sorted part keeps the total cost to that of a sort.
-  if @symbols.size > 2 * @sorted_count { @sort(before) }
+  if @entries.size > 2 * @sorted_count { @sort(before) }
   id
 }
 
 // Sorts the batch in with the other symbols, and keeps only the first of any that tie.
-fn Ranking.sort<Symbol: Copy>(edit self, before: fn(Symbol, Symbol) -> Bool) {
-  var symbols = List<Symbol>(), ids = List<Int>()
-  for at in @symbols.sorted_indexes(before) {
-    if symbols.last() is some(last) and not before(last, @symbols[at]) {
-      @same_as[@ids[at]] = ids[ids.size - 1]
+fn Ranking.sort(edit self, before: fn(Symbol, Symbol) -> Bool) {
+  @entries.sort_with((a, b) => before(a.symbol, b.symbol))
+  var kept = 0
+  for at in 0..@entries.size {
+    if kept > 0 and not before(@entries[kept - 1].symbol, @entries[at].symbol) {
+      @same_as[@entries[at].id] = @entries[kept - 1].id
     } else {
-      symbols.push(@symbols[at])
-      ids.push(@ids[at])
+      @entries.swap(kept, at)
+      kept += 1
     }
   }
 
-  @sorted_count = symbols.size
-  @symbols = symbols
-  @ids = ids
+  @entries.truncate(kept)
+  @are_most_new = 2 * (kept - @sorted_count) > @seen_since_sort
+  @sorted_count = kept
+  @seen_since_sort = 0
 }
 
 // Returns the code for each id. Every symbol has to have been sorted.
 fn Ranking.codes_by_id(self) -> List<Int> {
   var kept_codes = List.filled(@same_as.size, separator)
-  for rank, id in @ids { kept_codes[id] = first_symbol_code + rank }
+  for rank, entry in @entries { kept_codes[entry.id] = first_symbol_code + rank }
   @same_as.map(kept => kept_codes[kept])
 }
 
 // Returns the position of the sorted symbol that ties with this one, if there is one.
 inline fn find<Symbol>(
-  sorted: [Symbol],
+  sorted: [Entry<Symbol>],
   symbol: Symbol,
   before: fn(Symbol, Symbol) -> Bool,
 ) -> Int? {
-  at = sorted.partition_point(other => before(other, symbol))
-  if at < sorted.size and not before(symbol, sorted[at]) { return at }
+  at = sorted.partition_point(entry => before(entry.symbol, symbol))
+  if at < sorted.size and not before(symbol, sorted[at].symbol) { return at }
 
   // With such a comparison no symbol would ever be found, and every count would silently be 0.
   if before(symbol, symbol) {

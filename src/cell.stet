@@ -22,3 +22,6 @@ u64 is Cell {
   fn to_int(self) -> Size { Size(self) }
   fn from_int(number: Int) -> u64 { u64(number) }
 }
+
+// A loop that follows a list of positions asks for the memory that it will need this many ahead.
+pub const prefetch_distance = 32

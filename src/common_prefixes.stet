@@ -1,10 +1,8 @@
 // Works out how much each suffix shares with its neighbour in sorted order, in linear time (from
 // Kärkkäinen, Manzini and Puglisi's "Permuted Longest-Common-Prefix Array").
 
-import ./cell { Cell }
+import ./cell { Cell, prefetch_distance }
 import ./codes { separator }
-
-const prefetch_distance = 16
 
 // result[at] is the length of the prefix that the suffix at that position shares with the one
 // before it in the order, or 0 for the first in the order. A shared prefix stops at a separator,

@@ -7,10 +7,7 @@
 // the valleys are in order, two passes put all the other suffixes in order. The valleys are at most
 // half of the suffixes, and are sorted by the same method.
 
-import ./cell { Cell }
-
-// How many slots ahead a pass asks for the part of the text that it will read.
-const prefetch_distance = 32
+import ./cell { Cell, prefetch_distance }
 
 // Returns where each suffix starts, from the smallest suffix to the largest. Every code has to be
 // less than code_count, and Position has to be able to hold the text's size.

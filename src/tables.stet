@@ -1,7 +1,7 @@
 // The part of the index that deals only in codes and positions, whatever the symbols were.
 
 import ./alphabet { Alphabet, rank_symbols }
-import ./cell { Cell }
+import ./cell { Cell, prefetch_distance }
 import ./common_prefixes { common_prefix_lengths }
 import ./induced_sort { sort_suffixes }
 import ./search
@@ -115,6 +115,7 @@ fn Columns.longest_repeats(self) -> (Size, List<List<Size>>) {
   // A repeat is a run of two or more slots, each sharing that length with the one before it.
   var repeats = List<List<Size>>(), run_start = 0
   for slot in 1..=@order.size {
+    if @order.get(slot + prefetch_distance) is some(ahead) { @shared.prefetch(ahead.to_int()) }
     if slot < @order.size and @shared[@order[slot].to_int()] == longest { continue }
     if slot - run_start > 1 { repeats.push(ascending(@order[run_start..slot])) }
     run_start = slot
