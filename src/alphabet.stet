@@ -10,6 +10,8 @@ pub fn Alphabet.code_count(self) -> Size { first_symbol_code + @entries.size }
 
 // Returns a fragment's codes, or none if it has a symbol that the sequences don't.
 pub fn Alphabet.encode(self, fragment: [Symbol], before: fn(Symbol, Symbol) -> Bool) -> List<Int>? {
+  claim if result is some(codes) { codes.size == fragment.size and not codes.has(separator) }
+
   var codes = List<Int>()
   codes.reserve(fragment.size)
   for symbol in fragment {

@@ -18,9 +18,9 @@ u32 is Cell {
   fn from_int(number: Int) -> u32 { u32(number) }
 }
 
-u64 is Cell {
-  fn to_int(self) -> Size { Size(self) }
-  fn from_int(number: Int) -> u64 { u64(number) }
+Size is Cell {
+  fn to_int(self) -> Size { self }
+  fn from_int(number: Int) -> Size { number }
 }
 
 // A loop that follows a list of positions asks for the memory that it will need this many ahead.

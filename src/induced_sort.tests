@@ -24,7 +24,7 @@ test "a repetitive text is sorted as a plain sort does it, at each width" (seed:
   expected = plainly_sorted(text)
   expect sort_suffixes<u8, u32>(text, 3) == expected
   expect sort_suffixes<u32, u32>(text.map(code => u32(code)), 3) == expected
-  expect sort_suffixes<u64, u64>(text.map(code => u64(code)), 3) == expected.map(at => u64(at))
+  expect sort_suffixes<Size, Size>(text.map(code => Size(code)), 3) == expected.map(at => Size(at))
 }
 
 test "a text that needs many levels of recursion" {

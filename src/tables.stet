@@ -21,7 +21,7 @@ type Columns<Code: Cell, Position: Cell> {
 pub type Tables =
   | few_codes(Columns<u8, u32>)
   | many_codes(Columns<u32, u32>)
-  | long_text(Columns<u64, u64>)
+  | long_text(Columns<Size, Size>)
 
 // Ranks the sequences' symbols, and sorts their suffixes. A text of more than max_short_size codes
 // gets 64-bit numbers. Tests lower that size, to reach the case without billions of symbols.
@@ -32,10 +32,10 @@ pub fn build<Symbol: Copy>(
 ) -> (Alphabet<Symbol>, Tables) {
   size = sequences.sum(sequence => sequence.size + 1)
   if size > max_short_size {
-    var ids = List<u64>()
+    var ids = List<Size>()
     ids.reserve(size)
-    (alphabet, codes) = rank_symbols(sequences, before, id => ids.push(u64(id)))
-    text = to_text<u64, u64>(ids, codes)
+    (alphabet, codes) = rank_symbols(sequences, before, id => ids.push(id))
+    text = to_text<Size, Size>(ids, codes)
     tables = Tables.long_text(Columns.new(text, alphabet.code_count()))
     return (alphabet, tables)
   }
