@@ -9,9 +9,11 @@
 
 import ./cell { Cell, prefetch_distance }
 
-// Returns where each suffix starts, from the smallest suffix to the largest. Every code has to be
-// less than code_count, and Position has to be able to hold the text's size.
+// Returns where each suffix starts, from the smallest suffix to the largest. Position has to be
+// able to hold the text's size.
 pub fn sort_suffixes<Code: Cell, Position: Cell>(text: [Code], code_count: Size) -> List<Position> {
+  require text.all(code => code.to_int() < code_count)
+
   var order = List.filled(text.size, Position.from_int(0))
   sort_into(text, code_count, edit order)
   order

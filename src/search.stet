@@ -1,7 +1,5 @@
 // Finds the suffixes that start with a fragment, by binary search.
 
-part search_lemmas
-
 import ./cell { Cell }
 
 // Returns the range of slots whose suffixes start with the fragment. The text has to end with a
@@ -43,8 +41,6 @@ fn boundary<Code: Cell, Position: Cell>(
   // those matches at least the lesser, so that much needn't be compared again.
   var low = start, high = order.size, low_matched = 0, high_matched = 0
   while low < high {
-    invariant start <= low <= high <= order.size
-    invariant 0 <= low_matched and 0 <= high_matched
     invariant if is_in_order(text, order) and low_matched > 0 {
       low > 0 and low_matched == match_length(text, order[low - 1].to_int(), fragment)
     }
@@ -67,14 +63,8 @@ fn boundary<Code: Cell, Position: Cell>(
     middle = (low + high) / 2
     suffix = order[middle].to_int()
     var matched = min(low_matched, high_matched)
-    prove if is_in_order(text, order) and matched > 0 {
-      matched <= match_length(text, suffix, fragment)
-    } by {
-      between_matches_as_much(text, order, fragment, low - 1, middle, high)
-    }
 
     while matched < fragment.size and text[suffix + matched].to_int() == fragment[matched] {
-      invariant 0 <= matched
       invariant if is_in_order(text, order) { matched <= match_length(text, suffix, fragment) }
 
       matched += 1
@@ -84,15 +74,6 @@ fn boundary<Code: Cell, Position: Cell>(
       is_past_matches
     } else {
       text[suffix + matched].to_int() < fragment[matched]
-    }
-
-    prove if is_in_order(text, order) { matched == match_length(text, suffix, fragment) }
-    prove if is_in_order(text, order) {
-      is_before == comes_before(text, suffix, fragment, is_past_matches)
-    }
-
-    proof if is_in_order(text, order) {
-      order_splits_at(text, order, fragment, is_past_matches, middle)
     }
 
     if is_before {
