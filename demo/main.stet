@@ -1,0 +1,39 @@
+// A program that uses the package. It looks up a motif in some DNA, and then finds a run of tokens
+// that was copied from one file to another.
+
+import suffixes { SuffixArray }
+
+fn base_before(a: u8, b: u8) -> Bool { a < b }
+
+fn find_motif() {
+  reads = ["GATTACA", "TATATAC", "CAGAT"].map(dna => dna.bytes.list())
+  index = SuffixArray.new(reads, base_before)
+  Console.print("TATA occurs {index.count("TATA", base_before)} times")
+  for hit in index.locate("TAC", base_before) {
+    Console.print("TAC is in read {hit.sequence} at offset {hit.offset}")
+  }
+}
+
+// All names tie, so renaming a variable doesn't hide a copy.
+fn token_before(a: Str, b: Str) -> Bool { shape(a) < shape(b) }
+
+fn shape(token: Str) -> Str {
+  if token.bytes.all(byte => byte.is_letter()) { "name" } else { token }
+}
+
+fn find_copied_code() {
+  files = ["n = 0 ; total += price * 2 ;", "sum += cost * 2 ; print ( sum )"].map(
+    code => code.words().list()
+  )
+  for repeat in SuffixArray.new(files, token_before).longest_repeats() {
+    Console.print("copied: {repeat.fragment(files).join(" ")}")
+    for at in repeat.occurrences {
+      Console.print("  in file {at.sequence} at token {at.offset}")
+    }
+  }
+}
+
+fn main() {
+  find_motif()
+  find_copied_code()
+}
