@@ -2,6 +2,7 @@
 
 ## Open questions about the spec
 - The spec asks for "a comparison function" and doesn't give its shape. It's taken to be `before(a, b) -> Bool`, as in the standard library's sorts, and not a three-way comparison.
+- "Symbols can be of any type" is taken to mean any type that can be copied, since the index keeps one of each. That leaves out `unique` types, such as open files.
 
 ## Rules that must always hold
 1. Counting or locating a fragment finds what a naive scan finds, overlapping occurrences included.
@@ -11,3 +12,8 @@
 5. Building costs a sort and then linear time, however repetitive my sequences are.
 6. Counting costs at worst the fragment's length times the logarithm of the total length, and locating adds constant time for each hit.
 7. An index never changes once it's built, whatever I do to my sequences afterwards.
+
+## Other rules that a user would notice
+- `Repeat.fragment` gives the symbols at the repeat's first occurrence. Other occurrences may differ from it in ways that the comparison ignores.
+- `Repeat.fragment` panics if the sequences that it's given are too short to hold that occurrence.
+- An index of borrowed symbols, such as `Str`, can't outlive what they borrow.
