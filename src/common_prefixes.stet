@@ -3,17 +3,28 @@
 
 import ./cell { Cell, prefetch_distance }
 import ./codes { separator }
+import ./induced_sort { sort_suffixes }
+
+// Returns the text's suffixes in order, and their common-prefix lengths. The text has to end with a
+// separator. The two are made together because the lengths rely on the order being this text's.
+pub fn sort_and_measure<Code: Cell, Position: Cell>(
+  text: [Code],
+  code_count: Size,
+) -> (List<Position>, List<Position>) {
+  require text.all(code => code.to_int() < code_count)
+  require text.is_empty() or text[text.size - 1].to_int() == separator
+
+  order = sort_suffixes<Code, Position>(text, code_count)
+  lengths = common_prefix_lengths(text, order)
+  (order, lengths)
+}
 
 // result[at] is the length of the prefix that the suffix at that position shares with the one
-// before it in the order, or 0 for the first in the order. A shared prefix stops at a separator,
-// and the text has to end with one.
-pub fn common_prefix_lengths<Code: Cell, Position: Cell>(
+// before it in the order, or 0 for the first in the order. A shared prefix stops at a separator.
+fn common_prefix_lengths<Code: Cell, Position: Cell>(
   text: [Code],
   order: [Position],
 ) -> List<Position> {
-  require order.size == text.size
-  require text.is_empty() or text[text.size - 1].to_int() == separator
-
   // Each slot first holds the suffix's neighbour. The first in the order is the last separator,
   // which shares nothing with whichever neighbour it's given.
   var lengths = List.filled(text.size, Position.from_int(0))

@@ -13,15 +13,15 @@ fn expect_plain_lengths(codes: [u8]) {
     expected[order[slot]] = u32(shared.find(0) else shared.size)
   }
 
-  expect common_prefix_lengths(text, order) == expected
+  expect sort_and_measure<u8, u32>(text, 256) == (order, expected)
 }
 
 test "a common prefix stops at a separator" {
   text: List<u8> = [1, 2, 0, 1, 2, 0]
-  expect common_prefix_lengths(text, plainly_sorted(text)) == [2, 1, 0, 0, 0, 0]
+  expect sort_and_measure<u8, u32>(text, 3).1 == [2, 1, 0, 0, 0, 0]
 }
 
-test "an empty text has no lengths" { expect common_prefix_lengths<u8, u32>([], []).is_empty() }
+test "an empty text has no lengths" { expect sort_and_measure<u8, u32>([], 1).1.is_empty() }
 
 test "every short text has the lengths that comparing neighbours gives" {
   samples.each_text(3, 8, expect_plain_lengths)

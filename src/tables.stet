@@ -2,8 +2,7 @@
 
 import ./alphabet { Alphabet, rank_symbols }
 import ./cell { Cell, prefetch_distance }
-import ./common_prefixes { common_prefix_lengths }
-import ./induced_sort { sort_suffixes }
+import ./common_prefixes { sort_and_measure }
 import ./search
 
 type Columns<Code: Cell, Position: Cell> {
@@ -59,8 +58,7 @@ fn to_text<Id: Cell, Code: Cell>(take ids: List<Id>, take codes: List<Int>) -> L
 }
 
 fn Columns.new(take text: List<Code>, code_count: Size) -> Columns<Code, Position> {
-  order = sort_suffixes<Code, Position>(text, code_count)
-  shared = common_prefix_lengths(text, order)
+  (order, shared) = sort_and_measure<Code, Position>(text, code_count)
   Columns { text, order, shared }
 }
 
