@@ -4,3 +4,9 @@
 
 pub const separator = 0
 pub const first_symbol_code = 1
+
+// What a lookup gives for a symbol that has no code.
+pub const unknown = 0
+
+// The codes from low to high, including both.
+pub data CodeRange { low: Size, high: Size }

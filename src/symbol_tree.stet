@@ -1,0 +1,246 @@
+// Finds symbols of many kinds. A symbol of any type can't be hashed, so the aim is to make few
+// comparisons, and to wait for little memory.
+//
+// A search makes one comparison at each step, and ends with a *floor*: the code of the last symbol
+// that doesn't come after the one that's wanted, or `unknown`. One more says whether those two tie.
+// It starts in a tree that's small enough to stay in the cache, where common symbols are found
+// soonest. For a rare symbol that only gives a range of floors, and the sorted list does the rest.
+
+import hint
+import ./cell { prefetch_distance }
+import ./codes { CodeRange, first_symbol_code, unknown }
+
+pub type SymbolTree<Symbol> {
+  pub readonly symbols: List<Symbol>,
+
+  // These are stored a level at a time, so that the busy ones share cache lines.
+  nodes: List<Node<Symbol>>,
+  leaves: List<CodeRange>,
+}
+
+// A positive child is a node's position. Any other is minus a leaf's.
+type Node<Symbol> { symbol: Symbol, children: [i32; 2] }
+
+// A range of floors gets a node if more than one search in this many is expected to end there.
+const rarest_node = 16_384
+
+// The symbols have to be in order, with no ties, and each code has a weight. A symbol that has 1/n
+// of the total weight is found in about log n comparisons.
+pub fn SymbolTree.new<Symbol: Copy>(
+  take symbols: List<Symbol>,
+  weights: [Int],
+  rarest: Int = rarest_node,
+) -> SymbolTree<Symbol> {
+  require weights.size == first_symbol_code + symbols.size
+  from symbols
+
+  var totals: List<Int> = [0]
+  totals.reserve_exact(weights.size)
+  for code, weight in weights { totals.push(totals[code] + weight) }
+
+  var nodes = List<Node<Symbol>>(), leaves = List<CodeRange>(), waiting = Deque<CodeRange>()
+  everything = CodeRange { low: unknown, high: symbols.size }
+  if symbols.is_empty() { leaves.push(everything) } else { waiting.push_back(everything) }
+  while waiting.pop_front() is some(range) {
+    middle = weighted_middle(totals, range)
+    halves = [CodeRange { ..range, high: middle - 1 }, CodeRange { ..range, low: middle }]
+    var children: [i32; 2] = [0, 0]
+    for side, half in halves {
+      weight = totals[half.high + 1] - totals[half.low]
+      if half.low < half.high and weight > totals[weights.size] / rarest {
+        waiting.push_back(half)
+        children[side] = i32(nodes.size + waiting.size)
+      } else {
+        children[side] = i32(-leaves.size)
+        leaves.push(half)
+      }
+    }
+
+    nodes.push(Node { symbol: symbols[middle - first_symbol_code], children })
+  }
+
+  SymbolTree { symbols, nodes, leaves }
+}
+
+// Returns where the upper half starts, when a range of codes is split most evenly by weight.
+fn weighted_middle(totals: [Int], range: CodeRange) -> Int {
+  twice_half = totals[range.low] + totals[range.high + 1]
+  first = range.low + 1
+  at = first + totals[first..range.high].partition_point(total => 2 * total < twice_half)
+  if at > first and totals[at - 1] + totals[at] > twice_half { at - 1 } else { at }
+}
+
+pub fn SymbolTree.size(self) -> Size { @symbols.size }
+
+pub fn SymbolTree.symbol(self, code: Int) -> read Symbol { @symbols[code - first_symbol_code] }
+
+pub inline fn SymbolTree.prefetch(self, code: Int) { @symbols.prefetch(code - first_symbol_code) }
+
+// Returns the symbol's code, or `unknown`.
+pub fn SymbolTree.find(self, symbol: Symbol, before: fn(Symbol, Symbol) -> Bool) -> Int {
+  @confirm(@floor_in(@floor_range(symbol, before), symbol, before), symbol, before)
+}
+
+// Returns a range that has the symbol's floor, using only the small tree.
+pub fn SymbolTree.floor_range(
+  self,
+  symbol: Symbol,
+  before: fn(Symbol, Symbol) -> Bool,
+) -> CodeRange {
+  if @nodes.is_empty() { return @leaves[0] }
+  var at = 0
+  loop {
+    node = @nodes[at]
+    @nodes.prefetch(node.children[0])
+    @nodes.prefetch(node.children[1])
+    at = node.children[Int(not before(symbol, node.symbol))]
+    if at <= 0 { return @leaves[-at] }
+  }
+}
+
+// Returns the symbol's floor, given a range that has it. Each step makes three comparisons, so that
+// they wait for memory together.
+pub fn SymbolTree.floor_in(
+  self,
+  range: CodeRange,
+  symbol: Symbol,
+  before: fn(Symbol, Symbol) -> Bool,
+) -> Int {
+  var low = range.low, size = range.high + 1 - range.low
+  while size >= 4 {
+    step = size / 4
+    var passed = 0
+    for probe in 1..4 { @prefetch(low + probe * step) }
+    for probe in 1..4 {
+      passed += Int(not before(symbol, @symbol(low + probe * step)))
+    }
+
+    low += passed * step
+    size = if passed == 3 { size - 3 * step } else { step }
+  }
+
+  var floor = low
+  for code in low + 1..low + size { floor += Int(not before(symbol, @symbol(code))) }
+  floor
+}
+
+// Returns the symbol's code or `unknown`, given its floor.
+pub inline fn SymbolTree.confirm(
+  self,
+  floor: Int,
+  symbol: Symbol,
+  before: fn(Symbol, Symbol) -> Bool,
+) -> Int {
+  if floor == unknown or before(@symbol(floor), symbol) { unknown } else { floor }
+}
+
+// The symbol is a slice of one, so that it can be prefetched. The number is the caller's.
+pub data Search<Symbol> { symbol: [Symbol], number: Int }
+
+// If the symbol was found, its floor is its code.
+pub data Answer { floor: Size, is_found: Bool }
+
+// Looks up a batch of symbols, in a third of the time that they'd take one by one. The searches are
+// divided at each node as in quicksort, so that no branch depends on a comparison's answer, and no
+// search waits for another's memory. That reorders them, and the answers are in the new order.
+pub fn SymbolTree.find_all(
+  self,
+  edit searches: [Search<Symbol>],
+  before: fn(Symbol, Symbol) -> Bool,
+) -> List<Answer> {
+  var sides = List.filled(searches.size, u8(0))
+  var ranges = List.filled(searches.size, @leaves[0]), groups = List<(i32, Int, Int)>()
+  if not @nodes.is_empty() { groups.push((0, 0, searches.size)) }
+  while groups.pop() is some((at, start, end)) {
+    node = @nodes[at]
+    for child in node.children { @nodes.prefetch(child) }
+    middle =
+      start + divide(edit searches[start..end], edit sides[..end - start], node.symbol, before)
+    for side, (first, past) in [(start, middle), (middle, end)] {
+      child = node.children[side]
+      if child <= 0 {
+        ranges[first..past].fill(@leaves[-child])
+      } else if first < past {
+        groups.push((child, first, past))
+      }
+    }
+  }
+
+  var answers = List<Answer>()
+  answers.reserve(searches.size)
+  for start in 0..searches.size by side_by_side {
+    end = min(start + side_by_side, searches.size)
+    @close_in(searches[start..end], edit ranges[start..end], before)
+    for at in start..end {
+      floor = ranges[at].low
+      answers.push(Answer {
+        floor,
+        is_found: @confirm(floor, searches[at].symbol[0], before) != unknown,
+      })
+    }
+  }
+
+  answers
+}
+
+// Moves the searches for symbols that come before the pivot to the front, and counts them.
+fn divide<Symbol>(
+  edit searches: [Search<Symbol>],
+  edit sides: [u8],
+  pivot: Symbol,
+  before: fn(Symbol, Symbol) -> Bool,
+) -> Size {
+  require sides.size == searches.size
+
+  hint.no_inline()
+  for at, search in searches {
+    if searches.get(at + prefetch_distance) is some(ahead) { ahead.symbol.prefetch(0) }
+    sides[at] = u8(Int(before(search.symbol[0], pivot)))
+  }
+
+  var count = 0
+  for at, is_before in sides {
+    searches.swap(at, count)
+    count += is_before
+  }
+
+  count
+}
+
+const side_by_side = 128
+
+// Narrows each range to its search's floor, by binary searches that all take a step together.
+fn SymbolTree.close_in(
+  self,
+  searches: [Search<Symbol>],
+  edit ranges: [CodeRange],
+  before: fn(Symbol, Symbol) -> Bool,
+) {
+  require ranges.size == searches.size <= side_by_side
+
+  hint.no_inline()
+  var open = [u8(0); side_by_side], open_count = 0
+  for at, range in ranges {
+    @prefetch((range.low + range.high + 1) >> 1)
+    searches[at].symbol.prefetch(0)
+    open[open_count] = u8(at)
+    open_count += Int(range.low < range.high)
+  }
+
+  while open_count > 0 {
+    var kept = 0
+    for next in 0..open_count {
+      at = open[next]
+      edit range = ranges[at]
+      middle = (range.low + range.high + 1) >> 1
+      is_before = Int(before(searches[at].symbol[0], @symbol(middle)))
+      range.low = middle + is_before * (range.low - middle)
+      range.high += is_before * (middle - 1 - range.high)
+      @prefetch((range.low + range.high + 1) >> 1)
+      open[kept] = at
+      kept += Int(range.low < range.high)
+    }
+
+    open_count = kept
+  }
+}
