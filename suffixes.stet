@@ -34,8 +34,7 @@ pub fn SuffixArray.new<Symbol: Copy>(
 //
 // At worst, this takes the fragment's length times the logarithm of the sequences' total length.
 pub fn SuffixArray.count(self, fragment: [Symbol], before: fn(Symbol, Symbol) -> Bool) -> Size {
-  codes = @alphabet.encode(fragment, before) else return 0
-  @tables.count(codes)
+  @tables.find(@alphabet, fragment, before).size()
 }
 
 // Returns each occurrence that `count` counts, ordered by sequence and then by offset. This takes
@@ -45,8 +44,7 @@ pub fn SuffixArray.locate(
   fragment: [Symbol],
   before: fn(Symbol, Symbol) -> Bool,
 ) -> List<Occurrence> {
-  codes = @alphabet.encode(fragment, before) else return []
-  @occurrences_at(@tables.locate(codes))
+  @occurrences_at(@tables.positions(@tables.find(@alphabet, fragment, before)))
 }
 
 // A fragment that occurs more than once. Its occurrences are ordered as `locate` orders them.

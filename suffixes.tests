@@ -1,3 +1,5 @@
+import sim
+import tasks
 import ./src/samples
 import ./tests/naive
 
@@ -105,6 +107,17 @@ test "changing the sequences afterwards doesn't change the index" {
   expect index.count(["a", "b"], less) == 1
 }
 
+test "a comparison that uses <= is refused" {
+  sim.allow_panics(2)
+  sequences = [List.filled_by(each(1, 100), at => 1 + at)]
+  index = SuffixArray.new(sequences, less)
+  expect tasks.isolated(() => SuffixArray.new(sequences, (a, b) => a <= b)) fails tasks.StopReport {
+    ..,
+  }
+
+  expect tasks.isolated(() => index.count([1], (a, b) => a <= b)) fails tasks.StopReport { .. }
+}
+
 // The tests below compare the index with a naive scan, at each width that its tables can have.
 type Width = few_codes | many_codes | long_text
 
@@ -113,8 +126,7 @@ fn expect_naive_answers(take sequences: List<List<Int>>, fragments: [List<Int>],
   max_short_size = if width == :long_text { 0 } else { u32.max_value() }
   (alphabet, built) = tables.build(sequences, less, max_short_size)
   expect match width {
-    :few_codes => built is :few_codes(_)
-    :many_codes => built is :many_codes(_)
+    :few_codes | :many_codes => built is :short_text(_)
     :long_text => built is :long_text(_) or sequences.is_empty()
   }
 

@@ -1,6 +1,3 @@
-import sim
-import tasks
-
 fn less(a: Int, b: Int) -> Bool { a < b }
 
 // Returns the alphabet and the text.
@@ -18,7 +15,7 @@ test "a symbol's code is its rank, and a separator follows each sequence" {
   (alphabet, text) = ranked<Int>([[70, -5, 70], [], [0]], less)
   expect text == [3, 1, 3, 0, 0, 2, 0]
   expect alphabet.code_count() == 4
-  expect alphabet.encode([0, 70], less) == some([2, 3])
+  expect alphabet.encode([0, 70], less) == some(KeyRange { size: 2, low: 0b10_11, high: 0b10_11 })
   expect alphabet.encode([0, each(-6, 1, 71)], less) is none
 }
 
@@ -56,11 +53,4 @@ test "ranking takes no more comparisons than a few sorts would" {
 
 test "a few different symbols take a few comparisons each, however many there are" {
   expect comparisons_to_rank(List.filled_by(20_000, at => at % 4)) <= 5 * 20_000
-}
-
-test "a comparison that uses <= is refused" {
-  sim.allow_panics(2)
-  (alphabet, _) = ranked<Int>([[1]], less)
-  expect tasks.isolated(() => ranked<Int>([[1]], (a, b) => a <= b)) fails tasks.StopReport { .. }
-  expect tasks.isolated(() => alphabet.encode([1], (a, b) => a <= b)) fails tasks.StopReport { .. }
 }

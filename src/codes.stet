@@ -10,3 +10,7 @@ pub const unknown = 0
 
 // The codes from low to high, including both.
 pub data CodeRange { low: Size, high: Size }
+
+// A key is several codes in one number, as they're packed in the text. These are the keys of `size`
+// codes from low to high, including both.
+pub data KeyRange { size: Size, low: Int, high: Int }

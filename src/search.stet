@@ -1,149 +1,70 @@
-// Finds the suffixes that start with a fragment, by binary search.
+// Narrows a range of sorted suffixes to those that have certain codes next.
+//
+// Looking at a suffix means waiting for memory twice, and a processor can wait for many places at
+// once. So each round looks at several suffixes, where a binary search would look at one.
 
 import ./cell { Cell }
+import ./codes { KeyRange }
+import ./packed_text { PackedText }
 
-// Returns the range of slots whose suffixes start with the fragment. The text has to end with a
-// code that isn't in the fragment, as a separator isn't.
-pub fn matching_slots<Code: Cell, Position: Cell>(
-  text: [Code],
+// The slots of the order from start up to end.
+pub data Slots { start: Size, end: Size } where start <= end
+
+pub const no_slots = Slots { start: 0, end: 0 }
+
+pub fn Slots.size(self) -> Size { @end - @start }
+
+const probe_count = 8
+
+// A range of up to this many slots is finished in one round.
+const last_round_size = 24
+
+// Returns the slots whose suffixes have one of the keys, after their first `depth` codes.
+pub fn narrow<Position: Cell>(
+  text: PackedText,
   order: [Position],
-  fragment: [Int],
-) -> (Size, Size) {
-  claim result.0 <= result.1 <= order.size
-  claim if is_in_order(text, order) {
-    every slot, suffix in order {
-      (result.0 <= slot < result.1) == occurs_at(text, suffix.to_int(), fragment)
+  slots: Slots,
+  depth: Size,
+  keys: KeyRange,
+) -> Slots {
+  require slots.end <= order.size
+  decreases slots.end - slots.start
+
+  var below = 0, up_to = 0
+  if slots.size() <= last_round_size {
+    suffixes = order[slots.start..slots.end]
+    for suffix in suffixes { text.prefetch(suffix.to_int() + depth) }
+    for suffix in suffixes {
+      key = text.key(suffix.to_int() + depth, keys.size)
+      below += Int(key < keys.low)
+      up_to += Int(key <= keys.high)
     }
+
+    return Slots { start: slots.start + below, end: slots.start + up_to }
   }
 
-  start = boundary(text, order, fragment, 0, is_past_matches: false)
-  (start, boundary(text, order, fragment, start, is_past_matches: true))
-}
-
-// Returns the first slot from `start` on whose suffix isn't before the fragment. A suffix that
-// starts with the fragment counts as before it if is_past_matches is true.
-fn boundary<Code: Cell, Position: Cell>(
-  text: [Code],
-  order: [Position],
-  fragment: [Int],
-  start: Size,
-  is_past_matches: Bool,
-) -> Size {
-  require start <= order.size
-  claim start <= result <= order.size
-  claim if is_in_order(text, order) {
-    every slot in start..order.size {
-      (slot < result) == comes_before(text, order[slot].to_int(), fragment, is_past_matches)
-    }
+  for probe in 0..probe_count { text.prefetch(order[slots.probe(probe)].to_int() + depth) }
+  for probe in 0..probe_count {
+    key = text.key(order[slots.probe(probe)].to_int() + depth, keys.size)
+    below += Int(key < keys.low)
+    up_to += Int(key <= keys.high)
   }
 
-  // How much of the fragment matched at the slots just outside low..high. Every suffix between
-  // those matches at least the lesser, so that much needn't be compared again.
-  var low = start, high = order.size, low_matched = 0, high_matched = 0
-  while low < high {
-    invariant if is_in_order(text, order) and low_matched > 0 {
-      low > 0 and low_matched == match_length(text, order[low - 1].to_int(), fragment)
-    }
-
-    invariant if is_in_order(text, order) and high_matched > 0 {
-      high < order.size and high_matched == match_length(text, order[high].to_int(), fragment)
-    }
-
-    invariant if is_in_order(text, order) {
-      (every slot in start..low {
-        comes_before(text, order[slot].to_int(), fragment, is_past_matches)
-      })
-        and every slot in high..order.size {
-          not comes_before(text, order[slot].to_int(), fragment, is_past_matches)
-        }
-    }
-
-    decreases high - low
-
-    middle = (low + high) / 2
-    suffix = order[middle].to_int()
-    var matched = min(low_matched, high_matched)
-
-    while matched < fragment.size and text[suffix + matched].to_int() == fragment[matched] {
-      invariant if is_in_order(text, order) { matched <= match_length(text, suffix, fragment) }
-
-      matched += 1
-    }
-
-    is_before = if matched == fragment.size {
-      is_past_matches
-    } else {
-      text[suffix + matched].to_int() < fragment[matched]
-    }
-
-    if is_before {
-      (low, low_matched) = (middle + 1, matched)
-    } else {
-      (high, high_matched) = (middle, matched)
-    }
-  }
-
-  low
+  first = narrow(text, order, slots.gap_before(below), depth, keys)
+  if below == up_to { return first }
+  Slots { ..first, end: narrow(text, order, slots.gap_before(up_to), depth, keys).end }
 }
 
-// The claims above are written in terms of these definitions, which are never compiled.
-
-// The text is padded with -1, so that a suffix sorts before any longer one that starts with it.
-spec fn code_at<Code: Cell>(text: [Code], at: Int) -> Int {
-  if 0 <= at < text.size { text[at].to_int() } else { -1 }
+// The probes are evenly spread, from the first slot to the last. So it takes just one round to see
+// that all the suffixes go on in the same way, as they often do.
+inline fn Slots.probe(self, probe: Int) -> Size {
+  @start + (@size() - 1) * probe / (probe_count - 1)
 }
 
-spec fn occurs_at<Code: Cell>(text: [Code], at: Int, fragment: [Int]) -> Bool {
-  every i in 0..fragment.size { code_at(text, at + i) == fragment[i] }
-}
-
-// Wherever two suffixes first differ, the one in the earlier slot has the smaller code.
-spec fn is_in_order<Code: Cell, Position: Cell>(text: [Code], order: [Position]) -> Bool {
-  every late in 0..order.size {
-    every early in 0..late {
-      is_at_most(text, order[early].to_int(), order[late].to_int())
-    }
-  }
-}
-
-spec fn is_at_most<Code: Cell>(text: [Code], a: Int, b: Int) -> Bool {
-  every length: Int {
-    if length >= 0 and agree(text, a, b, length) {
-      code_at(text, a + length) <= code_at(text, b + length)
-    }
-  }
-}
-
-spec fn agree<Code: Cell>(text: [Code], a: Int, b: Int, length: Int) -> Bool {
-  every i in 0..length { code_at(text, a + i) == code_at(text, b + i) }
-}
-
-// How much of the fragment the suffix starts with.
-spec fn match_length<Code: Cell>(text: [Code], suffix: Int, fragment: [Int]) -> Int {
-  first_mismatch(text, suffix, fragment, 0)
-}
-
-spec fn first_mismatch<Code: Cell>(text: [Code], suffix: Int, fragment: [Int], start: Int) -> Int {
-  require 0 <= start <= fragment.size
-  decreases fragment.size - start
-  claim start <= result <= fragment.size
-  claim every i in start..result { code_at(text, suffix + i) == fragment[i] }
-  claim if result < fragment.size { code_at(text, suffix + result) != fragment[result] }
-
-  if start == fragment.size or code_at(text, suffix + start) != fragment[start] { return start }
-  first_mismatch(text, suffix, fragment, start + 1)
-}
-
-spec fn comes_before<Code: Cell>(
-  text: [Code],
-  suffix: Int,
-  fragment: [Int],
-  is_past_matches: Bool,
-) -> Bool {
-  length = match_length(text, suffix, fragment)
-  if length == fragment.size {
-    is_past_matches
-  } else {
-    code_at(text, suffix + length) < fragment[length]
+// The slots between this probe and the one before it.
+inline fn Slots.gap_before(self, probe: Int) -> Slots {
+  Slots {
+    start: if probe == 0 { @start } else { @probe(probe - 1) + 1 },
+    end: if probe == probe_count { @end } else { @probe(probe) },
   }
 }

@@ -78,36 +78,31 @@ pub inline fn SymbolTree.prefetch(self, code: Int) { @symbols.prefetch(code - fi
 
 // Returns the symbol's code, or `unknown`.
 pub fn SymbolTree.find(self, symbol: Symbol, before: fn(Symbol, Symbol) -> Bool) -> Int {
-  @confirm(@floor_in(@floor_range(symbol, before), symbol, before), symbol, before)
+  var effort = Int.max_value()
+  @confirm(@floor_range(symbol, edit effort, before).low, symbol, before)
 }
 
-// Returns a range that has the symbol's floor, using only the small tree.
+// Returns a range that has the symbol's floor. Each halving of the range takes 1 from the effort,
+// and the range is just the floor unless that runs out.
 pub fn SymbolTree.floor_range(
   self,
   symbol: Symbol,
+  edit effort: Int,
   before: fn(Symbol, Symbol) -> Bool,
 ) -> CodeRange {
-  if @nodes.is_empty() { return @leaves[0] }
+  if effort <= 0 or @nodes.is_empty() { return CodeRange { low: unknown, high: @size() } }
   var at = 0
   loop {
     node = @nodes[at]
-    @nodes.prefetch(node.children[0])
-    @nodes.prefetch(node.children[1])
+    for child in node.children { @nodes.prefetch(child) }
     at = node.children[Int(not before(symbol, node.symbol))]
-    if at <= 0 { return @leaves[-at] }
+    effort -= 1
+    if at <= 0 { break }
   }
-}
 
-// Returns the symbol's floor, given a range that has it. Each step makes three comparisons, so that
-// they wait for memory together.
-pub fn SymbolTree.floor_in(
-  self,
-  range: CodeRange,
-  symbol: Symbol,
-  before: fn(Symbol, Symbol) -> Bool,
-) -> Int {
-  var low = range.low, size = range.high + 1 - range.low
-  while size >= 4 {
+  // Each step makes three comparisons, so that they wait for memory together.
+  var low: Int = @leaves[-at].low, size = @leaves[-at].high + 1 - low
+  while size >= 4 and effort > 0 {
     step = size / 4
     var passed = 0
     for probe in 1..4 { @prefetch(low + probe * step) }
@@ -117,15 +112,18 @@ pub fn SymbolTree.floor_in(
 
     low += passed * step
     size = if passed == 3 { size - 3 * step } else { step }
+    effort -= 2
   }
 
+  if effort <= 0 { return CodeRange { low, high: low + size - 1 } }
   var floor = low
   for code in low + 1..low + size { floor += Int(not before(symbol, @symbol(code))) }
-  floor
+  effort -= size / 2
+  CodeRange { low: floor, high: floor }
 }
 
 // Returns the symbol's code or `unknown`, given its floor.
-pub inline fn SymbolTree.confirm(
+inline fn SymbolTree.confirm(
   self,
   floor: Int,
   symbol: Symbol,

@@ -3,10 +3,12 @@
 import ./alphabet { Alphabet, rank_symbols }
 import ./cell { Cell, prefetch_distance }
 import ./common_prefixes { sort_and_measure }
-import ./search
+import ./packed_text { PackedText }
+import ./ranking { check_strict }
+import ./search { Slots, narrow, no_slots }
 
-type Columns<Code: Cell, Position: Cell> {
-  text: List<Code>,
+type Columns<Position: Cell> {
+  text: PackedText,
 
   // The suffix array: where each suffix starts, from the smallest suffix to the largest.
   order: List<Position>,
@@ -17,10 +19,7 @@ type Columns<Code: Cell, Position: Cell> {
 }
 
 // The columns are kept in the narrowest numbers that will hold them.
-pub type Tables =
-  | few_codes(Columns<u8, u32>)
-  | many_codes(Columns<u32, u32>)
-  | long_text(Columns<Size, Size>)
+pub type Tables = short_text(Columns<u32>) | long_text(Columns<Size>)
 
 // Ranks the sequences' symbols, and sorts their suffixes. A text of more than max_short_size codes
 // gets 64-bit numbers. Tests lower that size, to reach the case without billions of symbols.
@@ -35,7 +34,7 @@ pub fn build<Symbol: Copy>(
     ids.reserve(size)
     (alphabet, codes) = rank_symbols(sequences, before, id => ids.push(id))
     text = to_text<Size, Size>(ids, codes)
-    tables = Tables.long_text(Columns.new(text, alphabet.code_count()))
+    tables = Tables.long_text(columns_of(text, alphabet.code_count()))
     return (alphabet, tables)
   }
 
@@ -44,9 +43,9 @@ pub fn build<Symbol: Copy>(
   (alphabet, codes) = rank_symbols(sequences, before, id => ids.push(u32(id)))
   code_count = alphabet.code_count()
   tables: Tables = if code_count <= 256 {
-    :few_codes(Columns.new(to_text<u32, u8>(ids, codes), code_count))
+    :short_text(columns_of(to_text<u32, u8>(ids, codes), code_count))
   } else {
-    :many_codes(Columns.new(to_text<u32, u32>(ids, codes), code_count))
+    :short_text(columns_of(to_text<u32, u32>(ids, codes), code_count))
   }
 
   (alphabet, tables)
@@ -57,37 +56,68 @@ fn to_text<Id: Cell, Code: Cell>(take ids: List<Id>, take codes: List<Int>) -> L
   ids.map(id => Code.from_int(codes[id.to_int()]))
 }
 
-fn Columns.new(take text: List<Code>, code_count: Size) -> Columns<Code, Position> {
+fn columns_of<Code: Cell, Position: Cell>(text: [Code], code_count: Size) -> Columns<Position> {
   (order, shared) = sort_and_measure<Code, Position>(text, code_count)
-  Columns { text, order, shared }
+  Columns { text: PackedText.of(text, code_count), order, shared }
 }
 
-// Returns how many suffixes start with these codes.
-pub fn Tables.count(self, fragment: [Int]) -> Size {
-  match self {
-    :few_codes(columns) => columns.count(fragment)
-    :many_codes(columns) => columns.count(fragment)
-    :long_text(columns) => columns.count(fragment)
+// Returns the slots whose suffixes start with the fragment.
+pub fn Tables.find<Symbol>(
+  self,
+  alphabet: Alphabet<Symbol>,
+  fragment: [Symbol],
+  before: fn(Symbol, Symbol) -> Bool,
+) -> Slots {
+  slots = match self {
+    :short_text(columns) => columns.find(alphabet, fragment, before)
+    :long_text(columns) => columns.find(alphabet, fragment, before)
   }
+
+  if slots.size() == 0 and fragment.first() is some(symbol) { check_strict(symbol, before) }
+  slots
 }
 
-fn Columns.count(self, fragment: [Int]) -> Size {
-  (start, end) = search.matching_slots(@text, @order, fragment)
-  end - start
-}
+// With this few suffixes left, it's quicker to check each than to look up any more symbols.
+const few_suffixes = 8
 
-// Returns where the suffixes that start with these codes are in the text, in ascending order.
-pub fn Tables.locate(self, fragment: [Int]) -> List<Size> {
-  match self {
-    :few_codes(columns) => columns.locate(fragment)
-    :many_codes(columns) => columns.locate(fragment)
-    :long_text(columns) => columns.locate(fragment)
+fn Columns.find<Position: Cell, Symbol>(
+  self,
+  alphabet: Alphabet<Symbol>,
+  fragment: [Symbol],
+  before: fn(Symbol, Symbol) -> Bool,
+) -> Slots {
+  var slots = Slots { start: 0, end: @order.size }, depth = 0
+  if fragment.is_empty() { return slots }
+  effort = u64(@order.size).bit_width()
+  slots = narrow(@text, @order, slots, 0, alphabet.estimate(fragment, effort, before))
+  while slots.size() > few_suffixes {
+    keys = alphabet.encode(fragment[depth..], before) else return no_slots
+    slots = narrow(@text, @order, slots, depth, keys)
+    depth += keys.size
+    if depth == fragment.size { return slots }
   }
+
+  rest = fragment[depth..]
+  for start in slots.start..slots.end {
+    position = @order[start].to_int() + depth
+    if not alphabet.occurs_at(@text, position, rest, before) { continue }
+    var end = start + 1
+    while end < slots.end and @text.is_same(position, @order[end].to_int() + depth, rest.size) {
+      end += 1
+    }
+
+    return Slots { start, end }
+  }
+
+  no_slots
 }
 
-fn Columns.locate(self, fragment: [Int]) -> List<Size> {
-  (start, end) = search.matching_slots(@text, @order, fragment)
-  ascending(@order[start..end])
+// Returns where the suffixes in these slots start, in ascending order.
+pub fn Tables.positions(self, slots: Slots) -> List<Size> {
+  match self {
+    :short_text(columns) => ascending(columns.order[slots.start..slots.end])
+    :long_text(columns) => ascending(columns.order[slots.start..slots.end])
+  }
 }
 
 fn ascending<Position: Cell>(suffixes: [Position]) -> List<Size> {
@@ -100,8 +130,7 @@ fn ascending<Position: Cell>(suffixes: [Position]) -> List<Size> {
 // ascending, and the lists are ordered by their first positions.
 pub fn Tables.longest_repeats(self) -> (Size, List<List<Size>>) {
   match self {
-    :few_codes(columns) => columns.longest_repeats()
-    :many_codes(columns) => columns.longest_repeats()
+    :short_text(columns) => columns.longest_repeats()
     :long_text(columns) => columns.longest_repeats()
   }
 }

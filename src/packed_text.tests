@@ -1,0 +1,28 @@
+import random
+
+fn expect_codes_back(size: Size, code_count: Size) {
+  var rng = random.new(size)
+  codes = List.filled_by(size, _ => Size(rng.below(code_count)))
+  text = PackedText.of(codes, code_count)
+  for at in 0..=size {
+    var key = 0
+    for count in 1..=text.window_size() {
+      key = (key << text.code_bits) + (codes.get(at + count - 1) else 0)
+      expect text.key(at, count) == key
+    }
+  }
+}
+
+test "codes of every width are read back, followed by zeros" {
+  for bits in 0..=56 {
+    for size in [0, 1, 7, 8, 9, 64, 70] { expect_codes_back(size, 1 << bits) }
+  }
+}
+
+test "a text can be longer than a chunk" { expect_codes_back(codes_per_chunk + 3, 300_000) }
+
+test "two places are the same up to their first difference" {
+  text = PackedText.of("one, two, three! one, two, three?".bytes, 128)
+  expect text.is_same(0, 17, each(0..=15))
+  expect not text.is_same(0, 17, 16)
+}
