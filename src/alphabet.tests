@@ -1,3 +1,5 @@
+import random
+
 fn less(a: Int, b: Int) -> Bool { a < b }
 
 // Returns the alphabet and the text.
@@ -5,10 +7,8 @@ fn ranked<Symbol: Copy + Owned>(
   sequences: [List<Symbol>],
   before: fn(Symbol, Symbol) -> Bool,
 ) -> (Alphabet<Symbol>, List<Int>) {
-  var ids = List<Int>()
-  (alphabet, codes) = rank_symbols(sequences, before, id => ids.push(id))
-  expect ids.all(id => id < ids.size)
-  (alphabet, ids.map(id => codes[id]))
+  (alphabet, text) = rank_symbols(sequences, u32.max_value(), before)
+  (alphabet, List.filled_by(text.size, at => text.code(at)))
 }
 
 test "a symbol's code is its rank, and a separator follows each sequence" {
@@ -53,4 +53,27 @@ test "ranking takes no more comparisons than a few sorts would" {
 
 test "a few different symbols take a few comparisons each, however many there are" {
   expect comparisons_to_rank(List.filled_by(20_000, at => at % 4)) <= 5 * 20_000
+}
+
+test "a new symbol can come at any point, on either side of the limit for a few" (seed: u32) {
+  kind_count = each(2, 7, 8, 15, 16, 200)
+  var rng = random.new(seed), kinds = List.filled_by(kind_count, kind => 1 + kind)
+  rng.shuffle(edit kinds)
+  var sequence = List<Int>()
+  for seen, kind in kinds {
+    sequence.push(kind)
+    for _ in 0..rng.below(20) { sequence.push(kinds[rng.below(seen + 1)]) }
+  }
+
+  cut = rng.below(sequence.size)
+  (first, second) = (sequence[..cut].list(), sequence[cut..].list())
+  (alphabet, text) = ranked([first, second], less)
+  expect text == first + [0] + second + [0]
+  expect (alphabet is :few(_)) == (kind_count < 16)
+}
+
+test "no id is as large as the text's size" (sequences: List<List<Int>>) {
+  var ids = List<Int>()
+  _ = ranking.rank(sequences, less, id => ids.push(id))
+  expect ids.all(id => id < ids.size)
 }

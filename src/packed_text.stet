@@ -1,8 +1,6 @@
 // A text whose codes take only as many bits as the largest needs. One load then gives a *window* of
 // several codes, with the first in the highest bits, so comparing windows compares their codes.
 
-import ./cell { Cell }
-
 // The text reads as if it were followed by zeros.
 pub type PackedText { bytes: List<u8>, pub readonly size: Size, pub readonly code_bits: CodeBits }
 
@@ -14,40 +12,53 @@ pub type CodeBits = Int where 1 <= it <= window_bits
 pub fn bits_for(code_count: Size) -> CodeBits { u64(max(code_count - 1, 1)).bit_width() }
 
 // Each code has to be less than code_count.
-pub fn PackedText.of<Code: Cell>(codes: [Code], code_count: Size) -> PackedText {
-  PackedText.filled_by(codes.size, code_count, at => codes[at].to_int())
-}
-
-const codes_per_chunk = 1 << 15
-
-pub inline fn PackedText.filled_by(
+pub fn PackedText.filled_by(
   size: Size,
   code_count: Size,
   code_at: pure fn(Int) -> Size,
 ) -> PackedText {
   code_bits = bits_for(code_count)
-  used = (size * code_bits).ceil_div(8)
+  PackedText { bytes: pack(size, code_bits, at => u64(code_at(at))), size, code_bits }
+}
+
+// The same for codes that are bytes, which can be done eight at a time.
+pub fn PackedText.of(codes: [u8], code_count: Size) -> PackedText {
+  if code_count > 128 {
+    return PackedText.filled_by(codes.size, code_count, at => codes[at])
+  }
+
+  code_bits = bits_for(code_count)
+  bytes = pack(codes.size.ceil_div(8), 8 * code_bits, at => {
+    squeeze(codes.be64(8 * at) else codes[8 * at..].load_le64_padded().swap_bytes(), code_bits)
+  })
+
+  PackedText { bytes, size: codes.size, code_bits }
+}
+
+const numbers_per_chunk = 1 << 15
+
+// Packs `count` numbers that each fit in `bits` bits, and adds enough zeros for a window.
+inline fn pack(count: Size, bits: CodeBits, number_at: pure fn(Int) -> u64) -> List<u8> {
+  used = 8 * (count * bits).ceil_div(64)
   var bytes = List.filled(used + 16, u8(0))
-  bytes[..used].parallel_chunks(codes_per_chunk / 8 * code_bits, (start, edit chunk) => {
-    first = start * 8 / code_bits
+  bytes[..used].parallel_chunks(numbers_per_chunk / 8 * bits, (start, edit chunk) => {
+    first = start * 8 / bits
     var pending: u64 = 0, free_bits = 64, written = 0
-    for at in first..min(first + codes_per_chunk, size) {
-      code = u64(code_at(at))
-      if code_bits < free_bits {
-        pending = (pending <<% code_bits) | code
-        free_bits -= code_bits
+    for at in first..min(first + numbers_per_chunk, count) {
+      number = number_at(at)
+      if bits < free_bits {
+        pending = (pending <<% bits) | number
+        free_bits -= bits
       } else {
-        chunk.store_be64(written, (pending <<% free_bits) | (code >> (code_bits - free_bits)))
-        (pending, free_bits, written) = (code, free_bits + 64 - code_bits, written + 8)
+        chunk.store_be64(written, (pending <<% free_bits) | (number >> (bits - free_bits)))
+        (pending, free_bits, written) = (number, free_bits + 64 - bits, written + 8)
       }
     }
 
-    if free_bits == 64 { return }
-    last_bytes = (pending <<% free_bits).be_bytes()
-    chunk[written..].copy_from(last_bytes[..chunk.size - written])
+    if free_bits < 64 { chunk.store_be64(written, pending <<% free_bits) }
   })
 
-  PackedText { bytes, size, code_bits }
+  bytes
 }
 
 // How many whole codes a window has.
@@ -75,4 +86,13 @@ pub fn PackedText.is_same(self, a: Int, b: Int, count: Size) -> Bool {
   }
 
   true
+}
+
+// Joins eight codes that each have a byte into one number, in which each has `bits` bits.
+pub inline fn squeeze(codes: u64, bits: Int) -> u64 {
+  require 1 <= bits <= 8
+
+  twos = (((codes >> 8) & 0x00ff_00ff_00ff_00ff) << bits) | (codes & 0x00ff_00ff_00ff_00ff)
+  fours = (((twos >> 16) & 0x0000_ffff_0000_ffff) << (2 * bits)) | (twos & 0x0000_ffff_0000_ffff)
+  ((fours >> 32) << (4 * bits)) | (fours & 0xffff_ffff)
 }

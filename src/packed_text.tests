@@ -3,7 +3,12 @@ import random
 fn expect_codes_back(size: Size, code_count: Size) {
   var rng = random.new(size)
   codes = List.filled_by(size, _ => Size(rng.below(code_count)))
-  text = PackedText.of(codes, code_count)
+  text = if code_count <= 256 {
+    PackedText.of(codes.map(code => u8(code)), code_count)
+  } else {
+    PackedText.filled_by(size, code_count, at => codes[at])
+  }
+
   for at in 0..=size {
     var key = 0
     for count in 1..=text.window_size() {
@@ -19,7 +24,11 @@ test "codes of every width are read back, followed by zeros" {
   }
 }
 
-test "a text can be longer than a chunk" { expect_codes_back(codes_per_chunk + 3, 300_000) }
+test "a text can be longer than a chunk" {
+  expect_codes_back(numbers_per_chunk + 3, 300_000)
+  text = PackedText.of(List.filled_by(8 * numbers_per_chunk + 3, at => u8(at % 7)), 7)
+  for at in 0..text.size { expect text.code(at) == at % 7 }
+}
 
 test "two places are the same up to their first difference" {
   text = PackedText.of("one, two, three! one, two, three?".bytes, 128)

@@ -1,6 +1,8 @@
 // The part of the index that deals only in codes and positions, whatever the symbols were.
 
-import ./alphabet { Alphabet, rank_symbols }
+import ./alphabet { Alphabet, estimate, occurs_at, rank_symbols }
+import ./few_symbols { row_size }
+import ./symbol_tree { SymbolTree }
 import ./cell { Cell, prefetch_distance }
 import ./common_prefixes { sort_and_measure }
 import ./packed_text { PackedText }
@@ -28,37 +30,24 @@ pub fn build<Symbol: Copy>(
   before: fn(Symbol, Symbol) -> Bool,
   max_short_size: u32 = u32.max_value(),
 ) -> (Alphabet<Symbol>, Tables) {
-  size = sequences.sum(sequence => sequence.size + 1)
-  if size > max_short_size {
-    var ids = List<Size>()
-    ids.reserve(size)
-    (alphabet, codes) = rank_symbols(sequences, before, id => ids.push(id))
-    text = to_text<Size, Size>(ids, codes)
-    tables = Tables.long_text(columns_of(text, alphabet.code_count()))
-    return (alphabet, tables)
-  }
-
-  var ids = List<u32>()
-  ids.reserve(size)
-  (alphabet, codes) = rank_symbols(sequences, before, id => ids.push(u32(id)))
-  code_count = alphabet.code_count()
-  tables: Tables = if code_count <= 256 {
-    :short_text(columns_of(to_text<u32, u8>(ids, codes), code_count))
-  } else {
-    :short_text(columns_of(to_text<u32, u32>(ids, codes), code_count))
-  }
-
+  (alphabet, text) = rank_symbols(sequences, max_short_size, before)
+  tables = Tables.new(text, alphabet.code_count(), max_short_size)
   (alphabet, tables)
 }
 
-// This takes its lists so that they're freed before the other columns are allocated.
-fn to_text<Id: Cell, Code: Cell>(take ids: List<Id>, take codes: List<Int>) -> List<Code> {
-  ids.map(id => Code.from_int(codes[id.to_int()]))
+fn Tables.new(take text: PackedText, code_count: Size, max_short_size: u32) -> Tables {
+  if text.size > max_short_size { return :long_text(columns_of<Size, Size>(text, code_count)) }
+  if code_count <= 256 { return :short_text(columns_of<u8, u32>(text, code_count)) }
+  :short_text(columns_of<u32, u32>(text, code_count))
 }
 
-fn columns_of<Code: Cell, Position: Cell>(text: [Code], code_count: Size) -> Columns<Position> {
-  (order, shared) = sort_and_measure<Code, Position>(text, code_count)
-  Columns { text: PackedText.of(text, code_count), order, shared }
+fn columns_of<Code: Cell, Position: Cell>(
+  take text: PackedText,
+  code_count: Size,
+) -> Columns<Position> {
+  codes = List.filled_by(text.size, at => Code.from_int(text.code(at)))
+  (order, shared) = sort_and_measure<Code, Position>(codes, code_count)
+  Columns { text, order, shared }
 }
 
 // Returns the slots whose suffixes start with the fragment.
@@ -88,21 +77,43 @@ fn Columns.find<Position: Cell, Symbol>(
 ) -> Slots {
   var slots = Slots { start: 0, end: @order.size }, depth = 0
   if fragment.is_empty() { return slots }
-  effort = u64(@order.size).bit_width()
-  slots = narrow(@text, @order, slots, 0, alphabet.estimate(fragment, effort, before))
-  while slots.size() > few_suffixes {
+  if alphabet is :many(tree) {
+    keys = estimate(tree, fragment, effort: u64(@order.size).bit_width(), before: before)
+    slots = narrow(@text, @order, slots, 0, keys)
+  }
+
+  while depth < fragment.size and slots.size() > 0 {
+    if alphabet is :many(tree) and slots.size() <= few_suffixes {
+      return @check_each(tree, slots, depth, fragment[depth..], before)
+    }
+
+    // A whole row of symbols is quicker to encode than a part of one.
+    if alphabet is :few(_) and @text.window_size() >= row_size {
+      depth = min(depth, max(fragment.size - row_size, 0))
+    }
+
     keys = alphabet.encode(fragment[depth..], before) else return no_slots
     slots = narrow(@text, @order, slots, depth, keys)
     depth += keys.size
-    if depth == fragment.size { return slots }
   }
 
-  rest = fragment[depth..]
+  slots
+}
+
+// Returns the slots whose suffixes have these symbols after their first `depth` codes.
+fn Columns.check_each<Position: Cell, Symbol>(
+  self,
+  tree: SymbolTree<Symbol>,
+  slots: Slots,
+  depth: Size,
+  symbols: [Symbol],
+  before: fn(Symbol, Symbol) -> Bool,
+) -> Slots {
   for start in slots.start..slots.end {
     position = @order[start].to_int() + depth
-    if not alphabet.occurs_at(@text, position, rest, before) { continue }
+    if not occurs_at(tree, @text, position, symbols, before) { continue }
     var end = start + 1
-    while end < slots.end and @text.is_same(position, @order[end].to_int() + depth, rest.size) {
+    while end < slots.end and @text.is_same(position, @order[end].to_int() + depth, symbols.size) {
       end += 1
     }
 
