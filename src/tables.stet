@@ -5,6 +5,7 @@ import ./few_symbols { row_size }
 import ./symbol_tree { SymbolTree }
 import ./cell { Cell, prefetch_distance }
 import ./common_prefixes { sort_and_measure }
+import ./guide { Guide }
 import ./packed_text { PackedText }
 import ./ranking { check_strict }
 import ./search { Slots, narrow, no_slots }
@@ -18,6 +19,7 @@ type Columns<Position: Cell> {
   // For each position, the length of the prefix that its suffix shares with the one before it in
   // the order.
   shared: List<Position>,
+  guide: Guide<Position>,
 }
 
 // The columns are kept in the narrowest numbers that will hold them.
@@ -47,7 +49,8 @@ fn columns_of<Code: Cell, Position: Cell>(
 ) -> Columns<Position> {
   codes = List.filled_by(text.size, at => Code.from_int(text.code(at)))
   (order, shared) = sort_and_measure<Code, Position>(codes, code_count)
-  Columns { text, order, shared }
+  guide = Guide.new(text, order)
+  Columns { text, order, shared, guide }
 }
 
 // Returns the slots whose suffixes start with the fragment.
@@ -79,7 +82,7 @@ fn Columns.find<Position: Cell, Symbol>(
   if fragment.is_empty() { return slots }
   if alphabet is :many(tree) {
     keys = estimate(tree, fragment, effort: u64(@order.size).bit_width(), before: before)
-    slots = narrow(@text, @order, slots, 0, keys)
+    slots = narrow(@text, @order, @guide.slots(@text, keys), 0, keys)
   }
 
   while depth < fragment.size and slots.size() > 0 {
@@ -93,6 +96,7 @@ fn Columns.find<Position: Cell, Symbol>(
     }
 
     keys = alphabet.encode(fragment[depth..], before) else return no_slots
+    if slots.size() == @order.size and depth == 0 { slots = @guide.slots(@text, keys) }
     slots = narrow(@text, @order, slots, depth, keys)
     depth += keys.size
   }
