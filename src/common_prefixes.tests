@@ -4,6 +4,16 @@ fn plainly_sorted(text: [u8]) -> List<u32> {
   List.filled_by(text.size, at => u32(at)).sorted_by(at => text[at..])
 }
 
+// Returns the length for each position.
+fn lengths_of(codes: [u8], code_count: Size) -> List<u32> {
+  (text, order) = (PackedText.of(codes, code_count), plainly_sorted(codes))
+  prefixes = CommonPrefixes.new(text, order)
+  var lengths = List.filled(codes.size, u32(0))
+  for slot, suffix in order { lengths[suffix] = u32(prefixes.length(text, order, slot)) }
+  expect prefixes.longest(text, order).0 == (lengths.max() else 0)
+  lengths
+}
+
 fn expect_plain_lengths(codes: [u8]) {
   text = codes.list() + [0]
   order = plainly_sorted(text)
@@ -13,15 +23,15 @@ fn expect_plain_lengths(codes: [u8]) {
     expected[order[slot]] = u32(shared.find(0) else shared.size)
   }
 
-  expect sort_and_measure<u8, u32>(text, 256) == (order, expected)
+  for code_count in [5, 256] { expect lengths_of(text, code_count) == expected }
 }
 
 test "a common prefix stops at a separator" {
   text: List<u8> = [1, 2, 0, 1, 2, 0]
-  expect sort_and_measure<u8, u32>(text, 3).1 == [2, 1, 0, 0, 0, 0]
+  expect lengths_of(text, 3) == [2, 1, 0, 0, 0, 0]
 }
 
-test "an empty text has no lengths" { expect sort_and_measure<u8, u32>([], 1).1.is_empty() }
+test "an empty text has no lengths" { expect lengths_of([], 1).is_empty() }
 
 test "every short text has the lengths that comparing neighbours gives" {
   samples.each_text(3, 8, expect_plain_lengths)
@@ -29,4 +39,13 @@ test "every short text has the lengths that comparing neighbours gives" {
 
 test "a repetitive text has the lengths that comparing neighbours gives" (seed: u32, size: u8) {
   expect_plain_lengths(samples.repetitive_text(seed, 2 * Int(size), 5))
+}
+
+test "a run of slots can cross from one chunk to the next" {
+  // The text is 1, 0, 1, 0 and so on, where a shorter suffix comes before a longer one.
+  count = slots_per_chunk - 100
+  text = PackedText.of(List.filled_by(2 * count, at => u8(1 - at % 2)), 2)
+  order = List.filled_by(2 * count, slot => u32(2 * (count - slot % count) - 1 - slot / count))
+  expect CommonPrefixes.new(text, order).longest(text, order)
+    == (1, [Slots { start: count, end: 2 * count }])
 }

@@ -103,7 +103,7 @@ fn Model.new(text: PackedText) -> Model {
 
   Model {
     gram_bits,
-    gram_count: text.window_size() / gram_size,
+    gram_count: text.window_size / gram_size,
     fractions,
     cell_count: text.size / slots_per_cell + 1,
   }

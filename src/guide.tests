@@ -7,7 +7,7 @@ test "the slots for a key include every suffix that starts with it" (seed: u32, 
   order = List.filled_by(codes.size, at => u32(at)).sorted_by(at => codes[at..])
   guide = Guide.new(text, order, cells_per_chunk: 1 + seed % 40)
   for slot, suffix in order {
-    for key_size in 1..=text.window_size() {
+    for key_size in 1..=text.window_size {
       key = text.key(suffix, key_size)
       for low in [key / 2, key] {
         slots = guide.slots(text, KeyRange { size: key_size, low, high: key })

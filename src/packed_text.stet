@@ -2,7 +2,16 @@
 // several codes, with the first in the highest bits, so comparing windows compares their codes.
 
 // The text reads as if it were followed by zeros.
-pub type PackedText { bytes: List<u8>, pub readonly size: Size, pub readonly code_bits: CodeBits }
+pub type PackedText {
+  bytes: List<u8>,
+  pub readonly size: Size,
+  pub readonly code_count: Size,
+  pub readonly code_bits: CodeBits,
+
+  // How many whole codes a window has, and a key of that many in which each is 1.
+  pub readonly window_size: Int where 1 <= it <= window_bits,
+  pub readonly lowest_bits: Int,
+}
 
 // An 8-byte load has at least this many bits, wherever in its first byte they start.
 pub const window_bits = 57
@@ -17,8 +26,7 @@ pub fn PackedText.filled_by(
   code_count: Size,
   code_at: pure fn(Int) -> Size,
 ) -> PackedText {
-  code_bits = bits_for(code_count)
-  PackedText { bytes: pack(size, code_bits, at => u64(code_at(at))), size, code_bits }
+  PackedText.new(pack(size, bits_for(code_count), at => u64(code_at(at))), size, code_count)
 }
 
 // The same for codes that are bytes, which can be done eight at a time.
@@ -32,7 +40,7 @@ pub fn PackedText.of(codes: [u8], code_count: Size) -> PackedText {
     squeeze(codes.be64(8 * at) else codes[8 * at..].load_le64_padded().swap_bytes(), code_bits)
   })
 
-  PackedText { bytes, size: codes.size, code_bits }
+  PackedText.new(bytes, codes.size, code_count)
 }
 
 const numbers_per_chunk = 1 << 15
@@ -61,8 +69,12 @@ inline fn pack(count: Size, bits: CodeBits, number_at: pure fn(Int) -> u64) -> L
   bytes
 }
 
-// How many whole codes a window has.
-pub inline fn PackedText.window_size(self) -> Size { window_bits / @code_bits }
+fn PackedText.new(take bytes: List<u8>, size: Size, code_count: Size) -> PackedText {
+  code_bits = bits_for(code_count)
+  window_size = window_bits / code_bits
+  lowest_bits = ((1 << (window_size * code_bits)) - 1) / ((1 << code_bits) - 1)
+  PackedText { bytes, size, code_count, code_bits, window_size, lowest_bits }
+}
 
 // Returns the bits from this one on. Only the highest window_bits of them are sure to be there.
 pub inline fn PackedText.window(self, bit: Int) -> u64 { @bytes.load_be64(bit >> 3) <<% (bit & 7) }
@@ -80,7 +92,7 @@ pub inline fn PackedText.prefetch(self, at: Int) { @bytes.prefetch((at * @code_b
 pub fn PackedText.is_same(self, a: Int, b: Int, count: Size) -> Bool {
   var done = 0
   while done < count {
-    step = min(@window_size(), count - done)
+    step = min(@window_size, count - done)
     if @key(a + done, step) != @key(b + done, step) { return false }
     done += step
   }

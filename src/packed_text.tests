@@ -11,7 +11,7 @@ fn expect_codes_back(size: Size, code_count: Size) {
 
   for at in 0..=size {
     var key = 0
-    for count in 1..=text.window_size() {
+    for count in 1..=text.window_size {
       key = (key << text.code_bits) + (codes.get(at + count - 1) else 0)
       expect text.key(at, count) == key
     }

@@ -4,7 +4,8 @@ import ./alphabet { Alphabet, estimate, occurs_at, rank_symbols }
 import ./few_symbols { row_size }
 import ./symbol_tree { SymbolTree }
 import ./cell { Cell, prefetch_distance }
-import ./common_prefixes { sort_and_measure }
+import ./common_prefixes { CommonPrefixes }
+import ./induced_sort { sort_suffixes }
 import ./guide { Guide }
 import ./packed_text { PackedText }
 import ./ranking { check_strict }
@@ -15,10 +16,7 @@ type Columns<Position: Cell> {
 
   // The suffix array: where each suffix starts, from the smallest suffix to the largest.
   order: List<Position>,
-
-  // For each position, the length of the prefix that its suffix shares with the one before it in
-  // the order.
-  shared: List<Position>,
+  common_prefixes: CommonPrefixes<Position>,
   guide: Guide<Position>,
 }
 
@@ -48,9 +46,10 @@ fn columns_of<Code: Cell, Position: Cell>(
   code_count: Size,
 ) -> Columns<Position> {
   codes = List.filled_by(text.size, at => Code.from_int(text.code(at)))
-  (order, shared) = sort_and_measure<Code, Position>(codes, code_count)
+  order = sort_suffixes<Code, Position>(codes, code_count)
+  common_prefixes = CommonPrefixes.new(text, order)
   guide = Guide.new(text, order)
-  Columns { text, order, shared, guide }
+  Columns { text, order, common_prefixes, guide }
 }
 
 // Returns the slots whose suffixes start with the fragment.
@@ -91,7 +90,7 @@ fn Columns.find<Position: Cell, Symbol>(
     }
 
     // A whole row of symbols is quicker to encode than a part of one.
-    if alphabet is :few(_) and @text.window_size() >= row_size {
+    if alphabet is :few(_) and @text.window_size >= row_size {
       depth = min(depth, max(fragment.size - row_size, 0))
     }
 
@@ -151,18 +150,8 @@ pub fn Tables.longest_repeats(self) -> (Size, List<List<Size>>) {
 }
 
 fn Columns.longest_repeats(self) -> (Size, List<List<Size>>) {
-  longest = @shared.max() else return (0, [])
-  if longest.to_int() == 0 { return (0, []) }
-
-  // A repeat is a run of two or more slots, each sharing that length with the one before it.
-  var repeats = List<List<Size>>(), run_start = 0
-  for slot in 1..=@order.size {
-    if @order.get(slot + prefetch_distance) is some(ahead) { @shared.prefetch(ahead.to_int()) }
-    if slot < @order.size and @shared[@order[slot].to_int()] == longest { continue }
-    if slot - run_start > 1 { repeats.push(ascending(@order[run_start..slot])) }
-    run_start = slot
-  }
-
+  (longest, runs) = @common_prefixes.longest(@text, @order)
+  var repeats = runs.map(run => ascending(@order[run.start..run.end]))
   repeats.sort_by_int(positions => positions[0])
-  (longest.to_int(), repeats)
+  (longest, repeats)
 }
