@@ -25,3 +25,34 @@ Size is Cell {
 
 // A loop that follows a list of positions asks for the memory that it will need this many ahead.
 pub const prefetch_distance = 32
+
+pub inline fn increment<Count: Cell>(edit count: Count) {
+  count = Count.from_int(count.to_int() + 1)
+}
+
+// Turns counts into running totals.
+pub fn accumulate<Count: Cell>(edit counts: [Count]) {
+  var total = 0
+  for edit count in counts {
+    total += count.to_int()
+    count = Count.from_int(total)
+  }
+}
+
+// Puts a suffix in the first free slot of a bucket that's being filled from its start.
+pub inline fn push_front<Position: Cell>(
+  edit order: [Position],
+  edit start: Position,
+  suffix: Int,
+) {
+  slot = start.to_int()
+  order[slot] = Position.from_int(suffix)
+  start = Position.from_int(slot + 1)
+}
+
+// Puts a suffix in the last free slot of a bucket that's being filled from its end.
+pub inline fn push_back<Position: Cell>(edit order: [Position], edit end: Position, suffix: Int) {
+  slot = end.to_int() - 1
+  order[slot] = Position.from_int(suffix)
+  end = Position.from_int(slot)
+}

@@ -31,22 +31,19 @@ pub fn build<Symbol: Copy>(
   max_short_size: u32 = u32.max_value(),
 ) -> (Alphabet<Symbol>, Tables) {
   (alphabet, text) = rank_symbols(sequences, max_short_size, before)
-  tables = Tables.new(text, alphabet.code_count(), max_short_size)
-  (alphabet, tables)
+  (alphabet, Tables.new(text, max_short_size))
 }
 
-fn Tables.new(take text: PackedText, code_count: Size, max_short_size: u32) -> Tables {
-  if text.size > max_short_size { return :long_text(columns_of<Size, Size>(text, code_count)) }
-  if code_count <= 256 { return :short_text(columns_of<u8, u32>(text, code_count)) }
-  :short_text(columns_of<u32, u32>(text, code_count))
+fn Tables.new(take text: PackedText, max_short_size: u32) -> Tables {
+  if text.size > max_short_size {
+    :long_text(Columns.new(text))
+  } else {
+    :short_text(Columns.new(text))
+  }
 }
 
-fn columns_of<Code: Cell, Position: Cell>(
-  take text: PackedText,
-  code_count: Size,
-) -> Columns<Position> {
-  codes = List.filled_by(text.size, at => Code.from_int(text.code(at)))
-  order = sort_suffixes<Code, Position>(codes, code_count)
+fn Columns.new(take text: PackedText) -> Columns<Position> {
+  order = sort_suffixes<Position>(text)
   common_prefixes = CommonPrefixes.new(text, order)
   guide = Guide.new(text, order)
   Columns { text, order, common_prefixes, guide }

@@ -1,0 +1,236 @@
+// Sorts valleys by their first codes, on all cores.
+//
+// Induced sorting only needs them sorted by their *segments*, each of which runs to the next
+// valley. But in most texts a few more codes tell nearly all valleys apart, which leaves little for
+// recursion to do. The work on a valley is limited to a constant plus its segment's length.
+
+import parallel
+import sorted/numbers
+import ./cell { Cell, accumulate, increment, prefetch_distance, push_back }
+import ./packed_text { PackedText, window_bits }
+import ./valleys { each_valley_backward, next_valley }
+
+// Two or more slots whose valleys have the same segment, and aren't yet in order.
+pub data Tie<Position: Cell> { start: Position, end: Position }
+
+// How hard to try before leaving valleys tied: how many times to sort a group by its next bits, and
+// how many equal bits to read past between two sorts, among all of its valleys.
+pub data Patience { rounds: Size = 4, bits: Size = 1024 }
+
+const max_part_count = 16
+const max_digit_bits = 16
+
+// Puts the valleys at the start of the order, and returns how many there are, and the ties in
+// order.
+pub fn sort_valleys<Position: Cell>(
+  text: PackedText,
+  patience: Patience,
+  grain: Size,
+  edit order: [Position],
+) -> (Size, List<Tie<Position>>) {
+  require order.size == text.size > 0, grain > 0
+
+  // A valley's first bits are its digit. Each part of the text sorts its own valleys by those.
+  digit_bits = (u64(text.size).bit_width() - 8).clamp(1, max_digit_bits)
+  part_count = min(text.size.ceil_div(grain), max_part_count)
+  cuts = List.filled_by(part_count + 1, part => (text.size - 1) * part / part_count)
+  bounds = parallel.filled_by(part_count, part => {
+    digit_bounds<Position>(text, cuts[part], cuts[part + 1], digit_bits)
+  })
+
+  var part_starts: List<Int> = [0]
+  for part, own in bounds {
+    part_starts.push(part_starts[part] + own[1 << digit_bits].to_int())
+  }
+
+  count = part_starts[part_count]
+  parallel.parts(edit order[count..], part_starts, (part, edit valleys) => {
+    var ends = copy bounds[part][1..]
+    each_valley_backward(text, cuts[part], cuts[part + 1], valley => {
+      push_back(edit valleys, edit ends[digit_at(text, valley, digit_bits)], valley)
+    })
+  })
+
+  ties =
+    sort_digits(text, patience, grain, order[count..], part_starts, bounds, edit order[..count])
+  (count, ties)
+}
+
+inline fn digit_at(text: PackedText, valley: Size, digit_bits: Int) -> Int {
+  Int(text.window(valley * text.code_bits) >> (64 - digit_bits))
+}
+
+// For each digit, returns how many of the valleys in this part of the text have a smaller one.
+fn digit_bounds<Position: Cell>(
+  text: PackedText,
+  start: Size,
+  end: Size,
+  digit_bits: Int,
+) -> List<Position> {
+  require 1 <= digit_bits <= max_digit_bits
+
+  var bounds = List.filled((1 << digit_bits) + 1, Position.from_int(0))
+  each_valley_backward(text, start, end, valley => {
+    increment(edit bounds[digit_at(text, valley, digit_bits) + 1])
+  })
+
+  accumulate(edit bounds)
+  bounds
+}
+
+const max_job_count = 256
+
+// Collects each digit's valleys from all the parts, and sorts them. A job does a range of digits.
+fn sort_digits<Position: Cell>(
+  text: PackedText,
+  patience: Patience,
+  grain: Size,
+  parts: [Position],
+  part_starts: [Int],
+  bounds: [List<Position>],
+  edit valleys: [Position],
+) -> List<Tie<Position>> {
+  var job_starts: List<Int> = [0], job_digits: List<Int> = [0]
+  for digit in 1..bounds[0].size {
+    start = bounds.sum(own => Int(own[digit].to_int()))
+    size = start - job_starts[job_starts.size - 1]
+    if size >= max(valleys.size / max_job_count, grain) or digit == bounds[0].size - 1 {
+      job_starts.push(start)
+      job_digits.push(digit)
+    }
+  }
+
+  digit_bits = (bounds[0].size - 1).trailing_zeros()
+  ties = parallel.map_parts(edit valleys, job_starts, (job, edit own_valleys) => {
+    var sorter = Sorter<Position> { patience, first_slot: job_starts[job] }, end = 0
+    for digit in job_digits[job]..job_digits[job + 1] {
+      start = end
+      for part, own in bounds {
+        found = parts[part_starts[part]..][own[digit].to_int()..own[digit + 1].to_int()]
+        own_valleys[end..end + found.size].copy_from(found)
+        end += found.size
+      }
+
+      if end - start > 1 {
+        sorter.sort(text, Group { start, end, depth: digit_bits }, edit own_valleys)
+      }
+    }
+
+    take sorter.ties
+  })
+
+  ties.flatten()
+}
+
+// Valleys that have their first `depth` bits in common.
+type Group { start: Size, end: Size, depth: Int, round: Size = 0 }
+
+type Sorter<Position: Cell> {
+  patience: Patience,
+  first_slot: Size,
+  ties: List<Tie<Position>> = [],
+  groups: List<Group> = [],
+  items: List<u64> = [],
+}
+
+fn Sorter.sort(edit self, text: PackedText, all: Group, edit valleys: [Position]) {
+  @groups.push(all)
+  while @groups.pop() is some(group) {
+    edit members = valleys[group.start..group.end]
+    limit = group.depth + @patience.bits / members.size
+    depth = shared_depth(text, members, group.depth, limit)
+    if depth < limit and members.size == 2 {
+      if bits_of(text, members[0], depth) > bits_of(text, members[1], depth) { members.swap(0, 1) }
+    } else if @gives_up(text, members[0].to_int(), group.round, depth, is_stuck: depth >= limit) {
+      (start, end) = (@first_slot + group.start, @first_slot + group.end)
+      @ties.push(Tie { start: Position.from_int(start), end: Position.from_int(end) })
+    } else {
+      @split(text, Group { ..group, depth }, edit members)
+    }
+  }
+}
+
+// A group can only be left tied if its valleys are known to share a whole segment. Finding that out
+// reads the segment from its start, so it's tried less and less often.
+inline fn Sorter.gives_up(
+  self,
+  text: PackedText,
+  valley: Size,
+  round: Size,
+  depth: Int,
+  is_stuck: Bool,
+) -> Bool {
+  is_time = if round < @patience.rounds {
+    is_stuck
+  } else {
+    u64(round + 1 - @patience.rounds).is_power_of_two()
+  }
+
+  is_time and next_valley(text, valley, min(valley + depth / text.code_bits, text.size)) is not none
+}
+
+// Sorts a group by its next bits, and adds a new group for each run that has the same ones.
+fn Sorter.split(edit self, text: PackedText, group: Group, edit members: [Position]) {
+  // An item has those bits, and then the valley's position.
+  position_bits = max(u64(text.size).bit_width(), 64 - window_bits)
+  position_mask = (u64(1) << position_bits) - 1
+  @items.grow_to(members.size, 0)
+  edit items = @items[..members.size]
+  for at, valley in members {
+    if members.get(at + prefetch_distance) is some(ahead) { text.prefetch(ahead.to_int()) }
+    items[at] = (bits_of(text, valley, group.depth) & ~position_mask) | u64(valley.to_int())
+  }
+
+  sort_items(edit items)
+  for at, item in items { members[at] = Position.from_int(Int(item & position_mask)) }
+
+  var end = items.size
+  while end > 1 {
+    var start = end - 1
+    while start > 0 and (items[start - 1] ^ items[start]) <= position_mask { start -= 1 }
+    if end - start > 1 {
+      @groups.push(Group {
+        start: group.start + start,
+        end: group.start + end,
+        depth: group.depth + 64 - position_bits,
+        round: group.round + 1,
+      })
+    }
+
+    end = start
+  }
+}
+
+// The vector sort is the faster, but only a radix sort keeps the time linear however many there
+// are.
+fn sort_items(edit items: [u64]) {
+  if items.size <= 1 << 22 { return numbers.sort_u64s(edit items) }
+  items.sort_by_int(item => Int(item >> 1))
+}
+
+// Returns how many bits the valleys all share, given that it's at least `depth`, up to the limit.
+inline fn shared_depth<Position: Cell>(
+  text: PackedText,
+  valleys: [Position],
+  depth: Int,
+  limit: Int,
+) -> Int {
+  var shared = limit
+  for other in valleys[1..] {
+    var at = depth
+    while at < shared {
+      different = (bits_of(text, valleys[0], at) ^ bits_of(text, other, at)).leading_zeros()
+      if different < window_bits { shared = min(shared, at + different) }
+      at += window_bits
+    }
+
+    if shared < depth + 8 and valleys.size > 2 { return depth }  // Skipping so few isn't worth it.
+  }
+
+  shared
+}
+
+// Returns a window of a suffix, after its first `depth` bits. Past the text's end, that's zeros.
+inline fn bits_of<Position: Cell>(text: PackedText, suffix: Position, depth: Int) -> u64 {
+  text.window(min(suffix.to_int() * text.code_bits + depth, text.size * text.code_bits))
+}
