@@ -7,6 +7,7 @@
 import parallel
 import ./cell { Cell, prefetch_distance }
 import ./induce
+import ./induce_few
 import ./marks { Marks }
 import ./packed_text { PackedText }
 import ./valley_sort { Patience, Tie, sort_valleys }
@@ -37,7 +38,11 @@ fn sort_into<Position: Cell>(text: PackedText, tuning: Tuning, edit order: [Posi
 
   (valley_count, ties) = sort_valleys(text, tuning.patience, tuning.grain, edit order)
   if not ties.is_empty() { break_ties(text, tuning, ties, valley_count, edit order) }
-  induce.from_valleys(text, valley_count, edit order)
+  if text.code_count <= induce_few.max_code_count and text.code_count.pow(2) <= text.size {
+    induce_few.from_valleys(text, valley_count, tuning.grain, edit order)
+  } else {
+    induce.from_valleys(text, valley_count, edit order)
+  }
 }
 
 // Finishes sorting the valleys at the start of the order, using the rest of it as scratch space.
