@@ -10,16 +10,9 @@ import ./induce
 import ./induce_few
 import ./marks { Marks }
 import ./packed_text { PackedText }
-import ./valley_sort { Patience, Tie, sort_valleys }
+import ./tuning { Tuning }
+import ./valley_sort { Tie, sort_valleys }
 import ./valleys { next_valley }
-
-// These only change how the work is done. Tests lower them, to take every path on a short text.
-pub data Tuning {
-  patience: Patience = Patience {},
-
-  // The fewest suffixes that are worth handing to another core.
-  grain: Size where it > 0 = 4096,
-}
 
 // Returns where each suffix starts, from the smallest suffix to the largest. Position has to be
 // able to hold the text's size.
@@ -36,7 +29,7 @@ fn sort_into<Position: Cell>(text: PackedText, tuning: Tuning, edit order: [Posi
   require order.size == text.size > 0
   decreases (order.size, 1)
 
-  (valley_count, ties) = sort_valleys(text, tuning.patience, tuning.grain, edit order)
+  (valley_count, ties) = sort_valleys(text, tuning, edit order)
   if not ties.is_empty() { break_ties(text, tuning, ties, valley_count, edit order) }
   if text.code_count <= induce_few.max_code_count and text.code_count.pow(2) <= text.size {
     induce_few.from_valleys(text, valley_count, tuning.grain, edit order)

@@ -5,16 +5,18 @@ fn plainly_sorted(text: [u8]) -> List<u32> {
   List.filled_by(text.size, at => u32(at)).sorted_by(at => text[at..])
 }
 
-// This leaves as much as it can to recursion, and divides up even a short text.
-const hasty = Tuning { patience: Patience { rounds: 0, bits: 0 }, grain: 3 }
-
 // With codes this wide a window has only a few, so that valleys tie even in a short text.
 const wide = 1 << 12
 
 fn sorted<Position: Cell>(text: [u8], code_count: Size) -> List<Position> {
   packed = PackedText.of(text, code_count)
   order = sort_suffixes<Position>(packed)
-  expect sort_suffixes<Position>(packed, hasty) == order
+
+  // These leave all or some of the ties to recursion, and divide up even a short text.
+  for budget_per_valley in [0, 5] {
+    expect sort_suffixes<Position>(packed, Tuning { budget_per_valley, grain: 3 }) == order
+  }
+
   order
 }
 
@@ -22,8 +24,9 @@ test "the suffixes of banana" { expect sorted<u32>("banana", 256) == [5, 3, 1, 0
 
 test "every short text is sorted as a plain sort does it" {
   (code_count, max_size) = each((1, 20), (2, 13), (3, 8), (4, 6))
+  is_wide = each(false, true)
   samples.each_text(code_count, max_size, text => {
-    expect sorted<u32>(text, code_count) == plainly_sorted(text)
+    expect sorted<u32>(text, if is_wide { 257 } else { code_count }) == plainly_sorted(text)
   })
 }
 

@@ -79,6 +79,11 @@ fn PackedText.new(take bytes: List<u8>, size: Size, code_count: Size) -> PackedT
 // Returns the bits from this one on. Only the highest window_bits of them are sure to be there.
 pub inline fn PackedText.window(self, bit: Int) -> u64 { @bytes.load_be64(bit >> 3) <<% (bit & 7) }
 
+// The same, for a bit that may be past the text's end.
+pub inline fn PackedText.window_or_zeros(self, bit: Int) -> u64 {
+  @window(min(bit, @size * @code_bits))
+}
+
 // Returns the `count` codes from this position on as one number. They have to fit in a window.
 pub inline fn PackedText.key(self, at: Int, count: Int) -> Int {
   Int(@window(at * @code_bits) >> 7) >> (window_bits - count * @code_bits)

@@ -2,20 +2,18 @@
 //
 // Induced sorting only needs them sorted by their *segments*, each of which runs to the next
 // valley. But in most texts a few more codes tell nearly all valleys apart, which leaves little for
-// recursion to do. The work on a valley is limited to a constant plus its segment's length.
+// recursion to do. Reading past the segments comes out of a budget, so the time stays linear.
 
 import parallel
 import sorted/numbers
 import ./cell { Cell, accumulate, increment, prefetch_distance, push_back }
+import ./copies { Comparer }
 import ./packed_text { PackedText, window_bits }
+import ./tuning { Tuning }
 import ./valleys { each_valley_backward, next_valley }
 
 // Two or more slots whose valleys have the same segment, and aren't yet in order.
 pub data Tie<Position: Cell> { start: Position, end: Position }
-
-// How hard to try before leaving valleys tied: how many times to sort a group by its next bits, and
-// how many equal bits to read past between two sorts, among all of its valleys.
-pub data Patience { rounds: Size = 4, bits: Size = 1024 }
 
 const max_part_count = 16
 const max_digit_bits = 16
@@ -24,15 +22,14 @@ const max_digit_bits = 16
 // order.
 pub fn sort_valleys<Position: Cell>(
   text: PackedText,
-  patience: Patience,
-  grain: Size,
+  tuning: Tuning,
   edit order: [Position],
 ) -> (Size, List<Tie<Position>>) {
-  require order.size == text.size > 0, grain > 0
+  require order.size == text.size > 0
 
   // A valley's first bits are its digit. Each part of the text sorts its own valleys by those.
   digit_bits = (u64(text.size).bit_width() - 8).clamp(1, max_digit_bits)
-  part_count = min(text.size.ceil_div(grain), max_part_count)
+  part_count = min(text.size.ceil_div(tuning.grain), max_part_count)
   cuts = List.filled_by(part_count + 1, part => (text.size - 1) * part / part_count)
   bounds = parallel.filled_by(part_count, part => {
     digit_bounds<Position>(text, cuts[part], cuts[part + 1], digit_bits)
@@ -51,8 +48,7 @@ pub fn sort_valleys<Position: Cell>(
     })
   })
 
-  ties =
-    sort_digits(text, patience, grain, order[count..], part_starts, bounds, edit order[..count])
+  ties = sort_digits(text, tuning, order[count..], part_starts, bounds, edit order[..count])
   (count, ties)
 }
 
@@ -78,13 +74,12 @@ fn digit_bounds<Position: Cell>(
   bounds
 }
 
-const max_job_count = 256
+const max_job_count = 32
 
 // Collects each digit's valleys from all the parts, and sorts them. A job does a range of digits.
 fn sort_digits<Position: Cell>(
   text: PackedText,
-  patience: Patience,
-  grain: Size,
+  tuning: Tuning,
   parts: [Position],
   part_starts: [Int],
   bounds: [List<Position>],
@@ -94,7 +89,7 @@ fn sort_digits<Position: Cell>(
   for digit in 1..bounds[0].size {
     start = bounds.sum(own => Int(own[digit].to_int()))
     size = start - job_starts[job_starts.size - 1]
-    if size >= max(valleys.size / max_job_count, grain) or digit == bounds[0].size - 1 {
+    if size >= max(valleys.size / max_job_count, tuning.grain) or digit == bounds[0].size - 1 {
       job_starts.push(start)
       job_digits.push(digit)
     }
@@ -102,7 +97,8 @@ fn sort_digits<Position: Cell>(
 
   digit_bits = (bounds[0].size - 1).trailing_zeros()
   ties = parallel.map_parts(edit valleys, job_starts, (job, edit own_valleys) => {
-    var sorter = Sorter<Position> { patience, first_slot: job_starts[job] }, end = 0
+    comparer = Comparer.new(own_valleys.size * tuning.budget_per_valley)
+    var sorter = Sorter<Position> { comparer, first_slot: job_starts[job] }, end = 0
     for digit in job_digits[job]..job_digits[job + 1] {
       start = end
       for part, own in bounds {
@@ -126,47 +122,60 @@ fn sort_digits<Position: Cell>(
 type Group { start: Size, end: Size, depth: Int, round: Size = 0 }
 
 type Sorter<Position: Cell> {
-  patience: Patience,
+  comparer: Comparer,
   first_slot: Size,
   ties: List<Tie<Position>> = [],
   groups: List<Group> = [],
   items: List<u64> = [],
 }
 
+const max_insertion_size = 8
+
+// Splitting a group takes about as long as reading this many windows for each of its valleys.
+const split_cost = 3
+
 fn Sorter.sort(edit self, text: PackedText, all: Group, edit valleys: [Position]) {
   @groups.push(all)
   while @groups.pop() is some(group) {
     edit members = valleys[group.start..group.end]
-    limit = group.depth + @patience.bits / members.size
-    depth = shared_depth(text, members, group.depth, limit)
-    if depth < limit and members.size == 2 {
-      if bits_of(text, members[0], depth) > bits_of(text, members[1], depth) { members.swap(0, 1) }
-    } else if @gives_up(text, members[0].to_int(), group.round, depth, is_stuck: depth >= limit) {
+    if members.size <= max_insertion_size and @insertion_sort(text, group.depth, edit members) {
+      continue
+    }
+
+    // Looking for the segment's end reads it from its start, so that's done less and less often.
+    may_stop = @comparer.budget <= 0 and u64(group.round).is_power_of_two()
+    if may_stop and has_whole_segment(text, members[0].to_int(), group.depth) {
       (start, end) = (@first_slot + group.start, @first_slot + group.end)
       @ties.push(Tie { start: Position.from_int(start), end: Position.from_int(end) })
     } else {
-      @split(text, Group { ..group, depth }, edit members)
+      @comparer.budget -= split_cost * members.size
+      @split(text, group, edit members)
     }
   }
 }
 
-// A group can only be left tied if its valleys are known to share a whole segment. Finding that out
-// reads the segment from its start, so it's tried less and less often.
-inline fn Sorter.gives_up(
-  self,
+// Whether a valley's first `depth` bits show where its segment ends.
+fn has_whole_segment(text: PackedText, valley: Size, depth: Int) -> Bool {
+  next_valley(text, valley, min(valley + depth / text.code_bits, text.size)) is not none
+}
+
+// Returns false if the budget runs out first.
+inline fn Sorter.insertion_sort(
+  edit self,
   text: PackedText,
-  valley: Size,
-  round: Size,
   depth: Int,
-  is_stuck: Bool,
+  edit members: [Position],
 ) -> Bool {
-  is_time = if round < @patience.rounds {
-    is_stuck
-  } else {
-    u64(round + 1 - @patience.rounds).is_power_of_two()
+  for sorted in 1..members.size {
+    for at in reverse 0..sorted {
+      (earlier, later) = (members[at].to_int(), members[at + 1].to_int())
+      is_in_order = @comparer.is_before(text, earlier, later, depth) else return false
+      if is_in_order { break }
+      members.swap(at, at + 1)
+    }
   }
 
-  is_time and next_valley(text, valley, min(valley + depth / text.code_bits, text.size)) is not none
+  true
 }
 
 // Sorts a group by its next bits, and adds a new group for each run that has the same ones.
@@ -178,7 +187,8 @@ fn Sorter.split(edit self, text: PackedText, group: Group, edit members: [Positi
   edit items = @items[..members.size]
   for at, valley in members {
     if members.get(at + prefetch_distance) is some(ahead) { text.prefetch(ahead.to_int()) }
-    items[at] = (bits_of(text, valley, group.depth) & ~position_mask) | u64(valley.to_int())
+    window = text.window_or_zeros(valley.to_int() * text.code_bits + group.depth)
+    items[at] = (window & ~position_mask) | u64(valley.to_int())
   }
 
   sort_items(edit items)
@@ -206,31 +216,4 @@ fn Sorter.split(edit self, text: PackedText, group: Group, edit members: [Positi
 fn sort_items(edit items: [u64]) {
   if items.size <= 1 << 22 { return numbers.sort_u64s(edit items) }
   items.sort_by_int(item => Int(item >> 1))
-}
-
-// Returns how many bits the valleys all share, given that it's at least `depth`, up to the limit.
-inline fn shared_depth<Position: Cell>(
-  text: PackedText,
-  valleys: [Position],
-  depth: Int,
-  limit: Int,
-) -> Int {
-  var shared = limit
-  for other in valleys[1..] {
-    var at = depth
-    while at < shared {
-      different = (bits_of(text, valleys[0], at) ^ bits_of(text, other, at)).leading_zeros()
-      if different < window_bits { shared = min(shared, at + different) }
-      at += window_bits
-    }
-
-    if shared < depth + 8 and valleys.size > 2 { return depth }  // Skipping so few isn't worth it.
-  }
-
-  shared
-}
-
-// Returns a window of a suffix, after its first `depth` bits. Past the text's end, that's zeros.
-inline fn bits_of<Position: Cell>(text: PackedText, suffix: Position, depth: Int) -> u64 {
-  text.window(min(suffix.to_int() * text.code_bits + depth, text.size * text.code_bits))
 }
