@@ -15,11 +15,15 @@ pub type Guide<Position: Cell> {
 
   // For each cell, how many of the sampled suffixes are in the cells before it.
   samples_before: List<Position>,
+
+  // The same, for the first cell of each row. This is small enough to stay in the cache.
+  outline: List<Position>,
 }
 
 // Only one suffix in this many is looked at to build the table.
-const slots_per_sample = 2
+const slots_per_sample = 4
 const slots_per_cell = 8
+const cells_per_row = 256
 
 pub fn Guide.new(
   text: PackedText,
@@ -55,13 +59,18 @@ pub fn Guide.new(
     }
   })
 
-  Guide { model, samples_before }
+  outline = List.filled_by(model.cell_count / cells_per_row + 2, row => {
+    samples_before[min(row * cells_per_row, model.cell_count)]
+  })
+
+  Guide { model, samples_before, outline }
 }
 
 // Returns slots that include those of all the suffixes that start with one of the keys.
-pub fn Guide.slots(self, text: PackedText, keys: KeyRange) -> Slots {
+pub fn Guide.slots(self, text: PackedText, order: [Position], keys: KeyRange) -> Slots {
   spare_bits = 64 - keys.size * text.code_bits
   low = @model.cell(u64(keys.low) << spare_bits)
+  @prefetch(order, low)
   high = if keys.low == keys.high and 64 - spare_bits >= @model.gram_count * @model.gram_bits {
     low
   } else {
@@ -72,6 +81,15 @@ pub fn Guide.slots(self, text: PackedText, keys: KeyRange) -> Slots {
     start: max((@samples_before[low].to_int() - 1) * slots_per_sample + 1, 0),
     end: min(@samples_before[high + 1].to_int() * slots_per_sample, text.size),
   }
+}
+
+// Guesses where a cell's slots are, so as to wait for those and for the table at the same time.
+inline fn Guide.prefetch(self, order: [Position], cell: Size) {
+  @samples_before.prefetch(cell)
+  row = cell / cells_per_row
+  (first, next) = (@outline[row].to_int(), @outline[row + 1].to_int())
+  guess = (first + (next - first) * (cell % cells_per_row) / cells_per_row) * slots_per_sample
+  for line in -1..=2 { order.prefetch(guess + 16 * line) }
 }
 
 // A *gram* is as many codes as a small table can be indexed by. The estimate is from a window's

@@ -10,7 +10,7 @@ test "the slots for a key include every suffix that starts with it" (seed: u32, 
     for key_size in 1..=text.window_size {
       key = text.key(suffix, key_size)
       for low in [key / 2, key] {
-        slots = guide.slots(text, KeyRange { size: key_size, low, high: key })
+        slots = guide.slots(text, order, KeyRange { size: key_size, low, high: key })
         expect slots.start <= slot < slots.end <= order.size
       }
     }

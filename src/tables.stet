@@ -78,7 +78,7 @@ fn Columns.find<Position: Cell, Symbol>(
   if fragment.is_empty() { return slots }
   if alphabet is :many(tree) {
     keys = estimate(tree, fragment, effort: u64(@order.size).bit_width(), before: before)
-    slots = narrow(@text, @order, @guide.slots(@text, keys), 0, keys)
+    slots = narrow(@text, @order, @guide.slots(@text, @order, keys), 0, keys)
   }
 
   while depth < fragment.size and slots.size() > 0 {
@@ -92,7 +92,7 @@ fn Columns.find<Position: Cell, Symbol>(
     }
 
     keys = alphabet.encode(fragment[depth..], before) else return no_slots
-    if slots.size() == @order.size and depth == 0 { slots = @guide.slots(@text, keys) }
+    if slots.size() == @order.size and depth == 0 { slots = @guide.slots(@text, @order, keys) }
     slots = narrow(@text, @order, slots, depth, keys)
     depth += keys.size
   }
