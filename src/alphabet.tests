@@ -2,12 +2,20 @@ import random
 
 fn less(a: Int, b: Int) -> Bool { a < b }
 
+fn Alphabet.code_count(self) -> Size {
+  match self {
+    :few(few) => few.last_code + 1
+    :many(tree) => tree.size() + 1
+  }
+}
+
 // Returns the alphabet and the text.
 fn ranked<Symbol: Copy + Owned>(
   sequences: [List<Symbol>],
   before: fn(Symbol, Symbol) -> Bool,
 ) -> (Alphabet<Symbol>, List<Int>) {
   (alphabet, text) = rank_symbols(sequences, u32.max_value(), before)
+  expect text.code_count == alphabet.code_count()
   (alphabet, List.filled_by(text.size, at => text.code(at)))
 }
 
@@ -15,8 +23,9 @@ test "a symbol's code is its rank, and a separator follows each sequence" {
   (alphabet, text) = ranked<Int>([[70, -5, 70], [], [0]], less)
   expect text == [3, 1, 3, 0, 0, 2, 0]
   expect alphabet.code_count() == 4
-  expect alphabet.encode([0, 70], less) == some(KeyRange { size: 2, low: 0b10_11, high: 0b10_11 })
-  expect alphabet.encode([0, each(-6, 1, 71)], less) is none
+  :few(few) = alphabet else panic("three symbols are few")
+  expect few.key([0, 70], less) == some(0b10_11)
+  expect few.key([0, each(-6, 1, 71)], less) is none
 }
 
 test "codes count the different symbols that come before" (sequences: List<List<u8>>) {

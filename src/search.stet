@@ -55,10 +55,11 @@ pub fn narrow<Position: Cell>(
   Slots { ..first, end: narrow(text, order, slots.gap_before(up_to), depth, keys).end }
 }
 
-// The probes are evenly spread, from the first slot to the last. So it takes just one round to see
-// that all the suffixes go on in the same way, as they often do.
+// The probes are evenly spread, but the outer ones are never far from the ends. So it takes just
+// two rounds to see that nearly all the suffixes go on in the same way, as they often do.
 inline fn Slots.probe(self, probe: Int) -> Size {
-  @start + (@size() - 1) * probe / (probe_count - 1)
+  margin = min(@size() / (probe_count + 1), last_round_size / 2)
+  @start + margin + (@size() - 1 - 2 * margin) * probe / (probe_count - 1)
 }
 
 // The slots between this probe and the one before it.

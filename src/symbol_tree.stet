@@ -76,33 +76,28 @@ pub fn SymbolTree.symbol(self, code: Int) -> read Symbol { @symbols[code - first
 
 pub inline fn SymbolTree.prefetch(self, code: Int) { @symbols.prefetch(code - first_symbol_code) }
 
-// Returns the symbol's code, or `unknown`.
-pub fn SymbolTree.find(self, symbol: Symbol, before: fn(Symbol, Symbol) -> Bool) -> Int {
-  var effort = Int.max_value()
-  @confirm(@floor_range(symbol, edit effort, before).low, symbol, before)
-}
-
-// Returns a range that has the symbol's floor. Each halving of the range takes 1 from the effort,
-// and the range is just the floor unless that runs out.
+// Returns a range that has the symbol's floor, and counts how often the range was halved. It's just
+// the floor unless that count reaches the limit.
 pub fn SymbolTree.floor_range(
   self,
   symbol: Symbol,
-  edit effort: Int,
+  limit: Int,
+  edit halvings: Int,
   before: fn(Symbol, Symbol) -> Bool,
 ) -> CodeRange {
-  if effort <= 0 or @nodes.is_empty() { return CodeRange { low: unknown, high: @size() } }
+  if @nodes.is_empty() { return @leaves[0] }
   var at = 0
   loop {
     node = @nodes[at]
     for child in node.children { @nodes.prefetch(child) }
     at = node.children[Int(not before(symbol, node.symbol))]
-    effort -= 1
+    halvings += 1
     if at <= 0 { break }
   }
 
   // Each step makes three comparisons, so that they wait for memory together.
   var low: Int = @leaves[-at].low, size = @leaves[-at].high + 1 - low
-  while size >= 4 and effort > 0 {
+  while size >= 4 and halvings < limit {
     step = size / 4
     var passed = 0
     for probe in 1..4 { @prefetch(low + probe * step) }
@@ -112,24 +107,14 @@ pub fn SymbolTree.floor_range(
 
     low += passed * step
     size = if passed == 3 { size - 3 * step } else { step }
-    effort -= 2
+    halvings += 2
   }
 
-  if effort <= 0 { return CodeRange { low, high: low + size - 1 } }
+  if halvings >= limit { return CodeRange { low, high: low + size - 1 } }
   var floor = low
   for code in low + 1..low + size { floor += Int(not before(symbol, @symbol(code))) }
-  effort -= size / 2
+  halvings += size / 2
   CodeRange { low: floor, high: floor }
-}
-
-// Returns the symbol's code or `unknown`, given its floor.
-inline fn SymbolTree.confirm(
-  self,
-  floor: Int,
-  symbol: Symbol,
-  before: fn(Symbol, Symbol) -> Bool,
-) -> Int {
-  if floor == unknown or before(@symbol(floor), symbol) { unknown } else { floor }
 }
 
 // The symbol is a slice of one, so that it can be prefetched. The number is the caller's.
@@ -171,10 +156,8 @@ pub fn SymbolTree.find_all(
     @close_in(searches[start..end], edit ranges[start..end], before)
     for at in start..end {
       floor = ranges[at].low
-      answers.push(Answer {
-        floor,
-        is_found: @confirm(floor, searches[at].symbol[0], before) != unknown,
-      })
+      is_found = floor != unknown and not before(@symbol(floor), searches[at].symbol[0])
+      answers.push(Answer { floor, is_found })
     }
   }
 

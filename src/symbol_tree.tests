@@ -9,7 +9,11 @@ test "every search ends at its floor, whatever the tree's shape" (weights: List<
   tree = even_numbers(weights.map(weight => 1 << (weight % 12)), each(1, 5, rarest_node))
   numbers = List.filled_by(2 * weights.size + 2, number => number).reversed().repeat(2)
   for number in numbers {
-    expect tree.find(number, less) == if number % 2 == 0 { number / 2 } else { unknown }
+    var halvings = 0
+    range = tree.floor_range(number, 3, edit halvings, less)
+    expect range.low <= number / 2 <= range.high
+    exact = tree.floor_range(number, Int.max_value(), edit halvings, less)
+    expect exact == CodeRange { low: number / 2, high: number / 2 }
   }
 
   var searches = List.filled_by(numbers.size, at => Search { symbol: numbers[at..=at], number: at })
@@ -22,13 +26,13 @@ test "every search ends at its floor, whatever the tree's shape" (weights: List<
 }
 
 test "a common symbol is found in a few comparisons" {
-  var weights = List.filled(1000, 1), comparisons = 0
+  var weights = List.filled(1000, 1), comparisons = 0, halvings = 0
   weights[300] = 1000
-  code = even_numbers(weights, rarest_node).find(602, (a, b) => {
+  range = even_numbers(weights, rarest_node).floor_range(602, 99, edit halvings, (a, b) => {
     comparisons += 1
     a < b
   })
 
-  expect code == 301
-  expect comparisons <= 4
+  expect range == CodeRange { low: 301, high: 301 }
+  expect comparisons <= 3
 }

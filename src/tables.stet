@@ -1,15 +1,14 @@
 // The part of the index that deals only in codes and positions, whatever the symbols were.
 
-import ./alphabet { Alphabet, estimate, occurs_at, rank_symbols }
-import ./few_symbols { row_size }
-import ./symbol_tree { SymbolTree }
+import ./alphabet { Alphabet, rank_symbols }
+import ./lookup
 import ./cell { Cell, prefetch_distance }
 import ./common_prefixes { CommonPrefixes }
 import ./induced_sort { sort_suffixes }
 import ./guide { Guide }
 import ./packed_text { PackedText }
 import ./ranking { check_strict }
-import ./search { Slots, narrow, no_slots }
+import ./search { Slots }
 
 type Columns<Position: Cell> {
   text: PackedText,
@@ -65,62 +64,16 @@ pub fn Tables.find<Symbol>(
   slots
 }
 
-// With this few suffixes left, it's quicker to check each than to look up any more symbols.
-const few_suffixes = 8
-
 fn Columns.find<Position: Cell, Symbol>(
   self,
   alphabet: Alphabet<Symbol>,
   fragment: [Symbol],
   before: fn(Symbol, Symbol) -> Bool,
 ) -> Slots {
-  var slots = Slots { start: 0, end: @order.size }, depth = 0
-  if fragment.is_empty() { return slots }
-  if alphabet is :many(tree) {
-    keys = estimate(tree, fragment, effort: u64(@order.size).bit_width(), before: before)
-    slots = narrow(@text, @order, @guide.slots(@text, @order, keys), 0, keys)
+  match alphabet {
+    :few(few) => lookup.with_few_symbols(few, @text, @order, @guide, fragment, before)
+    :many(tree) => lookup.with_many_symbols(tree, @text, @order, @guide, fragment, before)
   }
-
-  while depth < fragment.size and slots.size() > 0 {
-    if alphabet is :many(tree) and slots.size() <= few_suffixes {
-      return @check_each(tree, slots, depth, fragment[depth..], before)
-    }
-
-    // A whole row of symbols is quicker to encode than a part of one.
-    if alphabet is :few(_) and @text.window_size >= row_size {
-      depth = min(depth, max(fragment.size - row_size, 0))
-    }
-
-    keys = alphabet.encode(fragment[depth..], before) else return no_slots
-    if slots.size() == @order.size and depth == 0 { slots = @guide.slots(@text, @order, keys) }
-    slots = narrow(@text, @order, slots, depth, keys)
-    depth += keys.size
-  }
-
-  slots
-}
-
-// Returns the slots whose suffixes have these symbols after their first `depth` codes.
-fn Columns.check_each<Position: Cell, Symbol>(
-  self,
-  tree: SymbolTree<Symbol>,
-  slots: Slots,
-  depth: Size,
-  symbols: [Symbol],
-  before: fn(Symbol, Symbol) -> Bool,
-) -> Slots {
-  for start in slots.start..slots.end {
-    position = @order[start].to_int() + depth
-    if not occurs_at(tree, @text, position, symbols, before) { continue }
-    var end = start + 1
-    while end < slots.end and @text.is_same(position, @order[end].to_int() + depth, symbols.size) {
-      end += 1
-    }
-
-    return Slots { start, end }
-  }
-
-  no_slots
 }
 
 // Returns where the suffixes in these slots start, in ascending order.
