@@ -44,7 +44,7 @@ pub fn SuffixArray.locate(
   fragment: [Symbol],
   before: fn(Symbol, Symbol) -> Bool,
 ) -> List<Occurrence> {
-  @occurrences_at(@tables.positions(@tables.find(@alphabet, fragment, before)))
+  @tables.occurrences(@tables.find(@alphabet, fragment, before), @layout)
 }
 
 // A fragment that occurs more than once. Its occurrences are ordered as `locate` orders them.
@@ -56,8 +56,11 @@ pub type Repeat { pub readonly length: Size, pub readonly occurrences: List<Occu
 //
 // This takes time that's linear in the sequences' total length.
 pub fn SuffixArray.longest_repeats(self) -> List<Repeat> {
-  (length, repeats) = @tables.longest_repeats()
-  repeats.map(positions => Repeat { length, occurrences: @occurrences_at(positions) })
+  (length, runs) = @tables.longest_repeats()
+  var repeats =
+    runs.map(slots => Repeat { length, occurrences: @tables.occurrences(slots, @layout) })
+  repeats.sort_by_int(repeat => @layout.position_of(repeat.occurrences[0]))
+  repeats
 }
 
 // Returns the repeat's symbols at its first occurrence. Pass the sequences that were indexed.
@@ -66,8 +69,4 @@ pub fn Repeat.fragment<Symbol>(self, sequences: [List<Symbol>]) -> [Symbol] {
 
   first = @occurrences[0]
   sequences[first.sequence][first.offset..first.offset + @length]
-}
-
-fn SuffixArray.occurrences_at(self, positions: [Size]) -> List<Occurrence> {
-  positions.map(position => @layout.occurrence_at(position))
 }

@@ -1,27 +1,42 @@
 // The index is a few long lists of numbers, and narrower numbers make it both smaller and faster.
 // So its algorithms are written once, for any of these types.
 
+import sorted/numbers
+
 pub trait Cell: Plain + Ordered {
   to_int(self) -> Size
 
   // The number has to fit.
   from_int(number: Int) -> Self
+
+  // Sorts in linear time.
+  sort_all(edit cells: [Self])
 }
 
 u8 is Cell {
   fn to_int(self) -> Size { self }
   fn from_int(number: Int) -> u8 { u8(number) }
+  fn sort_all(edit cells: [u8]) { cells.sort_by_int(cell => cell) }
 }
 
 u32 is Cell {
   fn to_int(self) -> Size { self }
   fn from_int(number: Int) -> u32 { u32(number) }
+
+  fn sort_all(edit cells: [u32]) {
+    if cells.size <= max_vector_sort_size { return numbers.sort_u32s(edit cells) }
+    cells.sort_by_int(cell => cell)
+  }
 }
 
 Size is Cell {
   fn to_int(self) -> Size { self }
   fn from_int(number: Int) -> Size { number }
+  fn sort_all(edit cells: [Size]) { cells.sort_by_int(cell => cell) }
 }
+
+// The vector sorts are faster, but only a radix sort stays linear however long a list is.
+pub const max_vector_sort_size = 1 << 22
 
 // A loop that follows a list of positions asks for the memory that it will need this many ahead.
 pub const prefetch_distance = 32

@@ -1,40 +1,38 @@
-// Says which sequence a position of the text is in, in constant time. A binary search of the
-// sequences' starts would add a logarithm to the cost of every hit.
+// Says which sequence a position of the text is in, in constant time. A binary search of all the
+// sequences' starts would add a logarithm to the cost of every hit, so it's kept to one block's.
 
 // A place where a fragment starts: which sequence it's in, and how far along. Both count from 0.
 pub data Occurrence { sequence: Size, offset: Size }
 
-const block_size = 64
+const block_size = 1024
 
-// Describes block_size positions of the text.
-type Block {
-  // How many sequences end before this block.
-  ended_before: Size = 0,
+pub type Layout {
+  starts: List<Size>,
 
-  // Bit i is set if the block's position i holds a separator.
-  separators: u64 = 0,
+  // For each block of the text, the sequence that its first position is in. A last entry has the
+  // last sequence.
+  block_sequences: List<Size>,
 }
 
-pub type Layout { starts: List<Size>, blocks: List<Block> }
-
 // Lays out sequences of these sizes, with a separator after each.
-pub fn Layout.new(sizes: [Size]) -> Layout {
-  var starts = List<Size>(), blocks = List<Block>(), start = 0
-  for sequence, size in sizes {
-    starts.push(start)
-    end = start + size
-    blocks.grow_to(end / block_size + 1, Block { ended_before: sequence })
-    blocks[end / block_size].separators |= u64(1) << (end % block_size)
-    start = end + 1
+pub fn Layout.new(take sizes: List<Size>) -> Layout {
+  var starts = sizes, block_sequences = List<Size>(), end: Size = 0
+  for sequence, edit entry in starts {
+    size = replace(edit entry, end)
+    end += size + 1
+    block_sequences.grow_to(end.ceil_div(block_size), sequence)
   }
 
-  Layout { starts, blocks }
+  if not starts.is_empty() { block_sequences.push(starts.size - 1) }
+  Layout { starts, block_sequences }
 }
 
 // A separator's position is the end of the sequence that it follows.
 pub fn Layout.occurrence_at(self, position: Size) -> Occurrence {
-  block = @blocks[position / block_size]
-  earlier = (u64(1) << (position % block_size)) - 1
-  sequence = block.ended_before + (block.separators & earlier).count_ones()
+  block = position / block_size
+  (first, last) = (@block_sequences[block], @block_sequences[block + 1])
+  sequence = first + @starts[first + 1..last + 1].partition_point(start => start <= position)
   Occurrence { sequence, offset: position - @starts[sequence] }
 }
+
+pub fn Layout.position_of(self, at: Occurrence) -> Size { @starts[at.sequence] + at.offset }

@@ -14,7 +14,9 @@ test "each position leads back to its sequence and offset" (sizes: List<u8>) {
 }
 
 test "sequences may end at either edge of a block" {
-  expect_every_position([each(0, 62, 63, 64, 127, 128), each(0, 62, 63, 64), 1])
+  near_edge = [0, block_size - 2, block_size - 1, block_size]
+  first = each(near_edge[..] + [2 * block_size - 1, 2 * block_size])
+  expect_every_position([first, each(near_edge), 1])
 }
 
-test "a block may be all separators" { expect_every_position(List.filled(200, Size(0))) }
+test "a block may be all separators" { expect_every_position(List.filled(3 * block_size, Size(0))) }

@@ -1,6 +1,7 @@
-// The part of the index that deals only in codes and positions, whatever the symbols were.
+// The index's long lists of codes and positions, at whichever width they need.
 
 import ./alphabet { Alphabet, rank_symbols }
+import ./layout { Layout, Occurrence }
 import ./lookup
 import ./cell { Cell, prefetch_distance }
 import ./common_prefixes { CommonPrefixes }
@@ -76,32 +77,25 @@ fn Columns.find<Position: Cell, Symbol>(
   }
 }
 
-// Returns where the suffixes in these slots start, in ascending order.
-pub fn Tables.positions(self, slots: Slots) -> List<Size> {
+// Returns where the suffixes in these slots start, in the text's order.
+pub fn Tables.occurrences(self, slots: Slots, layout: Layout) -> List<Occurrence> {
   match self {
-    :short_text(columns) => ascending(columns.order[slots.start..slots.end])
-    :long_text(columns) => ascending(columns.order[slots.start..slots.end])
+    :short_text(columns) => occurrences_of(columns.order[slots.start..slots.end], layout)
+    :long_text(columns) => occurrences_of(columns.order[slots.start..slots.end], layout)
   }
 }
 
-fn ascending<Position: Cell>(suffixes: [Position]) -> List<Size> {
-  var positions = suffixes.map(suffix => suffix.to_int())
-  positions.sort_by_int(position => position)  // A radix sort keeps the cost linear.
-  positions
+fn occurrences_of<Position: Cell>(suffixes: [Position], layout: Layout) -> List<Occurrence> {
+  if suffixes is [only] { return [layout.occurrence_at(only.to_int())] }
+  var positions = suffixes.list()
+  Position.sort_all(edit positions)
+  positions.map(position => layout.occurrence_at(position.to_int()))
 }
 
-// Returns the length of the longest repeats, and a list of positions for each of them. Each list is
-// ascending, and the lists are ordered by their first positions.
-pub fn Tables.longest_repeats(self) -> (Size, List<List<Size>>) {
+// Returns the length of the longest repeats, and the slots for each of them.
+pub fn Tables.longest_repeats(self) -> (Size, List<Slots>) {
   match self {
-    :short_text(columns) => columns.longest_repeats()
-    :long_text(columns) => columns.longest_repeats()
+    :short_text(columns) => columns.common_prefixes.longest(columns.text, columns.order)
+    :long_text(columns) => columns.common_prefixes.longest(columns.text, columns.order)
   }
-}
-
-fn Columns.longest_repeats(self) -> (Size, List<List<Size>>) {
-  (longest, runs) = @common_prefixes.longest(@text, @order)
-  var repeats = runs.map(run => ascending(@order[run.start..run.end]))
-  repeats.sort_by_int(positions => positions[0])
-  (longest, repeats)
 }

@@ -6,7 +6,7 @@
 
 import parallel
 import sorted/numbers
-import ./cell { Cell, accumulate, increment, prefetch_distance, push_back }
+import ./cell { Cell, accumulate, increment, max_vector_sort_size, prefetch_distance, push_back }
 import ./copies { Comparer }
 import ./packed_text { PackedText, window_bits }
 import ./tuning { Tuning }
@@ -211,9 +211,7 @@ fn Sorter.split(edit self, text: PackedText, group: Group, edit members: [Positi
   }
 }
 
-// The vector sort is the faster, but only a radix sort keeps the time linear however many there
-// are.
 fn sort_items(edit items: [u64]) {
-  if items.size <= 1 << 22 { return numbers.sort_u64s(edit items) }
+  if items.size <= max_vector_sort_size { return numbers.sort_u64s(edit items) }
   items.sort_by_int(item => Int(item >> 1))
 }
