@@ -11,6 +11,13 @@ pub const unknown = 0
 // The codes from low to high, including both.
 pub data CodeRange { low: Size, high: Size }
 
-// A key is several codes in one number, as they're packed in the text. These are the keys of `size`
-// codes from low to high, including both.
-pub data KeyRange { size: Size, low: Int, high: Int }
+// Several codes in one number, as they're packed in a window of the text.
+pub type CodeKey = Int where 0 <= it < 1 << 57
+
+// The keys of `size` codes from low to high, including both.
+pub data KeyRange { size: Size, low: CodeKey, high: CodeKey }
+
+// Whether none of a key's codes is the separator, so that it can't match across one.
+pub spec fn has_no_separator(key: Int, size: Size, code_bits: Size) -> Bool {
+  every at in 0..size { (key >> (at * code_bits)) % (1 << code_bits) != separator }
+}

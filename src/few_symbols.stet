@@ -1,7 +1,7 @@
 // Finds symbols when there are only a few kinds, as in a genome. Every search takes the same steps,
 // so with bytes and a simple comparison, a row of them is done at once by vector instructions.
 
-import ./codes { first_symbol_code, separator, unknown }
+import ./codes { first_symbol_code, has_no_separator, separator, unknown }
 import ./packed_text { squeeze }
 import ./ranking { check_strict }
 
@@ -110,6 +110,9 @@ pub simd fn FewSymbols.encode(
 // Returns the symbols' codes as one number, or none if one of them has no code.
 pub inline fn FewSymbols.key(self, symbols: [Symbol], before: fn(Symbol, Symbol) -> Bool) -> Int? {
   require symbols.size <= row_size
+  tested claim if result is some(key) {
+    has_no_separator(key, symbols.size, u64(@last_code).bit_width())
+  }
 
   var row = [u8(0); row_size]
   if @encode(symbols, edit row[..symbols.size], before) < symbols.size { return none }

@@ -59,7 +59,7 @@ fn break_ties<Position: Cell>(
   shorter = name_valleys(needed, slots, ties, order[..rest], edit order[rest..])
 
   // allow(deep-input): each level's text is at most half as long, so there are fewer than 64.
-  sort_into(shorter, tuning, edit order[rest..])
+  sort_into(shorter, tuning, edit order[count..][rest - count..])
 
   // Turn each position in the shorter text back into its valley.
   var valleys = List<Position>()

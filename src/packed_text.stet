@@ -89,6 +89,14 @@ pub inline fn PackedText.key(self, at: Int, count: Int) -> Int {
   Int(@window(at * @code_bits) >> 7) >> (window_bits - count * @code_bits)
 }
 
+// The same for claims, which need an answer wherever they look.
+pub spec fn PackedText.key_or_zero(self, at: Int, count: Int) -> Int {
+  opaque
+
+  is_loadable = at >= 0 and at * @code_bits / 8 + 8 <= @bytes.size
+  if is_loadable and 0 <= window_bits - count * @code_bits < 64 { @key(at, count) } else { 0 }
+}
+
 pub inline fn PackedText.code(self, at: Int) -> Int { @key(at, 1) }
 
 pub inline fn PackedText.prefetch(self, at: Int) { @bytes.prefetch((at * @code_bits) >> 3) }
