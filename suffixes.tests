@@ -1,3 +1,4 @@
+import random
 import sim
 import tasks
 import ./src/samples
@@ -119,15 +120,18 @@ test "a comparison that uses <= is refused" {
 }
 
 // The tests below compare the index with a naive scan, at each width that its tables can have.
-type Width = few_codes | many_codes | long_text
+type Width = few_codes | many_codes | long_text | long_text_of_many_codes
 
 fn expect_naive_answers(take sequences: List<List<Int>>, fragments: [List<Int>], width: Width) {
-  if width == :many_codes { sequences.push(List.filled_by(256, at => 1000 + at)) }
-  max_short_size = if width == :long_text { 0 } else { u32.max_value() }
+  if width is :many_codes | :long_text_of_many_codes {
+    sequences.push(List.filled_by(256, at => 1000 + at))
+  }
+
+  max_short_size = if width is :long_text | :long_text_of_many_codes { 0 } else { u32.max_value() }
   (alphabet, built) = tables.build(sequences, less, max_short_size)
   expect match width {
     :few_codes | :many_codes => built is :short_text(_)
-    :long_text => built is :long_text(_) or sequences.is_empty()
+    :long_text | :long_text_of_many_codes => built is :long_text(_) or sequences.is_empty()
   }
 
   index = SuffixArray { ..SuffixArray.new(sequences, less), alphabet, tables: built }
@@ -182,4 +186,39 @@ test "a repetitive collection has the naive answers for long fragments and near 
   }
 
   expect_naive_answers(split(text), fragments, width)
+}
+
+test "any size of alphabet has the naive answers, with rare symbols and ones that it lacks" (
+  seed: u32,
+) {
+  // The symbols are even, so each odd number is absent, and falls just after one that isn't.
+  var rng = random.new(seed)
+  kind_count = [1, 2, 7, 8, 15, 16, 127, 128, 300][rng.below(9)]
+  kinds = List.filled_by(kind_count, kind => 2 * kind)
+  phrase = List.filled_by(40, _ => kinds[rng.below(kind_count)])
+  var sequences: List<List<Int>> = [kinds], fragments = List<List<Int>>()
+  for _ in 0..30 {
+    sequences.push(phrase[rng.below(5)..30 + rng.below(11)].list())
+  }
+
+  for _ in 0..20 {
+    var fragment = (phrase + phrase)[rng.below(40)..][..1 + rng.below(40)].list()
+    fragments.push(fragment)
+    at = rng.below(fragment.size)
+    fragment[at] += [-1, 1, 2][rng.below(3)]
+    fragments.push(fragment)
+  }
+
+  expect_naive_answers(sequences, fragments, :few_codes)
+}
+
+test "the comparison may edit what it captures, and wait" {
+  var calls = 0
+  index = SuffixArray.new([List.filled_by(each(3, 30), at => at)], (a, b) => {
+    calls += 1
+    _ = tasks.sleep(1ms)
+    a < b
+  })
+
+  expect calls > 0 and index.count([1, 2], less) == 1
 }
