@@ -129,8 +129,8 @@ fn Ranking.merge<Symbol: Copy>(edit self, before: fn(Symbol, Symbol) -> Bool) {
 
   @gaps = []
   @newcomers = []
-  @tree = SymbolTree.new(symbols, tallies.map(tally => tally.count))
   @tallies = tallies
+  @tree = SymbolTree.new(symbols, @tallies.map(tally => tally.count))
 }
 
 // Puts the gaps in their newcomers' order. Only those in the same gap have to be compared.

@@ -6,7 +6,6 @@
 // It starts in a tree that's small enough to stay in the cache, where common symbols are found
 // soonest. For a rare symbol that only gives a range of floors, and the sorted list does the rest.
 
-import hint
 import ./cell { prefetch_distance }
 import ./codes { CodeRange, first_symbol_code, unknown }
 
@@ -173,7 +172,6 @@ fn divide<Symbol>(
 ) -> Size {
   require sides.size == searches.size
 
-  hint.no_inline()
   for at, search in searches {
     if searches.get(at + prefetch_distance) is some(ahead) { ahead.symbol.prefetch(0) }
     sides[at] = u8(Int(before(search.symbol[0], pivot)))
@@ -199,7 +197,6 @@ fn SymbolTree.close_in(
 ) {
   require ranges.size == searches.size <= side_by_side
 
-  hint.no_inline()
   var open = [u8(0); side_by_side], open_count = 0
   for at, range in ranges {
     @prefetch((range.low + range.high + 1) >> 1)

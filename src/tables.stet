@@ -1,12 +1,12 @@
 // The index's long lists of codes and positions, at whichever width they need.
 
 import ./alphabet { Alphabet, rank_symbols }
+import ./cell { Cell }
+import ./common_prefixes { CommonPrefixes }
+import ./guide { Guide }
+import ./induced_sort { sort_suffixes }
 import ./layout { Layout, Occurrence }
 import ./lookup
-import ./cell { Cell, prefetch_distance }
-import ./common_prefixes { CommonPrefixes }
-import ./induced_sort { sort_suffixes }
-import ./guide { Guide }
 import ./packed_text { PackedText }
 import ./ranking { check_strict }
 import ./search { Slots }

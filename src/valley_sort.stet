@@ -142,8 +142,11 @@ fn Sorter.sort(edit self, text: PackedText, all: Group, edit valleys: [Position]
       continue
     }
 
+    // A group that still has much of the text would keep one core busy, and seldom comes apart.
+    is_huge = members.size > max(text.size / 8, 1 << 16)
+
     // Looking for the segment's end reads it from its start, so that's done less and less often.
-    may_stop = @comparer.budget <= 0 and u64(group.round).is_power_of_two()
+    may_stop = (is_huge or @comparer.budget <= 0) and u64(group.round).is_power_of_two()
     if may_stop and has_whole_segment(text, members[0].to_int(), group.depth) {
       (start, end) = (@first_slot + group.start, @first_slot + group.end)
       @ties.push(Tie { start: Position.from_int(start), end: Position.from_int(end) })
