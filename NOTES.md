@@ -3,6 +3,8 @@
 ## Open questions about the spec
 - The spec asks for "a comparison function" and doesn't give its shape. It's taken to be `before(a, b) -> Bool`, as in the standard library's sorts, and not a three-way comparison.
 - "Symbols can be of any type" is taken to mean any type that can be copied, since the index keeps one of each. That leaves out `unique` types, such as open files.
+- "Along with the common-prefix lengths" is taken to allow their sparse form. Building stores the length at every 64th position, and any other is worked out from those when it's needed. Storing them all would take 4 more bytes a symbol.
+- "By induced sorting" is taken to leave open how the LMS suffixes are first sorted. They're sorted by their first symbols, any ties go to SA-IS's recursion, and every other suffix is induced.
 
 ## Rules that must always hold
 1. Counting or locating a fragment finds what a naive scan finds, overlapping occurrences included.
@@ -17,3 +19,4 @@
 - `Repeat.fragment` gives the symbols at the repeat's first occurrence. Other occurrences may differ from it in ways that the comparison ignores.
 - `Repeat.fragment` panics if the sequences that it's given are too short to hold that occurrence.
 - An index of borrowed symbols, such as `Str`, can't outlive what they borrow.
+- The comparison may have effects, and is only called on the caller's thread. How often it's called, and in what order, isn't promised.

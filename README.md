@@ -40,23 +40,41 @@ demo/main.stet also finds copied code among tokens. Build it with `stet build de
 - **Repeats that tie** are all returned. If no symbol occurs twice, there are none.
 
 ## Size and speed
-There's no limit but memory. The index takes about 9 bytes a symbol if there are at most 255 different symbols, and otherwise 12. It also keeps a copy of each different symbol, and each sequence counts as one more symbol, plus 8 bytes. From 2^32 symbols on, it takes 24 bytes a symbol.
+There's no limit but memory. For each symbol, the index takes about 4.6 bytes, plus the bits that it takes to number the different ones. That makes 5 bytes for DNA, and 7 for tokens of 300,000 kinds. It also keeps a copy of each different symbol, and a second copy of up to some 30,000 of them. Each sequence counts as one more symbol, plus 8 bytes. From 2^32 symbols on, the 4.6 bytes become 9.2.
 
-These times are for one core of a cloud server. To measure your own, run `stet build bench/main.stet -o tmp/bench && tmp/bench 10000000`.
+Building sorts the suffixes on all cores. Your comparison is only ever called on your own thread, so it can have effects. With many kinds of symbol, those calls are most of the time that building takes.
+
+These times are for four cores of a cloud server. The peak includes the caller's own sequences. To measure your own, run `stet build load/main.stet -o tmp/load && tmp/load genome 100`, or the same with `reads` or `code`.
+
+| Caller | Building | A million counts | 100,000 locates | Longest repeats | Peak memory |
+|-|-:|-:|-:|-:|-:|
+| 50 million bases, in 24 sequences | 0.4 s | 0.6 s | 0.15 s | 0.03 s | 314 MB |
+| The same, in reads of 150 | 0.4 s | 0.7 s | 0.17 s | 0.04 s | 329 MB |
+| 10 million text tokens, of 300,000 kinds | 2.0 s | 2.7 s | 0.36 s | 0.01 s | 585 MB |
+
+On one core, building takes 1.4 s for the bases and 2.2 s for the tokens.
+
+bench/main.stet times some less usual inputs. Run `stet build bench/main.stet -o tmp/bench && tmp/bench 10000000`.
 
 | 10 million symbols | Building | Counting 20 symbols | Longest repeats |
 |-|-:|-:|-:|
-| Random DNA | 1.4 s | 5 µs | 0.2 s |
-| One symbol, repeated | 0.3 s | 1 µs | 0.03 s |
-| Text tokens, of some 65,000 kinds | 4.5 s | 11 µs | 0.1 s |
-| Numbers that are all different | 3.6 s | 13 µs | 0.01 s |
+| One symbol, repeated | 0.15 s | 0.3 µs | 0.01 s |
+| 100 equal sequences | 0.3 s | 0.8 µs | 0.01 s |
+| Numbers that are all different | 2.6 s | 1.9 µs | 0.05 s |
 
-300 million bases of DNA took 65 s to index, in 3 GB of memory.
+## How it works
+| Step | Modules in src/ |
+|-|-|
+| Rank the symbols, and pack their ranks into one text | alphabet, few_symbols, ranking, symbol_tree, packed_text |
+| Sort the valleys (LMS suffixes) by their first symbols, and any that still tie by recursion | induced_sort, valleys, valley_sort, copies |
+| Induce the order of all the other suffixes | induce, induce_few |
+| Find the common-prefix lengths of neighbouring suffixes, keeping one in 64 | common_prefixes |
+| Search, starting from a table of roughly where each prefix is | lookup, guide, search |
 
 ## What's proved, and what's tested
-**Proved:** given suffixes that are in order, the binary search behind `count` and `locate` finds all of those that start with the fragment, and no others. A fragment that's searched for never includes the separator that ends each sequence. That second proof is for the bytes, Ints and Texts that the benchmark uses, with their `<`.
+**Proved:** one step of the search behind `count` and `locate`. Given a range of suffixes that are in order by the next few symbols that it reads, it keeps all of those that have the wanted symbols there, and no others.
 
-**Only tested:** ranking the symbols and looking them up, putting the suffixes in order, their common-prefix lengths, turning a hit into a sequence and an offset, and finding the repeats. The tests compare every answer with a naive scan, on every small collection of two letters and on generated ones. The 64-bit tables are only tested on small inputs.
+**Only tested:** that those steps add up to exactly a fragment's matches, and that no match runs into the next sequence. The same goes for ranking the symbols and looking them up, packing and reading the text, the table that a search starts from, putting the suffixes in order, their common-prefix lengths, turning a hit into a sequence and an offset, and finding the repeats. The tests compare every answer with a naive scan, on every small collection of two letters and on generated ones. A script checks the answers for a tenth of the callers' load, on one core and on four. The 64-bit tables are only tested on small inputs.
 
 The costs aren't proved. Tests count the comparisons that ranking makes, and run two million very repetitive symbols against a time limit.
 
