@@ -60,7 +60,7 @@ bench/main.stet times some less usual inputs. Run `stet build bench/main.stet -o
 |-|-:|-:|-:|
 | One symbol, repeated | 0.15 s | 0.3 µs | 0.01 s |
 | 100 equal sequences | 0.3 s | 0.8 µs | 0.01 s |
-| Numbers that are all different | 2.6 s | 1.9 µs | 0.05 s |
+| Numbers that are all different | 2.3 s | 1.7 µs | 0.05 s |
 
 ## How it works
 | Step | Modules in src/ |

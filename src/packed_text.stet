@@ -26,11 +26,19 @@ pub fn PackedText.filled_by(
   code_count: Size,
   code_at: pure fn(Int) -> Size,
 ) -> PackedText {
-  PackedText.new(pack(size, bits_for(code_count), at => u64(code_at(at))), size, code_count)
+  bytes = pack(size, bits_for(code_count), at => {
+    code = code_at(at)
+    if code >= code_count { panic("a code is out of range") }
+    u64(code)
+  })
+
+  PackedText.new(bytes, size, code_count)
 }
 
 // The same for codes that are bytes, which can be done eight at a time.
 pub fn PackedText.of(codes: [u8], code_count: Size) -> PackedText {
+  require codes.is_empty() or (codes.max() else 0) < code_count
+
   if code_count > 128 {
     return PackedText.filled_by(codes.size, code_count, at => codes[at])
   }
