@@ -8,9 +8,12 @@ pub trait Cell: Plain + Ordered {
 
   // The number has to fit.
   from_int(number: Int) -> Self
+    claim result.to_int() == number
 
   // Sorts in linear time.
   sort_all(edit cells: [Self])
+    claim is_permutation(cells, old cells)
+    claim every at in 1..cells.size { cells[at - 1].to_int() <= cells[at].to_int() }
 }
 
 u8 is Cell {

@@ -214,7 +214,11 @@ fn Sorter.split(edit self, text: PackedText, group: Group, edit members: [Positi
   }
 }
 
+// The last bit is part of a position, so its order doesn't matter. Without it, an item fits an Int.
 fn sort_items(edit items: [u64]) {
+  claim is_permutation(items, old items)
+  claim every at in 1..items.size { items[at - 1] >> 1 <= items[at] >> 1 }
+
   if items.size <= max_vector_sort_size { return numbers.sort_u64s(edit items) }
   items.sort_by_int(item => Int(item >> 1))
 }
