@@ -1,0 +1,97 @@
+#!/usr/bin/env python3
+"""Checks the costs in rules 5 and 6 of NOTES.md by counting work, which is the same on any machine.
+
+Each input is tried at a small size and a large one. Work that should grow with the input, or with
+its logarithm, is divided by that, and what's left has to be under a limit at both sizes.
+"""
+
+import json
+import math
+import subprocess
+import sys
+
+SIZES = [1 << 10, 1 << 17]
+LENGTHS = [1, 4, 40, 400]
+QUERIES = 20
+
+INPUTS = {
+    "one symbol": "[List.filled(size, 1)]",
+    "a Fibonacci word": "[as_ints(samples.fibonacci_word(size))]",
+    "random bases": "[noise(size, 4)]",
+    "equal sequences": "List.filled(size / 512, noise(512, 4))",
+    "short sequences": "noise(size, 2).chunks(2).map(pair => pair.list())",
+    "many kinds": "[noise(size, 300)]",
+    "many kinds, and a long run": "[noise(100, 100) + List.filled(size, 1)]",
+    "many kinds, in a cycle": "[List.filled_by(size, at => at % 100)]",
+}
+
+# In units of work. Each is about twice the most that any input takes today.
+LIMITS = {
+    "building, for each symbol": 1300,
+    "repeats, for each symbol": 400,
+    "locating, for each hit": 400,
+    "counting, for each of a fragment's symbols and each halving of the text": 140,
+}
+
+PROGRAM = f"""
+fn noise(size: Size, kinds: Int) -> List<Int> {{
+  var rng = random.new(1)
+  List.filled_by(size, _ => rng.below(kinds))
+}}
+fn ask(sequences: [List<Int>], call: Str, length: Size) -> Int {{
+  joined = sequences.flatten()
+  if call == "input" {{ return 0 }}
+  index = SuffixArray.new(sequences, less)
+  if call == "repeats" {{ return index.longest_repeats().size }}
+  if call == "locate" {{ return index.locate(joined[500..=500], less).size }}
+  if call == "count" {{
+    for query in 0..{QUERIES} {{
+      var fragment = joined[29 * query..][..length].list()
+      fragment[length - 1] += query % 2
+      _ = index.count(fragment, less)
+    }}
+  }}
+  0
+}}
+"""
+
+
+def work_for(sequences):
+    """Returns the work and the result for each size, call and fragment length."""
+    calls = [(call, 0) for call in ["input", "new", "repeats", "locate"]]
+    calls += [("count", length) for length in LENGTHS]
+    keys = [(size, call, length) for size in SIZES for call, length in calls]
+    lines = [f'ask(input({size}), "{call}", {length})' for size, call, length in keys]
+    source = [PROGRAM, f"fn input(size: Size) -> List<List<Int>> {{ {sequences} }}"] + lines
+    command = ["stet", "eval", "suffixes.stet", "--cost", "--json"]
+    report = json.loads(subprocess.check_output(command, input="\n".join(source), text=True))
+    cases = [line["cases"][0] for line in report["lines"] if line["text"].startswith("ask(")]
+    if len(cases) != len(keys) or any(case["ending"] != "finished" for case in cases):
+        sys.exit(f"not every call finished: {report}")
+    return {key: (case["work"], int(case["results"][0])) for key, case in zip(keys, cases)}
+
+
+def costs_at(size, work):
+    """Returns a cost for each of LIMITS. Every call also makes the input and builds the index."""
+    built, halvings = work[size, "new", 0][0], math.log2(size)
+    located, hits = work[size, "locate", 0]
+
+    # Starting a search takes about as long as two more symbols would.
+    counting = max((work[size, "count", length][0] - built) / (length + 2) for length in LENGTHS)
+    return [
+        (built - work[size, "input", 0][0]) / size,
+        (work[size, "repeats", 0][0] - built) / size,
+        (located - built) / (hits + halvings),
+        counting / QUERIES / halvings,
+    ]
+
+
+problems = []
+for name, sequences in INPUTS.items():
+    work = work_for(sequences)
+    for size in SIZES:
+        for (what, limit), cost in zip(LIMITS.items(), costs_at(size, work)):
+            if not 0 < cost <= limit:
+                problems.append(f"{name}, at {size} symbols: {what}: {cost:.0f}, of {limit} allowed")
+
+sys.exit("\n".join(problems) or 0)
