@@ -1,6 +1,10 @@
 // A text whose codes take only as many bits as the largest needs. One load then gives a *window* of
 // several codes, with the first in the highest bits, so comparing windows compares their codes.
 
+part proofs/packed_text
+
+import cursor/bits { bit_at, number_at, shift_matches, top_bits_are_number, word_matches }
+
 // The text reads as if it were followed by zeros.
 pub type PackedText {
   bytes: List<u8>,
@@ -11,6 +15,29 @@ pub type PackedText {
   // How many whole codes a window has, and a key of that many in which each is 1.
   pub readonly window_size: Int where 1 <= it <= window_bits,
   pub readonly lowest_bits: Int,
+}
+  claim @code_bits == bits_for(@code_count) and @window_size == window_bits / @code_bits
+
+// The `count` bits from this position's code on, as a number whose highest bit comes first.
+pub spec fn PackedText.bits_at(self, at: Int, count: Int) -> Int {
+  number_at(@bytes, at * @code_bits, count)
+}
+
+// What the text holds, for claims. Unlike `key` and `code`, these read it a bit at a time.
+pub spec fn PackedText.key_at(self, at: Int, count: Int) -> Int {
+  opaque
+
+  claim result >= 0
+
+  @bits_at(at, count * @code_bits)
+}
+
+pub spec fn PackedText.code_at(self, at: Int) -> Int {
+  opaque
+
+  claim result >= 0
+
+  @bits_at(at, @code_bits)
 }
 
 // An 8-byte load has at least this many bits, wherever in its first byte they start.
@@ -54,14 +81,14 @@ pub fn PackedText.of(codes: [u8], code_count: Size) -> PackedText {
 const numbers_per_chunk = 1 << 15
 
 // Packs `count` numbers that each fit in `bits` bits, and adds enough zeros for a window.
-inline fn pack(count: Size, bits: CodeBits, number_at: pure fn(Int) -> u64) -> List<u8> {
+inline fn pack(count: Size, bits: CodeBits, number_for: pure fn(Int) -> u64) -> List<u8> {
   used = 8 * (count * bits).ceil_div(64)
   var bytes = List.filled(used + 16, u8(0))
   bytes[..used].parallel_chunks(numbers_per_chunk / 8 * bits, (start, edit chunk) => {
     first = start * 8 / bits
     var pending: u64 = 0, free_bits = 64, written = 0
     for at in first..min(first + numbers_per_chunk, count) {
-      number = number_at(at)
+      number = number_for(at)
       if bits < free_bits {
         pending = (pending <<% bits) | number
         free_bits -= bits
@@ -85,7 +112,18 @@ fn PackedText.new(take bytes: List<u8>, size: Size, code_count: Size) -> PackedT
 }
 
 // Returns the bits from this one on. Only the highest window_bits of them are sure to be there.
-pub inline fn PackedText.window(self, bit: Int) -> u64 { @bytes.load_be64(bit >> 3) <<% (bit & 7) }
+pub inline fn PackedText.window(self, bit: Int) -> u64 {
+  claim @has_window(bit, result) by {
+    load_has_bits(@bytes, bit >> 3)
+    shift_matches(@bytes.load_be64(bit >> 3), @bytes, 8 * (bit >> 3), 64, bit & 7)
+  }
+
+  @bytes.load_be64(bit >> 3) <<% (bit & 7)
+}
+
+spec fn PackedText.has_window(self, bit: Int, window: u64) -> Bool {
+  word_matches(window, @bytes, bit, window_bits)
+}
 
 // The same, for a bit that may be past the text's end.
 pub inline fn PackedText.window_or_zeros(self, bit: Int) -> u64 {
@@ -94,18 +132,22 @@ pub inline fn PackedText.window_or_zeros(self, bit: Int) -> u64 {
 
 // Returns the `count` codes from this position on as one number. They have to fit in a window.
 pub inline fn PackedText.key(self, at: Int, count: Int) -> Int {
-  Int(@window(at * @code_bits) >> 7) >> (window_bits - count * @code_bits)
+  claim if count >= 0 { result == @key_at(at, count) }
+
+  window = @window(at * @code_bits)
+  key = Int(window >> 7) >> (window_bits - count * @code_bits)
+  proof if count >= 0 {
+    top_bits_are_number(window, @bytes, at * @code_bits, count * @code_bits)
+  }
+
+  key
 }
 
-// The same for claims, which need an answer wherever they look.
-pub spec fn PackedText.key_or_zero(self, at: Int, count: Int) -> Int {
-  opaque
+pub inline fn PackedText.code(self, at: Int) -> Int {
+  claim result == @code_at(at)
 
-  is_loadable = at >= 0 and at * @code_bits / 8 + 8 <= @bytes.size
-  if is_loadable and 0 <= window_bits - count * @code_bits < 64 { @key(at, count) } else { 0 }
+  @key(at, 1)
 }
-
-pub inline fn PackedText.code(self, at: Int) -> Int { @key(at, 1) }
 
 pub inline fn PackedText.prefetch(self, at: Int) { @bytes.prefetch((at * @code_bits) >> 3) }
 

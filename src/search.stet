@@ -75,7 +75,7 @@ inline fn look_at_all<Position: Cell>(
       }
     }
 
-    key = read_key(text, order[slot], depth, keys.size)
+    key = text.key(order[slot].to_int() + depth, keys.size)
     below += Int(key < keys.low)
     up_to += Int(key <= keys.high)
   }
@@ -112,7 +112,7 @@ inline fn look_at_probes<Position: Cell>(
       }
     }
 
-    key = read_key(text, order[slots.probe(probe)], depth, keys.size)
+    key = text.key(order[slots.probe(probe)].to_int() + depth, keys.size)
     below += Int(key < keys.low)
     up_to += Int(key <= keys.high)
   }
@@ -137,20 +137,7 @@ inline fn Slots.gap_before(self, probe: Int) -> Slots {
 
 // The `size` codes of a suffix that come after its first `depth`.
 spec fn key_in<Position: Cell>(text: PackedText, suffix: Position, depth: Size, size: Size) -> Int {
-  text.key_or_zero(suffix.to_int() + depth, size)
-}
-
-inline fn read_key<Position: Cell>(
-  text: PackedText,
-  suffix: Position,
-  depth: Size,
-  size: Size,
-) -> Int {
-  claim result == key_in(text, suffix, depth, size) by {
-    unfold text.key_or_zero(suffix.to_int() + depth, size)
-  }
-
-  text.key(suffix.to_int() + depth, size)
+  text.key_at(suffix.to_int() + depth, size)
 }
 
 // This holds for sorted suffixes that share their first `depth` codes.
