@@ -25,13 +25,13 @@ pub fn rank_symbols<Symbol: Copy>(
     var ids = List<Size>()
     ids.reserve_exact(size)
     (tree, codes) = ranking.rank(sequences, before, id => ids.push(id))
-    text = PackedText.filled_by(size, first_symbol_code + tree.size(), at => codes[ids[at]])
+    text = PackedText.of_ids(ids, codes, first_symbol_code + tree.size())
     return (:many(tree), text)
   }
 
   var ids = List<u32>()
   ids.reserve_exact(size)
   (tree, codes) = ranking.rank(sequences, before, id => ids.push(u32(id)))
-  text = PackedText.filled_by(size, first_symbol_code + tree.size(), at => codes[ids[at]])
+  text = PackedText.of_ids(ids, codes, first_symbol_code + tree.size())
   (:many(tree), text)
 }

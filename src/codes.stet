@@ -21,3 +21,36 @@ pub data KeyRange { size: Size, low: CodeKey, high: CodeKey }
 pub spec fn has_no_separator(key: Int, size: Size, code_bits: Size) -> Bool {
   every at in 0..size { (key >> (at * code_bits)) % (1 << code_bits) != separator }
 }
+
+// Some codes as one number, in which the first has the highest bits.
+pub spec fn key_of(codes: [Int], bits: Size) -> Int {
+  last = codes.last() else return 0
+  key_of(codes[..codes.size - 1], bits) * (1 << bits) + last
+}
+
+pub spec fn all_fit(codes: [Int], bits: Size) -> Bool {
+  every code in codes { 0 <= code < 1 << bits }
+}
+
+// Numbers compare by their leading parts, and then by their last digits.
+pub proof fn digits_compare(a: Int, a_last: Int, b: Int, b_last: Int, base: Int) {
+  require 0 <= a_last < base, 0 <= b_last < base
+  claim (a * base + a_last < b * base + b_last) == (a < b or (a == b and a_last < b_last))
+  claim (a * base + a_last == b * base + b_last) == (a == b and a_last == b_last)
+
+  if a < b { mul_monotonic(a + 1, b, base) }
+  if b < a { mul_monotonic(b + 1, a, base) }
+}
+
+pub proof fn key_fits(codes: [Int], bits: Size) {
+  require all_fit(codes, bits)
+  decreases codes.size
+  claim 0 <= key_of(codes, bits) < 1 << (codes.size * bits)
+
+  if codes.size > 0 {
+    last = codes.size - 1
+    key_fits(codes[..last], bits)
+    shift_of_sum(last * bits, bits)
+    digits_compare(key_of(codes[..last], bits), codes[last], 1 << (last * bits), 0, 1 << bits)
+  }
+}

@@ -135,5 +135,5 @@ fn name_valleys<Position: Cell>(
     names[places[at].to_int()] = Position.from_int(name)
   }
 
-  PackedText.filled_by(names.size, name + 1, at => names[at].to_int())
+  PackedText.of_cells(names, name + 1)
 }

@@ -1,4 +1,6 @@
 import random
+import sim
+import tasks
 
 fn expect_codes_back(size: Size, code_count: Size) {
   var rng = random.new(size)
@@ -6,7 +8,7 @@ fn expect_codes_back(size: Size, code_count: Size) {
   text = if code_count <= 256 {
     PackedText.of(codes.map(code => u8(code)), code_count)
   } else {
-    PackedText.filled_by(size, code_count, at => codes[at])
+    PackedText.of_cells(codes, code_count)
   }
 
   for at in 0..=size {
@@ -34,4 +36,13 @@ test "two places are the same up to their first difference" {
   text = PackedText.of("one, two, three! one, two, three?".bytes, 128)
   expect text.is_same(0, 17, each(0..=15))
   expect not text.is_same(0, 17, 16)
+}
+
+test "a code that's out of range is refused, even if it would fit in the bits" {
+  sim.allow_panics(2)
+  codes: List<u32> = [1, 5]
+  expect tasks.isolated(() => PackedText.of_cells(codes, 5)) fails tasks.StopReport { .. }
+  expect tasks.isolated(
+    () => PackedText.of_ids(codes, [0, 1, 2, 3, 4, 5], 5)
+  ) fails tasks.StopReport { .. }
 }

@@ -6,7 +6,7 @@ test "the valleys are those that comparing whole suffixes gives" (seed: u32, sta
     .filled_by(codes.size, at => at)
     .filter(at => at > 0 and codes[at - 1..] > codes[at..] and codes[at..] < codes[at + 1..])
   for bits in [3, 7, 19, 56] {
-    text = PackedText.filled_by(codes.size, 1 << bits, at => codes[at])
+    text = PackedText.of_cells(codes, 1 << bits)
     var found = List<Int>()
     end = seed % codes.size
     each_valley_backward(text, start / 8, end, valley => found.push(valley))

@@ -35,3 +35,188 @@ pub proof fn key_grows(text: PackedText, at: Int, count: Int) {
 
   number_splits(text.bytes, at * text.code_bits, count * text.code_bits, text.code_bits)
 }
+
+// The bit that's at a position once some numbers are packed.
+spec fn packed_bit(numbers: [u64], bits: CodeBits, at: Int) -> Bool {
+  opaque
+
+  0 <= at < numbers.size * bits and has_bit(numbers[at / bits], bits - 1 - at % bits)
+}
+
+// Whether a word's lowest `count` bits are the packed ones that come just before `end`.
+spec fn ends_at(word: u64, count: Int, numbers: [u64], bits: CodeBits, end: Int) -> Bool {
+  every bit in 0..count {
+    has_bit(word, bit) == packed_bit(numbers, bits, end - 1 - bit)
+  }
+}
+
+spec fn is_packed_byte(byte: u8, numbers: [u64], bits: CodeBits, at: Int) -> Bool {
+  opaque
+
+  ends_at(byte, 8, numbers, bits, 8 * at + 8)
+}
+
+proof fn number_is_packed(numbers: [u64], bits: CodeBits, at: Int) {
+  require 0 <= at < numbers.size
+  claim ends_at(numbers[at], bits, numbers, bits, at * bits + bits)
+
+  prove every bit in 0..bits {
+    has_bit(numbers[at], bit) == packed_bit(numbers, bits, at * bits + bits - 1 - bit)
+  } by {
+    index_splits(at, bits - 1 - bit, bits)
+    mul_monotonic(at + 1, numbers.size, bits)
+    unfold packed_bit(numbers, bits, at * bits + bits - 1 - bit)
+  }
+}
+
+// Joining the end of one word to the start of a number gives the bits of both.
+proof fn bits_join(pending: u64, number: u64, bits: CodeBits, taken: Int) {
+  require 0 < taken <= bits, number < 1 << bits
+  claim every bit in 0..64 {
+    has_bit((pending <<% taken) | (number >> (bits - taken)), bit)
+      == if bit < taken {
+        has_bit(number, bit + bits - taken)
+      } else {
+        has_bit(pending, bit - taken)
+      }
+  }
+}
+
+proof fn stored_word_is_packed(word: u64, numbers: [u64], bits: CodeBits, start: Int) {
+  require ends_at(word, 64, numbers, bits, 8 * start + 64)
+  claim every at in 0..8 {
+    is_packed_byte(big_endian_bytes(Int(word), 8)[at], numbers, bits, start + at)
+  } by {
+    byte = big_endian_bytes(Int(word), 8)[at]
+    prove byte == u8.wrap(word >> (56 - 8 * at)) by { cases at }
+    prove every bit in 0..8 { has_bit(byte, bit) == has_bit(word, 56 - 8 * at + bit) }
+    unfold is_packed_byte(byte, numbers, bits, start + at)
+  }
+}
+
+proof fn zeros_are_packed(numbers: [u64], bits: CodeBits, at: Int) {
+  require 8 * at >= numbers.size * bits
+  claim is_packed_byte(0, numbers, bits, at) by { unfold is_packed_byte(0, numbers, bits, at) }
+}
+
+// Packed bytes hold the numbers, and then zeros.
+proof fn packed_bytes_read_back(bytes: [u8], numbers: [u64], bits: CodeBits) {
+  require 8 * bytes.size >= numbers.size * bits, every number in numbers { number < 1 << bits }
+  require every at, byte in bytes { is_packed_byte(byte, numbers, bits, at) }
+  claim every at in 0..numbers.size { number_at(bytes, at * bits, bits) == numbers[at] }
+
+  claim is_zero_from(bytes, numbers.size * bits)
+
+  prove every at in 0..8 * bytes.size {
+    bit_at(bytes, at) == Int(packed_bit(numbers, bits, at))
+  } by {
+    unfold is_packed_byte(bytes[at / 8], numbers, bits, at / 8)
+    prove bit_at(bytes, at) == Int(has_bit(bytes[at / 8], 7 - at % 8)) by { cases at % 8 }
+  }
+
+  prove every at in 0..numbers.size { number_at(bytes, at * bits, bits) == numbers[at] } by {
+    number = numbers[at]
+    number_is_packed(numbers, bits, at)
+    mul_monotonic(at + 1, numbers.size, bits)
+    word = number <<% (64 - bits)
+    prove every bit in 0..bits { has_bit(word, 63 - bit) == has_bit(number, bits - 1 - bit) }
+    top_bits_are_number(word, bytes, at * bits, bits)
+    prove (word >> 1) >> (63 - bits) == number
+  }
+}
+
+// Whether every code from `size` on is 0. Those past the bytes' end always are.
+spec fn is_padded(bytes: [u8], size: Size, bits: CodeBits) -> Bool {
+  every at in size..8 * bytes.size { number_at(bytes, at * bits, bits) == 0 }
+}
+
+proof fn zeros_make_zero(bytes: [u8], start: Int, at: Int, count: Int) {
+  require is_zero_from(bytes, start), start <= at
+  claim number_at(bytes, at, count) == 0
+}
+
+proof fn zeros_are_padding(bytes: [u8], size: Size, bits: CodeBits) {
+  require is_zero_from(bytes, size * bits)
+  claim every at in size..8 * bytes.size { number_at(bytes, at * bits, bits) == 0 } by {
+    mul_monotonic(size, at, bits)
+    zeros_make_zero(bytes, size * bits, at * bits, bits)
+  }
+}
+
+// Some bits are the key of certain codes just if they're those codes, one after another.
+proof fn number_is_key(bytes: [u8], at: Int, codes: [Int], bits: CodeBits) {
+  require all_fit(codes, bits)
+  decreases codes.size
+  claim (number_at(bytes, at * bits, codes.size * bits) == key_of(codes, bits))
+    == every offset, code in codes { number_at(bytes, (at + offset) * bits, bits) == code }
+
+  if codes.size > 0 {
+    last = codes.size - 1
+    number_is_key(bytes, at, codes[..last], bits)
+    number_splits(bytes, at * bits, last * bits, bits)
+    digits_compare(
+      number_at(bytes, at * bits, last * bits),
+      number_at(bytes, (at + last) * bits, bits),
+      key_of(codes[..last], bits),
+      codes[last],
+      1 << bits,
+    )
+  }
+}
+
+// The codes of one group of eight, with zeros for any that are past the end.
+spec fn group_of(codes: [u8], group: Int) -> [Int] {
+  claim result.size == 8 and every at in 0..8 { result[at] == (codes.get(8 * group + at) else 0) }
+
+  range_list(0, 8).map(at => Int(codes.get(8 * group + at) else 0))
+}
+
+proof fn groups_read_back(bytes: [u8], codes: [u8], bits: CodeBits) {
+  spec group_count = codes.size.ceil_div(8)
+
+  require every code in codes { code < 1 << bits }
+  require is_zero_from(bytes, group_count * (8 * bits))
+  require every group in 0..group_count {
+    number_at(bytes, group * (8 * bits), 8 * bits) == key_of(group_of(codes, group), bits)
+  }
+
+  claim every at, code in codes { number_at(bytes, at * bits, bits) == code }
+  claim is_padded(bytes, codes.size, bits)
+
+  prove every at in 0..8 * group_count {
+    number_at(bytes, at * bits, bits) == (codes.get(at) else 0)
+  } by {
+    number_is_key(bytes, 8 * (at / 8), group_of(codes, at / 8), bits)
+    prove number_at(bytes, (8 * (at / 8) + at % 8) * bits, bits) == group_of(codes, at / 8)[at % 8]
+  }
+
+  zeros_are_padding(bytes, 8 * group_count, bits)
+}
+
+// A word whose fields are some codes is their key.
+proof fn fields_make_key(word: u64, codes: [Int], bits: Size, count: Int) {
+  require 1 <= bits <= 7, codes.size == 8, 0 <= count <= 8, word >> (8 * bits) == 0
+  require every at in 0..8 { field_of(word, at, bits) == codes[at] }
+  decreases count
+  claim word >> ((8 - count) * bits) == key_of(codes[..count], bits)
+
+  if count > 0 {
+    fields_make_key(word, codes, bits, count - 1)
+    prove codes[..count][..count - 1] == codes[..count - 1]
+    prove word >> ((8 - count) * bits)
+        == (word >> ((9 - count) * bits)) * (1 << bits) + field_of(word, count - 1, bits) by {
+      cases bits, count
+    }
+  }
+}
+
+// One of eight fields, counting from the highest.
+spec fn field_of(word: u64, at: Int, bits: Size) -> u64 {
+  require 0 <= at < 8, bits <= 8
+
+  (word >> ((7 - at) * bits)) & ((u64(1) << bits) - 1)
+}
+
+spec fn group_key(codes: [u8], group: Int, bits: Size) -> u64 {
+  u64.of(key_of(group_of(codes, group), bits)) else 0
+}
