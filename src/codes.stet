@@ -17,6 +17,8 @@ pub type CodeKey = Int where 0 <= it < 1 << 57
 // The keys of `size` codes from low to high, including both.
 pub data KeyRange { size: Size, low: CodeKey, high: CodeKey }
 
+pub spec fn KeyRange.has(self, key: Int) -> Bool { @low <= key <= @high }
+
 // Whether none of a key's codes is the separator, so that it can't match across one.
 pub spec fn has_no_separator(key: Int, size: Size, code_bits: Size) -> Bool {
   every at in 0..size { (key >> (at * code_bits)) % (1 << code_bits) != separator }

@@ -5,10 +5,13 @@
 // fraction of the suffixes come before it, as in arithmetic coding. A poor estimate only costs
 // time. What answers rely on is that a larger key never gets a smaller one.
 
+part proofs/guide
+
 import ./cell { Cell, prefetch_distance }
-import ./codes { KeyRange }
-import ./packed_text { CodeBits, PackedText }
+import ./codes { KeyRange, digits_compare }
+import ./packed_text { CodeBits, PackedText, bits_split, window_bits, window_starts_with }
 import ./search { Slots }
+import ./suffix_order { is_sorted, keys_are_in_order }
 
 pub type Guide<Position: Cell> {
   model: Model,
@@ -18,6 +21,11 @@ pub type Guide<Position: Cell> {
 
   // The same, for the first cell of each row. This is small enough to stay in the cache.
   outline: List<Position>,
+} where samples_before.size == model.cell_count + 1
+
+// Whether the table is the right one for this text.
+pub spec fn Guide.fits(self, text: PackedText, order: [Position]) -> Bool {
+  every cell, count in @samples_before { @model.is_count_before(text, order, count.to_int(), cell) }
 }
 
 // Only one suffix in this many is looked at to build the table.
@@ -30,33 +38,17 @@ pub fn Guide.new(
   order: [Position],
   cells_per_chunk: Size = 1 << 15,
 ) -> Guide<Position> {
+  require cells_per_chunk > 0
+  claim result.fits(text, order)
+
   model = Model.new(text)
-  sample_count = order.size.ceil_div(slots_per_sample)
   var samples_before = List.filled(model.cell_count + 1, Position.from_int(0))
   samples_before.parallel_chunks(cells_per_chunk, (first_cell, edit counts) => {
-    var first = 0, high = sample_count
-    while first < high {
-      middle = (first + high) / 2
-      is_before = model.cell_at(text, order[middle * slots_per_sample].to_int()) < first_cell
-      if is_before { first = middle + 1 } else { high = middle }
+    invariant every cell in 0..min(first_cell, samples_before.size) {
+      model.is_count_before(text, order, samples_before[cell].to_int(), cell)
     }
 
-    counts[0] = Position.from_int(first)
-    for sample in first..sample_count {
-      if order.get((sample + prefetch_distance) * slots_per_sample) is some(ahead) {
-        text.prefetch(ahead.to_int())
-      }
-
-      next_cell = model.cell_at(text, order[sample * slots_per_sample].to_int()) + 1 - first_cell
-      if next_cell >= counts.size { break }
-      counts[next_cell] = Position.from_int(sample + 1)
-    }
-
-    var most = 0
-    for edit count in counts {
-      most = max(most, count.to_int())
-      count = Position.from_int(most)
-    }
+    model.count_samples(text, order, first_cell, edit counts)
   })
 
   outline = List.filled_by(model.cell_count / cells_per_row + 2, row => {
@@ -66,20 +58,119 @@ pub fn Guide.new(
   Guide { model, samples_before, outline }
 }
 
+// Fills in part of the table.
+fn Model.count_samples<Position: Cell>(
+  self,
+  text: PackedText,
+  order: [Position],
+  first_cell: Size,
+  edit counts: [Position],
+) {
+  require not counts.is_empty()
+  claim every at, count in counts {
+    @is_count_before(text, order, count.to_int(), first_cell + at)
+  }
+
+  sample_count = order.size.ceil_div(slots_per_sample)
+  var first = 0, high = sample_count
+  while first < high {
+    invariant 0 <= first <= high <= sample_count and @ends_before(text, order, first, first_cell)
+    invariant high == sample_count or @cell_in(text, order, high * slots_per_sample) >= first_cell
+
+    middle = (first + high) / 2
+    is_before = @cell_at(text, order[middle * slots_per_sample].to_int()) < first_cell
+    if is_before { first = middle + 1 } else { high = middle }
+  }
+
+  // Each sample is noted at the cell after its own.
+  counts.fill(Position.from_int(0))
+  counts[0] = Position.from_int(first)
+  var sample = first
+  while sample < sample_count {
+    invariant first <= sample <= sample_count and counts[0].to_int() >= first
+    invariant every at, count in counts {
+      count.to_int() <= sample and @ends_before(text, order, count.to_int(), first_cell + at)
+    }
+
+    invariant every seen in first..sample {
+      at = @cell_in(text, order, seen * slots_per_sample) + 1 - first_cell
+      0 <= at < counts.size and counts[at].to_int() > seen
+    }
+
+    if order.get((sample + prefetch_distance) * slots_per_sample) is some(ahead) {
+      text.prefetch(ahead.to_int())
+    }
+
+    next_cell = @cell_at(text, order[sample * slots_per_sample].to_int()) + 1 - first_cell
+    if next_cell >= counts.size { break }
+    counts[next_cell] = Position.from_int(sample + 1)
+    sample += 1
+  }
+
+  spec noted = counts
+  var most = 0
+  for at in 0..counts.size {
+    invariant counts.size == noted.size
+      and every later in at..counts.size { counts[later].to_int() == noted[later].to_int() }
+    invariant most <= sample and @ends_before(text, order, most, first_cell + at)
+    invariant every done in 0..at { noted[done].to_int() <= most }
+    invariant every done in 0..at {
+      @is_count_before(text, order, counts[done].to_int(), first_cell + done)
+    }
+
+    most = max(most, counts[at].to_int())
+    prove first <= most <= sample and @ends_before(text, order, most, first_cell + at)
+    prove if most < sample_count {
+      @cell_in(text, order, most * slots_per_sample) >= first_cell + at
+    }
+
+    counts[at] = Position.from_int(most)
+  }
+}
+
 // Returns slots that include those of all the suffixes that start with one of the keys.
 pub fn Guide.slots(self, text: PackedText, order: [Position], keys: KeyRange) -> Slots {
+  claim result.end <= text.size
+  claim if is_sorted(text, order) and @fits(text, order) {
+    every slot, suffix in order {
+      if keys.has(text.key_at(suffix.to_int(), keys.size)) { result.has(slot) }
+    }
+  }
+
   spare_bits = 64 - keys.size * text.code_bits
-  low = @model.cell(u64(keys.low) << spare_bits)
+  low_window = u64(keys.low) << spare_bits
+  high_window = (u64(keys.high) << spare_bits) | ((u64(1) << spare_bits) - 1)
+  prove low_window == keys.low * (1 << spare_bits)
+      and high_window + 1 == (keys.high + 1) * (1 << spare_bits) by {
+    cases spare_bits
+  }
+
+  low = @model.cell(low_window)
   @prefetch(order, low)
-  high = if keys.low == keys.high and 64 - spare_bits >= @model.gram_count * @model.gram_bits {
-    low
-  } else {
-    @model.cell((u64(keys.high) << spare_bits) | ((u64(1) << spare_bits) - 1))
+  is_one_cell = keys.low == keys.high and 64 - spare_bits >= @model.used_bits()
+  high = if is_one_cell { low } else { @model.cell(high_window) }
+  (first, past) = (@samples_before[low].to_int(), @samples_before[high + 1].to_int())
+  prove every slot, suffix in order {
+    if is_sorted(text, order)
+        and @fits(text, order)
+        and keys.has(text.key_at(suffix.to_int(), keys.size)) {
+      (first - 1) * slots_per_sample < slot < past * slots_per_sample
+    }
+  } by {
+    key_bounds_cell(@model, text, suffix.to_int(), keys, low_window, high_window)
+    prove low <= @model.cell_in(text, order, slot) <= high
+    if slot <= (first - 1) * slots_per_sample {
+      slots_cells_are_in_order(@model, text, order, slot, (first - 1) * slots_per_sample)
+    }
+
+    if slot >= past * slots_per_sample {
+      slots_cells_are_in_order(@model, text, order, past * slots_per_sample, slot)
+    }
   }
 
   Slots {
-    start: max((@samples_before[low].to_int() - 1) * slots_per_sample + 1, 0),
-    end: min(@samples_before[high + 1].to_int() * slots_per_sample, text.size),
+    start: max((first - 1) * slots_per_sample + 1, 0),
+    end: min(past * slots_per_sample, text.size),
   }
 }
 
@@ -96,12 +187,20 @@ inline fn Guide.prefetch(self, order: [Position], cell: Size) {
 // first few grams, as if each didn't depend on the others.
 type Model {
   gram_bits: CodeBits,
-  gram_count: Size,
+  gram_count: CodeBits,
 
   // For each gram, the fraction of the text's grams that are smaller, out of 2^32.
   fractions: List<u32>,
   cell_count: Size,
 }
+  where gram_count * gram_bits <= window_bits
+    and fractions.size == (1 << gram_bits) + 1
+    and cell_count > 0
+  claim every late, fraction in @fractions {
+    every early in 0..late { @fractions[early] <= fraction }
+  }
+
+inline fn Model.used_bits(self) -> Int { @gram_count * @gram_bits }
 
 const max_gram_bits = 12
 const grams_to_count = 1 << 20
@@ -116,6 +215,10 @@ fn Model.new(text: PackedText) -> Model {
 
   unit = u32.max_value() / u32(max(counted, 1))
   for gram in 1..fractions.size {
+    invariant every late in 0..gram {
+      every early in 0..late { fractions[early] <= fractions[late] }
+    }
+
     fractions[gram] = fractions[gram - 1] + fractions[gram] * unit
   }
 
@@ -128,17 +231,31 @@ fn Model.new(text: PackedText) -> Model {
 }
 
 inline fn Model.cell(self, window: u64) -> Size {
-  var fraction: u64 = 0, grams = window >> (64 - @gram_count * @gram_bits)
-  for _ in 0..@gram_count {
+  claim result == @cell_of(window >> (64 - @used_bits()))
+
+  var fraction: u64 = 0, grams = window >> (64 - @used_bits())
+  spec all = grams
+  for done in 0..@gram_count {
+    invariant fraction < 1 << 32
+    invariant @fraction_of(grams, @gram_count - done, fraction) == @fraction_of(all, @gram_count, 0)
+
     gram = Int(grams & ((u64(1) << @gram_bits) - 1))
+    prove gram == grams % (1 << @gram_bits) and grams >> @gram_bits == grams / (1 << @gram_bits)
     (start, end) = (@fractions[gram], @fractions[gram + 1])
+    spec next = @place_in(gram, fraction)
     fraction = start + ((u64(end - start) * fraction) >> 32)
+    prove fraction == next
     grams >>= @gram_bits
   }
 
+  proof unfold @cell_of(all)
   Int((fraction << 32).mul_high(u64(@cell_count)))
 }
 
 inline fn Model.cell_at(self, text: PackedText, position: Size) -> Size {
-  @cell(text.window(position * text.code_bits))
+  claim result == @cell_of(text.bits_at(position, @used_bits()))
+
+  window = text.window(position * text.code_bits)
+  proof window_starts_with(text, position, window, @used_bits())
+  @cell(window)
 }

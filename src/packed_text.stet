@@ -248,7 +248,7 @@ pub inline fn PackedText.window(self, bit: Int) -> u64 {
   @bytes.load_be64(bit >> 3) <<% (bit & 7)
 }
 
-spec fn PackedText.has_window(self, bit: Int, window: u64) -> Bool {
+pub spec fn PackedText.has_window(self, bit: Int, window: u64) -> Bool {
   word_matches(window, @bytes, bit, window_bits)
 }
 

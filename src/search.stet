@@ -14,6 +14,8 @@ pub const no_slots = Slots { start: 0, end: 0 }
 
 pub fn Slots.size(self) -> Size { @end - @start }
 
+pub spec fn Slots.has(self, slot: Int) -> Bool { @start <= slot < @end }
+
 const probe_count = 8
 
 // A range of up to this many slots is finished in one round.

@@ -13,7 +13,7 @@ proof fn load_has_bits(bytes: [u8], at: Int) {
 }
 
 // A number's first bits are what's left when its others are shifted off.
-pub proof fn number_splits(bytes: [u8], at: Int, first: Int, rest: Int) {
+proof fn number_splits(bytes: [u8], at: Int, first: Int, rest: Int) {
   require first >= 0, rest >= 0
   decreases rest
   claim number_at(bytes, at, first + rest)
@@ -219,4 +219,21 @@ spec fn field_of(word: u64, at: Int, bits: Size) -> u64 {
 
 spec fn group_key(codes: [u8], group: Int, bits: Size) -> u64 {
   u64.of(key_of(group_of(codes, group), bits)) else 0
+}
+
+pub proof fn bits_split(text: PackedText, at: Int, first: Int, rest: Int) {
+  require first >= 0, rest >= 0
+  claim text.bits_at(at, first) * (1 << rest) <= text.bits_at(at, first + rest)
+  claim text.bits_at(at, first + rest) < (text.bits_at(at, first) + 1) * (1 << rest)
+  claim text.bits_at(at, first) < 1 << first
+
+  number_splits(text.bytes, at * text.code_bits, first, rest)
+  number_splits(text.bytes, at * text.code_bits, 0, first)
+}
+
+pub proof fn window_starts_with(text: PackedText, at: Int, window: u64, count: Int) {
+  require text.has_window(at * text.code_bits, window), 0 < count <= window_bits
+  claim window >> (64 - count) == text.bits_at(at, count)
+
+  top_bits_are_number(window, text.bytes, at * text.code_bits, count)
 }
