@@ -19,15 +19,23 @@ pub data KeyRange { size: Size, low: CodeKey, high: CodeKey }
 
 pub spec fn KeyRange.has(self, key: Int) -> Bool { @low <= key <= @high }
 
-// Whether none of a key's codes is the separator, so that it can't match across one.
-pub spec fn has_no_separator(key: Int, size: Size, code_bits: Size) -> Bool {
-  every at in 0..size { (key >> (at * code_bits)) % (1 << code_bits) != separator }
-}
-
 // Some codes as one number, in which the first has the highest bits.
 pub spec fn key_of(codes: [Int], bits: Size) -> Int {
   last = codes.last() else return 0
   key_of(codes[..codes.size - 1], bits) * (1 << bits) + last
+}
+
+// The codes that a key is made of.
+pub spec fn codes_in(key: Int, size: Int, bits: Size) -> [Int] {
+  require key >= 0, size >= 0
+  decreases size
+  claim result.size == size and all_fit(result, bits)
+
+  if size == 0 {
+    []
+  } else {
+    codes_in(key / (1 << bits), size - 1, bits) + [key % (1 << bits)]
+  }
 }
 
 pub spec fn all_fit(codes: [Int], bits: Size) -> Bool {
@@ -54,5 +62,30 @@ pub proof fn key_fits(codes: [Int], bits: Size) {
     key_fits(codes[..last], bits)
     shift_of_sum(last * bits, bits)
     digits_compare(key_of(codes[..last], bits), codes[last], 1 << (last * bits), 0, 1 << bits)
+  }
+}
+
+pub proof fn key_reads_back(codes: [Int], bits: Size) {
+  require all_fit(codes, bits)
+  decreases codes.size
+  claim key_of(codes, bits) >= 0 and codes_in(key_of(codes, bits), codes.size, bits) == codes
+
+  if codes.size > 0 {
+    last = codes.size - 1
+    key_reads_back(codes[..last], bits)
+    index_splits(key_of(codes[..last], bits), codes[last], 1 << bits)
+  }
+}
+
+pub proof fn keys_join(first: [Int], rest: [Int], bits: Size) {
+  decreases rest.size
+  claim key_of(first + rest, bits)
+    == key_of(first, bits) * (1 << (rest.size * bits)) + key_of(rest, bits)
+
+  if rest.size > 0 {
+    last = rest.size - 1
+    keys_join(first, rest[..last], bits)
+    shift_of_sum(last * bits, bits)
+    prove (first + rest)[..first.size + last] == first + rest[..last]
   }
 }

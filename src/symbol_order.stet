@@ -1,0 +1,126 @@
+// What codes mean in terms of the user's symbols. This module is only for claims, and none of it is
+// compiled. An *alphabet* here is a list of symbols, of which the first has the code 1.
+
+import ./codes { first_symbol_code }
+
+// Whether a comparison is one that a sort could use. Of two symbols, at most one comes before the
+// other, and if one does, any third comes after the first or before the second.
+pub spec fn is_consistent<Symbol>(before: fn(Symbol, Symbol) -> Bool) -> Bool {
+  opaque
+
+  every a: Symbol {
+    every b: Symbol {
+      if before(a, b) {
+        not before(b, a) and every c: Symbol { before(a, c) or before(c, b) }
+      }
+    }
+  }
+}
+
+pub spec fn ties<Symbol>(a: Symbol, b: Symbol, before: fn(Symbol, Symbol) -> Bool) -> Bool {
+  not before(a, b) and not before(b, a)
+}
+
+pub spec fn is_ascending<Symbol>(alphabet: [Symbol], before: fn(Symbol, Symbol) -> Bool) -> Bool {
+  every at in 1..alphabet.size { before(alphabet[at - 1], alphabet[at]) }
+}
+
+pub spec fn is_ranked<Symbol>(alphabet: [Symbol], before: fn(Symbol, Symbol) -> Bool) -> Bool {
+  opaque
+
+  is_consistent(before) and is_ascending(alphabet, before)
+}
+
+// No symbol has the separator's code.
+pub spec fn is_code_of<Symbol>(
+  alphabet: [Symbol],
+  code: Int,
+  symbol: Symbol,
+  before: fn(Symbol, Symbol) -> Bool,
+) -> Bool {
+  first_symbol_code <= code <= alphabet.size
+    and ties(alphabet[code - first_symbol_code], symbol, before)
+}
+
+// The code of the last symbol that doesn't come after this one, or 0.
+pub spec fn floor_of<Symbol>(
+  alphabet: [Symbol],
+  symbol: Symbol,
+  before: fn(Symbol, Symbol) -> Bool,
+) -> Int {
+  opaque
+
+  claim 0 <= result <= alphabet.size
+
+  alphabet.find_where(each => before(symbol, each)) else alphabet.size
+}
+
+pub spec fn has_code<Symbol>(
+  alphabet: [Symbol],
+  symbol: Symbol,
+  before: fn(Symbol, Symbol) -> Bool,
+) -> Bool {
+  is_code_of(alphabet, floor_of(alphabet, symbol, before), symbol, before)
+}
+
+pub proof fn third_fits_in<Symbol>(
+  a: Symbol,
+  b: Symbol,
+  c: Symbol,
+  before: fn(Symbol, Symbol) -> Bool,
+) {
+  require is_consistent(before)
+  claim if before(a, b) { not before(b, a) and (before(a, c) or before(c, b)) }
+
+  unfold is_consistent(before)
+}
+
+pub proof fn earlier_comes_before<Symbol>(
+  alphabet: [Symbol],
+  early: Int,
+  late: Int,
+  before: fn(Symbol, Symbol) -> Bool,
+) {
+  require is_ranked(alphabet, before), 0 <= early < late < alphabet.size
+  decreases late
+  claim before(alphabet[early], alphabet[late])
+
+  unfold is_ranked(alphabet, before)
+  if early < late - 1 {
+    earlier_comes_before(alphabet, early, late - 1, before)
+    third_fits_in(alphabet[late - 1], alphabet[late], alphabet[early], before)
+    third_fits_in(alphabet[early], alphabet[late - 1], alphabet[late], before)
+  }
+}
+
+// One comparison says which side of a code a symbol's floor is on. Only its floor can be its code.
+pub proof fn floor_divides<Symbol>(
+  alphabet: [Symbol],
+  symbol: Symbol,
+  before: fn(Symbol, Symbol) -> Bool,
+) {
+  spec floor = floor_of(alphabet, symbol, before)
+
+  require is_ranked(alphabet, before)
+
+  claim every at, each in alphabet { (at < floor) == not before(symbol, each) }
+  claim every at, each in alphabet {
+    if at + 1 < floor { before(each, symbol) }
+  }
+
+  unfold floor_of(alphabet, symbol, before)
+  unfold is_ranked(alphabet, before)
+  prove every at, each in alphabet {
+    if at > floor { before(symbol, each) }
+  } by {
+    earlier_comes_before(alphabet, floor, at, before)
+    third_fits_in(symbol, alphabet[floor], each, before)
+    third_fits_in(alphabet[floor], each, symbol, before)
+  }
+
+  prove every at, each in alphabet {
+    if at + 1 < floor { before(each, symbol) }
+  } by {
+    third_fits_in(each, alphabet[at + 1], symbol, before)
+  }
+}
