@@ -8,6 +8,7 @@
 
 import ./cell { prefetch_distance }
 import ./codes { CodeRange, first_symbol_code, unknown }
+import ./symbol_order { floor_divides, floor_of, is_ranked }
 
 pub type SymbolTree<Symbol> {
   pub readonly symbols: List<Symbol>,
@@ -15,6 +16,42 @@ pub type SymbolTree<Symbol> {
   // These are stored a level at a time, so that the busy ones share cache lines.
   nodes: List<Node<Symbol>>,
   leaves: List<CodeRange>,
+
+  // The floors that each node divides between its children.
+  spans: ProofOnly<List<CodeRange>>,
+}
+  claim @spans.size == @nodes.size and @nodes.is_empty() == @symbols.is_empty()
+  claim (@spans.first() else @leaves.first()) == CodeRange { low: unknown, high: @symbols.size }
+  claim every leaf in @leaves { leaf.low <= leaf.high <= @symbols.size }
+  claim every at, node in @nodes { divides_span(node, at, @symbols, @spans, @leaves) }
+
+// The floors under a child.
+spec fn span_of(child: Int, spans: [CodeRange], leaves: [CodeRange]) -> CodeRange {
+  require 0 < child < spans.size or -leaves.size < child <= 0
+
+  if child > 0 { spans[child] } else { leaves[-child] }
+}
+
+// Whether a node's children come after it, and share out its floors at its symbol's code.
+spec fn divides_span<Symbol>(
+  node: Node<Symbol>,
+  at: Int,
+  symbols: [Symbol],
+  spans: [CodeRange],
+  leaves: [CodeRange],
+) -> Bool {
+  require 0 <= at < spans.size
+
+  if not every child in node.children { at < child < spans.size or -leaves.size < child <= 0 } {
+    return false
+  }
+
+  (lower, upper) =
+    (span_of(node.children[0], spans, leaves), span_of(node.children[1], spans, leaves))
+  spans[at].low == lower.low <= lower.high
+    and lower.high + 1 == upper.low <= upper.high <= symbols.size
+    and upper.high == spans[at].high
+    and identical(node.symbol, symbols[upper.low - first_symbol_code])
 }
 
 // A positive child is a node's position. Any other is minus a leaf's.
@@ -32,6 +69,7 @@ pub fn SymbolTree.new<Symbol: Copy>(
 ) -> SymbolTree<Symbol> {
   require weights.size == first_symbol_code + symbols.size
   from symbols
+  claim identical(result.symbols, symbols)
 
   var totals: List<Int> = [0]
   totals.reserve_exact(weights.size)
@@ -40,7 +78,16 @@ pub fn SymbolTree.new<Symbol: Copy>(
   var nodes = List<Node<Symbol>>(), leaves = List<CodeRange>(), waiting = Deque<CodeRange>()
   everything = CodeRange { low: unknown, high: symbols.size }
   if symbols.is_empty() { leaves.push(everything) } else { waiting.push_back(everything) }
+  spec var spans = waiting.items()
   while waiting.pop_front() is some(range) {
+    invariant spans.size == nodes.size + waiting.size and spans[nodes.size..] == waiting.items()
+    invariant (spans.first() else leaves.first()) == everything
+      and (spans.size > 0) == (symbols.size > 0)
+    invariant every span in spans { span.low < span.high <= symbols.size }
+    invariant every leaf in leaves { leaf.low <= leaf.high <= symbols.size }
+    invariant every at, node in nodes { divides_span(node, at, symbols, spans, leaves) }
+    decreases waiting.items().sum(span => span.high - span.low)
+
     middle = weighted_middle(totals, range)
     halves = [CodeRange { ..range, high: middle - 1 }, CodeRange { ..range, low: middle }]
     var children: [i32; 2] = [0, 0]
@@ -48,6 +95,7 @@ pub fn SymbolTree.new<Symbol: Copy>(
       weight = totals[half.high + 1] - totals[half.low]
       if half.low < half.high and weight > totals[weights.size] / rarest {
         waiting.push_back(half)
+        spec spans = spans + [half]
         children[side] = i32(nodes.size + waiting.size)
       } else {
         children[side] = i32(-leaves.size)
@@ -58,11 +106,14 @@ pub fn SymbolTree.new<Symbol: Copy>(
     nodes.push(Node { symbol: symbols[middle - first_symbol_code], children })
   }
 
-  SymbolTree { symbols, nodes, leaves }
+  SymbolTree { symbols, nodes, leaves, spans: proof_only(spans) }
 }
 
 // Returns where the upper half starts, when a range of codes is split most evenly by weight.
 fn weighted_middle(totals: [Int], range: CodeRange) -> Int {
+  require range.low < range.high < totals.size - 1
+  claim range.low < result <= range.high
+
   twice_half = totals[range.low] + totals[range.high + 1]
   first = range.low + 1
   at = first + totals[first..range.high].partition_point(total => 2 * total < twice_half)
@@ -84,23 +135,50 @@ pub fn SymbolTree.floor_range(
   edit halvings: Int,
   before: fn(Symbol, Symbol) -> Bool,
 ) -> CodeRange {
+  spec floor = floor_of(@symbols, symbol, before)
+  claim result.low <= result.high <= @symbols.size
+  claim result.low == result.high or halvings >= limit
+  claim halvings <= old halvings + @nodes.size + @symbols.size + 1
+  claim if is_ranked(@symbols, before) { result.low <= floor <= result.high }
+
   if @nodes.is_empty() { return @leaves[0] }
   var at = 0
   loop {
+    invariant 0 <= at < @nodes.size and halvings <= old halvings + at
+    invariant if is_ranked(@symbols, before) { @spans[at].low <= floor <= @spans[at].high }
+    decreases @nodes.size - at
+
     node = @nodes[at]
     for child in node.children { @nodes.prefetch(child) }
     at = node.children[Int(not before(symbol, node.symbol))]
     halvings += 1
+    prove if is_ranked(@symbols, before) {
+      span_of(at, @spans, @leaves).low <= floor <= span_of(at, @spans, @leaves).high
+    } by {
+      floor_divides(@symbols, symbol, before)
+    }
+
     if at <= 0 { break }
   }
 
   // Each step makes three comparisons, so that they wait for memory together.
   var low: Int = @leaves[-at].low, size = @leaves[-at].high + 1 - low
   while size >= 4 and halvings < limit {
+    invariant low >= 0 and size > 0 and low + size <= @symbols.size + 1
+    invariant halvings + size <= old halvings + @nodes.size + @symbols.size + 1
+    invariant if is_ranked(@symbols, before) { low <= floor < low + size }
+
     step = size / 4
     var passed = 0
     for probe in 1..4 { @prefetch(low + probe * step) }
     for probe in 1..4 {
+      invariant 0 <= passed < probe
+      invariant if is_ranked(@symbols, before) {
+        low + passed * step <= floor and (passed == probe - 1 or floor < low + (passed + 1) * step)
+      } by {
+        floor_divides(@symbols, symbol, before)
+      }
+
       passed += Int(not before(symbol, @symbol(low + probe * step)))
     }
 
@@ -110,10 +188,18 @@ pub fn SymbolTree.floor_range(
   }
 
   if halvings >= limit { return CodeRange { low, high: low + size - 1 } }
-  var floor = low
-  for code in low + 1..low + size { floor += Int(not before(symbol, @symbol(code))) }
+  var found = low
+  for code in low + 1..low + size {
+    invariant low <= found < code
+    invariant if is_ranked(@symbols, before) { found == min(floor, code - 1) } by {
+      floor_divides(@symbols, symbol, before)
+    }
+
+    found += Int(not before(symbol, @symbol(code)))
+  }
+
   halvings += size / 2
-  CodeRange { low: floor, high: floor }
+  CodeRange { low: found, high: found }
 }
 
 // The symbol is a slice of one, so that it can be prefetched. The number is the caller's.
