@@ -1,13 +1,42 @@
 // Finds the suffixes that start with a fragment of the user's symbols. Symbols are turned into
 // codes a key at a time, and only until the answer is known.
 
+part proofs/lookup
+
 import ./cell { Cell }
-import ./codes { KeyRange, separator, unknown }
+import ./codes { KeyRange, all_fit, codes_in, key_of, separator, unknown }
 import ./few_symbols { FewSymbols, row_size }
 import ./guide { Guide }
-import ./packed_text { PackedText }
-import ./search { Slots, narrow, no_slots }
+import ./packed_text { PackedText, key_has_codes }
+import ./search { Slots, is_shared, narrow, no_slots, sorted_is_in_order }
+import ./suffix_order { is_sorted, stays_inside }
+import ./symbol_order { floor_divides, floor_of, has_code, is_code_of, is_ranked, spells }
 import ./symbol_tree { SymbolTree }
+
+// Whether none of these suffixes comes to a separator within `length` codes.
+pub spec fn stay_inside<Position: Cell>(
+  text: PackedText,
+  order: [Position],
+  slots: Slots,
+  length: Int,
+) -> Bool {
+  slots.end <= order.size
+    and every slot in slots.start..slots.end { stays_inside(text, order[slot].to_int(), length) }
+}
+
+// Whether these are all the slots whose suffixes start with the fragment, and no others.
+pub spec fn are_matches<Position: Cell, Symbol>(
+  alphabet: [Symbol],
+  text: PackedText,
+  order: [Position],
+  slots: Slots,
+  fragment: [Symbol],
+  before: fn(Symbol, Symbol) -> Bool,
+) -> Bool {
+  every slot, suffix in order {
+    slots.has(slot) == spells(alphabet, text, suffix.to_int(), fragment, before)
+  }
+}
 
 pub fn with_few_symbols<Position: Cell, Symbol>(
   few: FewSymbols<Symbol>,
@@ -17,19 +46,89 @@ pub fn with_few_symbols<Position: Cell, Symbol>(
   fragment: [Symbol],
   before: fn(Symbol, Symbol) -> Bool,
 ) -> Slots {
+  spec alphabet = few.symbols()
+  spec is_built =
+    is_sorted(text, order) and guide.fits(text, order) and text.code_count == alphabet.size + 1
+  claim if is_built { stay_inside(text, order, result, fragment.size) }
+  claim if is_built and is_ranked(alphabet, before) {
+    are_matches(alphabet, text, order, result, fragment, before)
+  }
+
   size = min(min(row_size, text.window_size), fragment.size)
   var slots = Slots { start: 0, end: order.size }, matched = 0
   while matched < fragment.size and slots.size() > 0 {
+    invariant matched == 0 or size <= matched <= fragment.size
+    invariant if is_built { have_one_start(text, order, slots, matched) }
+    invariant if is_built and is_ranked(alphabet, before) {
+      every slot, suffix in order {
+        slots.has(slot) == starts_as(alphabet, text, suffix.to_int(), fragment, matched, before)
+      }
+    }
+
     // The last key overlaps the one before it, since a whole row is quicker to encode than a part.
     depth = min(matched, fragment.size - size)
-    key = few.key(fragment[depth..depth + size], before) else return no_slots
-    keys = KeyRange { size, low: key, high: key }
-    if matched == 0 { slots = guide.slots(text, order, keys) }
-    slots = narrow(text, order, slots, depth, keys)
+    key = few.key(fragment[depth..depth + size], before) else {
+      prove every at in depth..depth + size {
+        if is_ranked(alphabet, before) and not has_code(alphabet, fragment[at], before) {
+          every suffix in order {
+            not spells(alphabet, text, suffix.to_int(), fragment, before)
+          }
+        }
+      } by {
+        floor_divides(alphabet, fragment[at], before)
+      }
+
+      return no_slots
+    }
+
+    slots = refine(text, order, guide, slots, depth, KeyRange { size, low: key, high: key })
+    spec codes = codes_in(key, size, few.code_bits())
+    proof if is_built {
+      prove few.code_bits() == text.code_bits
+      key_lengthens_start(text, order, slots, depth, codes)
+    }
+
+    prove every slot, suffix in order {
+      if is_built and is_ranked(alphabet, before) {
+        slots.has(slot)
+          == starts_as(alphabet, text, suffix.to_int(), fragment, depth + size, before)
+      }
+    } by {
+      key_extends_start(alphabet, text, suffix.to_int(), fragment, depth, codes, before)
+    }
+
     matched = depth + size
   }
 
   slots
+}
+
+// Keeps the slots whose suffixes have one of the keys after their first `depth` codes. The first
+// step of a search starts from the guide instead.
+inline fn refine<Position: Cell>(
+  text: PackedText,
+  order: [Position],
+  guide: Guide<Position>,
+  slots: Slots,
+  depth: Size,
+  keys: KeyRange,
+) -> Slots {
+  spec is_built = is_sorted(text, order) and guide.fits(text, order)
+  claim result.end <= order.size
+  claim if is_built and is_shared(text, order, slots, depth) {
+    every slot, suffix in order {
+      result.has(slot)
+        == ((depth == 0 or slots.has(slot))
+          and keys.has(text.key_at(suffix.to_int() + depth, keys.size)))
+    }
+  }
+
+  start = if depth == 0 { guide.slots(text, order, keys) } else { slots }
+  proof if is_built and is_shared(text, order, slots, depth) {
+    sorted_is_in_order(text, order, start, depth, keys.size)
+  }
+
+  narrow(text, order, start, depth, keys)
 }
 
 // With this few suffixes left, it's quicker to check each than to look up any more symbols.
@@ -49,8 +148,7 @@ pub fn with_many_symbols<Position: Cell, Symbol>(
   while depth < fragment.size and slots.size() > few_suffixes {
     (keys, exact_count) =
       estimate(tree, text, fragment[depth..], slots.size(), before) else return no_slots
-    if depth == 0 { slots = guide.slots(text, order, keys) }
-    slots = narrow(text, order, slots, depth, keys)
+    slots = refine(text, order, guide, slots, depth, keys)
     depth += exact_count
   }
 

@@ -6,6 +6,7 @@
 import ./cell { Cell }
 import ./codes { KeyRange }
 import ./packed_text { PackedText }
+import ./suffix_order { agree, is_sorted, keys_are_in_order }
 
 // The slots of the order from start up to end.
 pub data Slots { start: Size, end: Size } where start <= end
@@ -156,6 +157,37 @@ spec fn is_in_order<Position: Cell>(
     every early in slots.start..late {
       key_in(text, order[early], depth, size) <= key_in(text, order[late], depth, size)
     }
+  }
+}
+
+// Whether the suffixes in some slots all start with the same `depth` codes.
+pub spec fn is_shared<Position: Cell>(
+  text: PackedText,
+  order: [Position],
+  slots: Slots,
+  depth: Int,
+) -> Bool {
+  slots.end <= order.size and every a in slots.start..slots.end {
+    every b in slots.start..slots.end { agree(text, order[a].to_int(), order[b].to_int(), depth) }
+  }
+}
+
+pub proof fn sorted_is_in_order<Position: Cell>(
+  text: PackedText,
+  order: [Position],
+  slots: Slots,
+  depth: Size,
+  size: Size,
+) {
+  require is_sorted(text, order), is_shared(text, order, slots, depth)
+  claim is_in_order(text, order, slots, depth, size)
+
+  prove every late in slots.start..slots.end {
+    every early in slots.start..late {
+      key_in(text, order[early], depth, size) <= key_in(text, order[late], depth, size)
+    }
+  } by {
+    keys_are_in_order(text, order, early, late, depth, size)
   }
 }
 

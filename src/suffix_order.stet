@@ -2,7 +2,7 @@
 // only for claims, and none of it is compiled.
 
 import ./cell { Cell }
-import ./codes { digits_compare }
+import ./codes { digits_compare, separator }
 import ./packed_text { PackedText, key_grows }
 
 // Whether the suffix at a is smaller than the one at b. One that ends first is the smaller.
@@ -33,6 +33,11 @@ pub spec fn is_sorted<Position: Cell>(text: PackedText, order: [Position]) -> Bo
 // Whether the same `length` codes are at a and at b.
 pub spec fn agree(text: PackedText, a: Int, b: Int, length: Int) -> Bool {
   every at in 0..length { text.code_at(a + at) == text.code_at(b + at) }
+}
+
+// Whether none of the `length` codes from a position on is a separator, or past the text's end.
+pub spec fn stays_inside(text: PackedText, position: Int, length: Int) -> Bool {
+  every at in 0..length { text.code_at(position + at) != separator }
 }
 
 proof fn before_is_transitive(text: PackedText, a: Int, b: Int, c: Int) {

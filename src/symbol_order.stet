@@ -2,6 +2,7 @@
 // compiled. An *alphabet* here is a list of symbols, of which the first has the code 1.
 
 import ./codes { first_symbol_code }
+import ./packed_text { PackedText }
 
 // Whether a comparison is one that a sort could use. Of two symbols, at most one comes before the
 // other, and if one does, any third comes after the first or before the second.
@@ -40,6 +41,19 @@ pub spec fn is_code_of<Symbol>(
 ) -> Bool {
   first_symbol_code <= code <= alphabet.size
     and ties(alphabet[code - first_symbol_code], symbol, before)
+}
+
+// Whether a text has a fragment's codes at a position.
+pub spec fn spells<Symbol>(
+  alphabet: [Symbol],
+  text: PackedText,
+  position: Int,
+  fragment: [Symbol],
+  before: fn(Symbol, Symbol) -> Bool,
+) -> Bool {
+  every at, symbol in fragment {
+    is_code_of(alphabet, text.code_at(position + at), symbol, before)
+  }
 }
 
 // The code of the last symbol that doesn't come after this one, or 0.

@@ -237,3 +237,12 @@ pub proof fn window_starts_with(text: PackedText, at: Int, window: u64, count: I
 
   top_bits_are_number(window, text.bytes, at * text.code_bits, count)
 }
+
+pub proof fn key_has_codes(text: PackedText, at: Int, codes: [Int]) {
+  require all_fit(codes, text.code_bits)
+  claim (text.key_at(at, codes.size) == key_of(codes, text.code_bits))
+    == every offset, code in codes { text.code_at(at + offset) == code }
+
+  number_is_key(text.bytes, at, codes, text.code_bits)
+  unfold text.key_at(at, codes.size)
+}
