@@ -4,13 +4,17 @@
 part proofs/lookup
 
 import ./cell { Cell }
-import ./codes { KeyRange, all_fit, codes_in, key_of, separator, unknown }
+import ./codes { KeyRange, all_fit, codes_in, digits_compare, key_of, separator, unknown }
 import ./few_symbols { FewSymbols, row_size }
 import ./guide { Guide }
-import ./packed_text { PackedText, key_has_codes }
+import ./packed_text { PackedText, key_grows, key_has_codes }
 import ./search { Slots, is_shared, narrow, no_slots, sorted_is_in_order }
-import ./suffix_order { is_sorted, stays_inside }
-import ./symbol_order { floor_divides, floor_of, has_code, is_code_of, is_ranked, spells }
+import ./suffix_order {
+  agree, agreements_join, is_sorted, middle_agrees, same_keys_agree, stays_inside,
+}
+import ./symbol_order {
+  floor_divides, floor_of, has_code, is_code_of, is_ranked, spellings_agree, spells,
+}
 import ./symbol_tree { SymbolTree }
 
 // Whether none of these suffixes comes to a separator within `length` codes.
@@ -144,17 +148,108 @@ pub fn with_many_symbols<Position: Cell, Symbol>(
   fragment: [Symbol],
   before: fn(Symbol, Symbol) -> Bool,
 ) -> Slots {
+  spec alphabet = tree.symbols
+  spec floors = floors_of(alphabet, fragment, before)
+  spec is_built = is_sorted(text, order)
+    and guide.fits(text, order)
+    and text.code_count == alphabet.size + 1
+    and text.ends_with_separator()
+  claim if is_built { stay_inside(text, order, result, fragment.size) }
+  claim if is_built and is_ranked(alphabet, before) {
+    are_matches(alphabet, text, order, result, fragment, before)
+  }
+
+  prove every suffix in order {
+    if is_ranked(alphabet, before) and spells(alphabet, text, suffix.to_int(), fragment, before) {
+      has_codes(text, suffix.to_int(), floors, floors.size) and not floors.has(unknown)
+    }
+  } by {
+    match_has_floors(alphabet, text, suffix.to_int(), fragment, before)
+  }
+
   var slots = Slots { start: 0, end: order.size }, depth = 0
   while depth < fragment.size and slots.size() > few_suffixes {
+    invariant 0 <= depth <= fragment.size and if is_built { is_shared(text, order, slots, depth) }
+    invariant if is_built and is_ranked(alphabet, before) {
+      every slot, suffix in order {
+        if slots.has(slot) {
+          has_codes(text, suffix.to_int(), floors, depth)
+        } else {
+          not has_codes(text, suffix.to_int(), floors, floors.size)
+        }
+      }
+    }
+
+    decreases fragment.size - depth
+
+    prove floors_of(alphabet, fragment[depth..], before) == floors[depth..]
     (keys, exact_count) =
       estimate(tree, text, fragment[depth..], slots.size(), before) else return no_slots
     slots = refine(text, order, guide, slots, depth, keys)
+    proof if is_built {
+      range_lengthens_start(text, order, slots, depth, keys, exact_count)
+    }
+
+    prove floors[depth..][..keys.size] == floors[depth..depth + keys.size]
+    prove every slot, suffix in order {
+      if is_built and is_ranked(alphabet, before) {
+        if slots.has(slot) {
+          has_codes(text, suffix.to_int(), floors, depth + exact_count)
+        } else {
+          not has_codes(text, suffix.to_int(), floors, floors.size)
+        }
+      }
+    } by {
+      range_follows_codes(text, suffix.to_int(), floors, depth, keys, exact_count)
+    }
+
     depth += exact_count
   }
 
+  matches_among(tree, text, order, slots, depth, fragment, before)
+}
+
+// Returns those of the slots that match, given that they share their first `depth` codes.
+inline fn matches_among<Position: Cell, Symbol>(
+  tree: SymbolTree<Symbol>,
+  text: PackedText,
+  order: [Position],
+  slots: Slots,
+  depth: Size,
+  fragment: [Symbol],
+  before: fn(Symbol, Symbol) -> Bool,
+) -> Slots {
+  spec alphabet = tree.symbols
+  spec is_ready =
+    is_sorted(text, order) and text.ends_with_separator() and is_shared(text, order, slots, depth)
+  claim if is_ready { stay_inside(text, order, result, fragment.size) }
+  claim if is_ready and is_ranked(alphabet, before) {
+    every slot, suffix in order {
+      result.has(slot)
+        == (slots.has(slot) and spells(alphabet, text, suffix.to_int(), fragment, before))
+    }
+  }
+
   for start in slots.start..slots.end {
+    invariant if is_ready {
+      every slot in slots.start..start {
+        not spells(alphabet, text, order[slot].to_int(), fragment, before)
+      }
+    }
+
+    invariant depth != fragment.size or start == slots.start
+
     position = order[start].to_int()
     is_match = occurs_at(tree, text, position, fragment, before)
+    prove every suffix in order {
+      if is_ready and is_ranked(alphabet, before) and is_match {
+        spells(alphabet, text, suffix.to_int(), fragment, before)
+          == agree(text, position, suffix.to_int(), fragment.size)
+      }
+    } by {
+      spellings_agree(alphabet, text, position, suffix.to_int(), fragment, before)
+    }
+
     if depth == fragment.size {
       return if is_match { slots } else { no_slots }
     }
@@ -162,7 +257,20 @@ pub fn with_many_symbols<Position: Cell, Symbol>(
     if not is_match { continue }
     var end = start + 1
     while end < slots.end and text.is_same(position, order[end].to_int(), fragment.size) {
+      invariant start < end <= slots.end
+      invariant if is_ready {
+        every slot in start..end { agree(text, position, order[slot].to_int(), fragment.size) }
+      }
+
       end += 1
+    }
+
+    prove every slot in end..slots.end {
+      if is_ready {
+        not agree(text, position, order[slot].to_int(), fragment.size)
+      }
+    } by {
+      middle_agrees(text, order, start, end, slot, fragment.size)
     }
 
     return Slots { start, end }
@@ -183,15 +291,39 @@ fn estimate<Symbol>(
   suffix_count: Size,
   before: fn(Symbol, Symbol) -> Bool,
 ) -> (KeyRange, Size)? {
+  spec floors = floors_of(tree.symbols, symbols, before)
+  spec is_coded = text.code_count == tree.symbols.size + 1
+  require not symbols.is_empty()
+  claim if result is some((keys, count)) { 0 < count <= keys.size <= symbols.size }
+  claim if is_coded and result is some((keys, count)) { fixes_codes(keys, count, text.code_bits) }
+  claim if is_ranked(tree.symbols, before) {
+    if result is some((keys, _)) {
+      keys.has(key_of(floors[..keys.size], text.code_bits))
+    } else {
+      floors.has(unknown)
+    }
+  }
+
   var keys = KeyRange { size: 0, low: 0, high: 0 }, halvings = 0
   enough = u64(suffix_count).bit_width()
   for at, symbol in symbols.first_items(text.window_size) {
+    invariant keys.size == at and keys.low == keys.high and (at > 0 or halvings == 0)
+    invariant if is_ranked(tree.symbols, before) {
+      keys.low == key_of(floors[..at], text.code_bits)
+    }
+
     limit = if at == 0 { Int.max_value() } else { enough }
-    floors = tree.floor_range(symbol, limit, edit halvings, before)
-    if floors.high == unknown { return none }
+    range = tree.floor_range(symbol, limit, edit halvings, before)
+    if range.high == unknown { return none }
+    proof if is_coded {
+      index_splits(keys.low, range.low, 1 << text.code_bits)
+      index_splits(keys.low, range.high, 1 << text.code_bits)
+    }
+
+    prove floors[..at + 1][..at] == floors[..at]
     known = keys.low << text.code_bits
-    keys = KeyRange { size: at + 1, low: known + floors.low, high: known + floors.high }
-    if floors.low < floors.high { return (keys, at) }
+    keys = KeyRange { size: at + 1, low: known + range.low, high: known + range.high }
+    if range.low < range.high { return (keys, at) }
     if halvings >= enough { break }
   }
 
@@ -207,9 +339,21 @@ fn occurs_at<Symbol>(
   fragment: [Symbol],
   before: fn(Symbol, Symbol) -> Bool,
 ) -> Bool {
+  claim if result { stays_inside(text, position, fragment.size) }
+  claim if position < text.size and text.ends_with_separator() {
+    result == spells(tree.symbols, text, position, fragment, before)
+  }
+
+  prove if position + fragment.size >= text.size > position and text.ends_with_separator() {
+    text.code_at(position + (text.size - 1 - position)) == separator
+  }
+
   if position + fragment.size >= text.size { return false }
   for at in position..position + fragment.size { tree.prefetch(text.code(at)) }
   for at, symbol in fragment {
+    invariant stays_inside(text, position, at)
+    invariant starts_as(tree.symbols, text, position, fragment, at, before)
+
     code = text.code(position + at)
     if code == separator { return false }
     if before(symbol, tree.symbol(code)) or before(tree.symbol(code), symbol) { return false }

@@ -5,7 +5,8 @@ part proofs/packed_text
 
 import cursor/bits { bit_at, number_at, shift_matches, top_bits_are_number, word_matches }
 import ./cell { Cell }
-import ./codes { all_fit, digits_compare, key_fits, key_of }
+import ./codes { all_fit, digits_compare, key_fits, key_of, separator }
+import ./suffix_order { agree, agreements_join, same_keys_agree }
 
 // The text reads as if it were followed by zeros.
 pub type PackedText {
@@ -270,6 +271,10 @@ pub inline fn PackedText.key(self, at: Int, count: Int) -> Int {
   key
 }
 
+pub spec fn PackedText.ends_with_separator(self) -> Bool {
+  @size == 0 or @code_at(@size - 1) == separator
+}
+
 pub inline fn PackedText.code(self, at: Int) -> Int {
   claim result == @code_at(at)
 
@@ -280,9 +285,15 @@ pub inline fn PackedText.prefetch(self, at: Int) { @bytes.prefetch((at * @code_b
 
 // Whether the same `count` codes are at both positions. They all have to be inside the text.
 pub fn PackedText.is_same(self, a: Int, b: Int, count: Size) -> Bool {
+  claim result == agree(self, a, b, count)
+
   var done = 0
   while done < count {
+    invariant 0 <= done <= count and agree(self, a, b, done)
+
     step = min(@window_size, count - done)
+    proof same_keys_agree(self, a + done, b + done, step)
+    proof agreements_join(self, a, b, done, step)
     if @key(a + done, step) != @key(b + done, step) { return false }
     done += step
   }

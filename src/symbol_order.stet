@@ -3,6 +3,7 @@
 
 import ./codes { first_symbol_code }
 import ./packed_text { PackedText }
+import ./suffix_order { agree }
 
 // Whether a comparison is one that a sort could use. Of two symbols, at most one comes before the
 // other, and if one does, any third comes after the first or before the second.
@@ -136,5 +137,25 @@ pub proof fn floor_divides<Symbol>(
     if at + 1 < floor { before(each, symbol) }
   } by {
     third_fits_in(each, alphabet[at + 1], symbol, before)
+  }
+}
+
+// Where a fragment is, the text has its floors. So it's wherever those same codes are.
+pub proof fn spellings_agree<Symbol>(
+  alphabet: [Symbol],
+  text: PackedText,
+  a: Int,
+  b: Int,
+  fragment: [Symbol],
+  before: fn(Symbol, Symbol) -> Bool,
+) {
+  require is_ranked(alphabet, before), spells(alphabet, text, a, fragment, before)
+  claim spells(alphabet, text, b, fragment, before) == agree(text, a, b, fragment.size)
+
+  prove every at, symbol in fragment {
+    is_code_of(alphabet, text.code_at(b + at), symbol, before)
+      == (text.code_at(a + at) == text.code_at(b + at))
+  } by {
+    floor_divides(alphabet, symbol, before)
   }
 }
