@@ -5,9 +5,15 @@
 
 pub module
 
-import ./src/alphabet { Alphabet }
-import ./src/layout { Layout }
-import ./src/tables { Tables }
+part src/proofs/suffixes
+
+import ./src/alphabet { Alphabet, is_text_of, start_of }
+import ./src/codes { separator }
+import ./src/layout { Layout, places_compare }
+import ./src/meaning { are_occurrences, is_earlier, occurrence_count, occurs, starts_at }
+import ./src/search { Slots }
+import ./src/symbol_order { is_code_of, is_consistent, is_ranked, spells, tie_shares_code, ties }
+import ./src/tables { Tables, slots_count_positions }
 
 // A place where a fragment starts. Its `sequence` is a position in the list that was indexed, and
 // its `offset` is a position in that sequence.
@@ -15,6 +21,22 @@ pub type Occurrence = layout.Occurrence
 
 // It keeps its own copy of what it needs from the sequences, and never changes once it's built.
 pub type SuffixArray<Symbol> { alphabet: Alphabet<Symbol>, tables: Tables, layout: Layout }
+
+// What building has to achieve. The claims on the answers hold for any index that meets this.
+spec fn SuffixArray.is_index_of(
+  self,
+  sequences: [List<Symbol>],
+  before: fn(Symbol, Symbol) -> Bool,
+) -> Bool {
+  lays_out(@layout, sequences)
+    and is_text_of(@alphabet.symbols(), @tables.text(), sequences, before)
+    and @tables.has_sorted_suffixes()
+}
+
+spec fn lays_out<Symbol>(layout: Layout, sequences: [List<Symbol>]) -> Bool {
+  layout.starts.size == sequences.size
+    and every number, sequence in sequences { layout.length(number) == sequence.size }
+}
 
 // Indexes the sequences. This costs a sort of the symbols, and then time that's linear in their
 // total length.
@@ -25,6 +47,9 @@ pub fn SuffixArray.new<Symbol: Copy>(
   sequences: [List<Symbol>],
   before: fn(Symbol, Symbol) -> Bool,
 ) -> SuffixArray<Symbol> {
+  claim lays_out(result.layout, sequences)
+  tested claim result.is_index_of(sequences, before)
+
   (alphabet, tables) = tables.build(sequences, before)
   SuffixArray { alphabet, tables, layout: Layout.new(sequences.map(sequence => sequence.size)) }
 }
@@ -34,7 +59,24 @@ pub fn SuffixArray.new<Symbol: Copy>(
 //
 // At worst, this takes the fragment's length times the logarithm of the sequences' total length.
 pub fn SuffixArray.count(self, fragment: [Symbol], before: fn(Symbol, Symbol) -> Bool) -> Size {
-  @tables.find(@alphabet, fragment, before).size()
+  claim every sequences: List<List<Symbol>> {
+    if is_consistent(before) and @is_index_of(sequences, before) {
+      result == occurrence_count(sequences, sequences.size, fragment, before)
+    }
+  }
+
+  slots = @tables.find(@alphabet, fragment, before)
+  prove every sequences: List<List<Symbol>> {
+    if is_consistent(before) and @is_index_of(sequences, before) {
+      slots.size() == occurrence_count(sequences, sequences.size, fragment, before)
+    }
+  } by {
+    index_is_ready(self, sequences, before)
+    slots_count_positions(@tables, slots)
+    positions_count_occurrences(self, sequences, sequences.size, slots, fragment, before)
+  }
+
+  slots.size()
 }
 
 // Returns each occurrence that `count` counts, ordered by sequence and then by offset. This takes
@@ -44,7 +86,24 @@ pub fn SuffixArray.locate(
   fragment: [Symbol],
   before: fn(Symbol, Symbol) -> Bool,
 ) -> List<Occurrence> {
-  @tables.occurrences(@tables.find(@alphabet, fragment, before), @layout)
+  claim every sequences: List<List<Symbol>> {
+    if is_consistent(before) and @is_index_of(sequences, before) {
+      are_occurrences(result, sequences, fragment, before)
+    }
+  }
+
+  slots = @tables.find(@alphabet, fragment, before)
+  hits = @tables.occurrences(slots, @layout)
+  prove every sequences: List<List<Symbol>> {
+    if is_consistent(before) and @is_index_of(sequences, before) {
+      are_occurrences(hits, sequences, fragment, before)
+    }
+  } by {
+    index_is_ready(self, sequences, before)
+    hits_are_occurrences(self, sequences, slots, hits, fragment, before)
+  }
+
+  hits
 }
 
 // A fragment that occurs more than once. Its occurrences are ordered as `locate` orders them.

@@ -1,13 +1,44 @@
 // Turns the user's symbols into codes.
 
-import ./codes { first_symbol_code }
+import ./codes { first_symbol_code, separator }
 import ./few_symbols { FewSymbols }
 import ./packed_text { PackedText }
 import ./ranking
+import ./symbol_order { is_ascending, spells }
 import ./symbol_tree { SymbolTree }
 
 // The different symbols of some sequences, in order. Symbols that tie share one code.
 pub type Alphabet<Symbol> = few(FewSymbols<Symbol>) | many(SymbolTree<Symbol>)
+
+pub spec fn Alphabet.symbols(self) -> [Symbol] {
+  match self {
+    :few(few) => few.symbols()
+    :many(tree) => tree.symbols
+  }
+}
+
+// Where a sequence starts in the text.
+pub spec fn start_of<Symbol>(sequences: [List<Symbol>], number: Int) -> Int {
+  require 0 <= number <= sequences.size
+
+  sequences[..number].sum(sequence => sequence.size + 1)
+}
+
+// Whether the alphabet is in order, and the text has each sequence's codes and then a separator.
+pub spec fn is_text_of<Symbol>(
+  alphabet: [Symbol],
+  text: PackedText,
+  sequences: [List<Symbol>],
+  before: fn(Symbol, Symbol) -> Bool,
+) -> Bool {
+  is_ascending(alphabet, before)
+    and text.code_count == first_symbol_code + alphabet.size
+    and text.size == start_of(sequences, sequences.size)
+    and every number, sequence in sequences {
+      spells(alphabet, text, start_of(sequences, number), sequence, before)
+        and text.code_at(start_of(sequences, number) + sequence.size) == separator
+    }
+}
 
 // Returns the sequences' alphabet, and their text.
 pub fn rank_symbols<Symbol: Copy>(

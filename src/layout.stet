@@ -44,6 +44,20 @@ pub spec fn Layout.has(self, at: Occurrence) -> Bool {
   at.sequence < @starts.size and at.offset <= @length(at.sequence)
 }
 
+pub spec fn Layout.position(self, at: Occurrence) -> Int {
+  require at.sequence < @starts.size
+
+  @starts[at.sequence] + at.offset
+}
+
+// Places compare as their positions do.
+pub proof fn places_compare(layout: Layout, a: Occurrence, b: Occurrence) {
+  require layout.has(a), layout.has(b)
+  claim layout.position(a) < layout.size and (layout.position(a) == layout.position(b)) == (a == b)
+  claim (layout.position(a) < layout.position(b))
+    == (a.sequence < b.sequence or (a.sequence == b.sequence and a.offset < b.offset))
+}
+
 // Lays out sequences of these sizes, with a separator after each.
 pub fn Layout.new(take sizes: List<Size>) -> Layout {
   claim result.starts.size == sizes.size
@@ -79,7 +93,7 @@ pub fn Layout.new(take sizes: List<Size>) -> Layout {
 // A separator's position is the end of the sequence that it follows.
 pub fn Layout.occurrence_at(self, position: Size) -> Occurrence {
   require position < @size
-  claim @has(result) and @starts[result.sequence] + result.offset == position
+  claim @has(result) and @position(result) == position
 
   block = position / block_size
   (first, last) = (@block_sequences[block], @block_sequences[block + 1])

@@ -159,3 +159,20 @@ pub proof fn spellings_agree<Symbol>(
     floor_divides(alphabet, symbol, before)
   }
 }
+
+pub proof fn tie_shares_code<Symbol>(
+  alphabet: [Symbol],
+  code: Int,
+  a: Symbol,
+  b: Symbol,
+  before: fn(Symbol, Symbol) -> Bool,
+) {
+  require is_consistent(before), is_code_of(alphabet, code, a, before)
+  claim is_code_of(alphabet, code, b, before) == ties(a, b, before)
+
+  kept = alphabet[code - first_symbol_code]
+  third_fits_in(a, b, kept, before)
+  third_fits_in(b, a, kept, before)
+  third_fits_in(kept, b, a, before)
+  third_fits_in(b, kept, a, before)
+}

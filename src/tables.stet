@@ -5,11 +5,13 @@ import ./cell { Cell }
 import ./common_prefixes { CommonPrefixes }
 import ./guide { Guide }
 import ./induced_sort { sort_suffixes }
-import ./layout { Layout, Occurrence }
+import ./layout { Layout, Occurrence, places_compare }
 import ./lookup
 import ./packed_text { PackedText }
 import ./ranking { check_strict }
 import ./search { Slots }
+import ./suffix_order { is_sorted, slot_of, slots_compare, stays_inside, suffix_has_slot }
+import ./symbol_order { is_ranked, spells }
 
 type Columns<Position: Cell> {
   text: PackedText,
@@ -19,9 +21,128 @@ type Columns<Position: Cell> {
   common_prefixes: CommonPrefixes<Position>,
   guide: Guide<Position>,
 }
+  claim @guide.fits(@text, @order)
 
 // The columns are kept in the narrowest numbers that will hold them.
 pub type Tables = short_text(Columns<u32>) | long_text(Columns<Size>)
+
+pub spec fn Tables.text(self) -> PackedText {
+  match self {
+    :short_text(columns) => columns.text
+    :long_text(columns) => columns.text
+  }
+}
+
+pub spec fn Tables.has_sorted_suffixes(self) -> Bool {
+  match self {
+    :short_text(columns) => is_sorted(columns.text, columns.order)
+    :long_text(columns) => is_sorted(columns.text, columns.order)
+  }
+}
+
+// The slot of the suffix that starts at a position.
+pub spec fn Tables.slot_for(self, position: Int) -> Int {
+  match self {
+    :short_text(columns) => slot_of(columns.order, position)
+    :long_text(columns) => slot_of(columns.order, position)
+  }
+}
+
+// How many of the positions before `end` have their suffixes in these slots.
+pub spec fn Tables.count_in(self, slots: Slots, end: Int) -> Int {
+  decreases max(end, 0)
+
+  if end <= 0 {
+    0
+  } else {
+    @count_in(slots, end - 1) + Int(slots.has(@slot_for(end - 1)))
+  }
+}
+
+pub proof fn slots_count_positions(tables: Tables, slots: Slots) {
+  require tables.has_sorted_suffixes(), slots.end <= tables.text().size
+  decreases slots.end - slots.start
+  claim tables.count_in(slots, tables.text().size) == slots.end - slots.start
+
+  if slots.start < slots.end {
+    fewer = Slots { ..slots, end: slots.end - 1 }
+    slots_count_positions(tables, fewer)
+    last_slot_counts_once(tables, fewer, tables.text().size)
+  } else {
+    prove every end in 0..=tables.text().size { tables.count_in(slots, end) == 0 }
+  }
+}
+
+spec fn Tables.suffix_in(self, slot: Int) -> Int {
+  match self {
+    :short_text(columns) => columns.order.get(slot)?.to_int() else 0
+    :long_text(columns) => columns.order.get(slot)?.to_int() else 0
+  }
+}
+
+proof fn slot_has_one_position(tables: Tables, slot: Int, position: Int) {
+  require tables.has_sorted_suffixes(),
+    0 <= slot < tables.text().size,
+    0 <= position < tables.text().size
+  claim (tables.slot_for(position) == slot) == (tables.suffix_in(slot) == position)
+
+  if tables is :short_text(columns) {
+    suffix_has_slot(columns.text, columns.order, position)
+    slots_compare(columns.text, columns.order, slot, slot_of(columns.order, position))
+  }
+
+  if tables is :long_text(columns) {
+    suffix_has_slot(columns.text, columns.order, position)
+    slots_compare(columns.text, columns.order, slot, slot_of(columns.order, position))
+  }
+}
+
+proof fn last_slot_counts_once(tables: Tables, slots: Slots, end: Int) {
+  require tables.has_sorted_suffixes(),
+    slots.end < tables.text().size,
+    0 <= end <= tables.text().size
+  decreases end
+  claim tables.count_in(Slots { ..slots, end: slots.end + 1 }, end)
+    == tables.count_in(slots, end) + Int(tables.suffix_in(slots.end) < end)
+
+  if end > 0 {
+    last_slot_counts_once(tables, slots, end - 1)
+    slot_has_one_position(tables, slots.end, end - 1)
+  }
+}
+
+pub spec fn Tables.is_searchable<Symbol>(self, alphabet: Alphabet<Symbol>) -> Bool {
+  @has_sorted_suffixes()
+    and @text().ends_with_separator()
+    and @text().code_count == alphabet.symbols().size + 1
+}
+
+// Whether these are the slots of just the positions where the text spells a fragment.
+pub spec fn Tables.are_matches<Symbol>(
+  self,
+  alphabet: Alphabet<Symbol>,
+  slots: Slots,
+  fragment: [Symbol],
+  before: fn(Symbol, Symbol) -> Bool,
+) -> Bool {
+  every position in 0..@text().size {
+    slots.has(@slot_for(position))
+      == spells(alphabet.symbols(), @text(), position, fragment, before)
+  }
+}
+
+// Whether these are just the places of the suffixes in some slots, in the text's order.
+pub spec fn Tables.are_places_of(self, slots: Slots, layout: Layout, places: [Occurrence]) -> Bool {
+  is_ascending(layout, places) and every place: Occurrence {
+    places.has(place) == (layout.has(place) and slots.has(@slot_for(layout.position(place))))
+  }
+}
+
+spec fn is_ascending(layout: Layout, places: [Occurrence]) -> Bool {
+  (every place in places { layout.has(place) }) and every at in 1..places.size {
+    layout.position(places[at - 1]) < layout.position(places[at])
+  }
+}
 
 // Ranks the sequences' symbols, and sorts their suffixes. A text of more than max_short_size codes
 // gets 64-bit numbers. Tests lower that size, to reach the case without billions of symbols.
@@ -56,6 +177,19 @@ pub fn Tables.find<Symbol>(
   fragment: [Symbol],
   before: fn(Symbol, Symbol) -> Bool,
 ) -> Slots {
+  claim if @is_searchable(alphabet) { result.end <= @text().size }
+
+  // Whatever the comparison does, no match runs into the next sequence.
+  claim if @is_searchable(alphabet) {
+    every position in 0..@text().size {
+      if result.has(@slot_for(position)) { stays_inside(@text(), position, fragment.size) }
+    }
+  }
+
+  claim if @is_searchable(alphabet) and is_ranked(alphabet.symbols(), before) {
+    @are_matches(alphabet, result, fragment, before)
+  }
+
   slots = match self {
     :short_text(columns) => columns.find(alphabet, fragment, before)
     :long_text(columns) => columns.find(alphabet, fragment, before)
@@ -71,6 +205,31 @@ fn Columns.find<Position: Cell, Symbol>(
   fragment: [Symbol],
   before: fn(Symbol, Symbol) -> Bool,
 ) -> Slots {
+  spec is_built = is_sorted(@text, @order)
+    and @text.ends_with_separator()
+    and @text.code_count == alphabet.symbols().size + 1
+  claim if is_built { result.end <= @text.size }
+  claim if is_built {
+    every position in 0..@text.size {
+      if result.has(slot_of(@order, position)) { stays_inside(@text, position, fragment.size) }
+    }
+  }
+
+  claim if is_built and is_ranked(alphabet.symbols(), before) {
+    every position in 0..@text.size {
+      result.has(slot_of(@order, position))
+        == spells(alphabet.symbols(), @text, position, fragment, before)
+    }
+  }
+
+  prove every position in 0..@text.size {
+    if is_built {
+      @order.get(slot_of(@order, position)) is some(suffix) and suffix.to_int() == position
+    }
+  } by {
+    suffix_has_slot(@text, @order, position)
+  }
+
   match alphabet {
     :few(few) => lookup.with_few_symbols(few, @text, @order, @guide, fragment, before)
     :many(tree) => lookup.with_many_symbols(tree, @text, @order, @guide, fragment, before)
@@ -79,17 +238,87 @@ fn Columns.find<Position: Cell, Symbol>(
 
 // Returns where the suffixes in these slots start, in the text's order.
 pub fn Tables.occurrences(self, slots: Slots, layout: Layout) -> List<Occurrence> {
+  claim result.size == slots.size()
+  claim if @has_sorted_suffixes() and layout.size == @text().size {
+    @are_places_of(slots, layout, result)
+  }
+
   match self {
-    :short_text(columns) => occurrences_of(columns.order[slots.start..slots.end], layout)
-    :long_text(columns) => occurrences_of(columns.order[slots.start..slots.end], layout)
+    :short_text(columns) => columns.occurrences(slots, layout)
+    :long_text(columns) => columns.occurrences(slots, layout)
   }
 }
 
+fn Columns.occurrences(self, slots: Slots, layout: Layout) -> List<Occurrence> {
+  spec is_built = is_sorted(@text, @order) and layout.size == @text.size
+  claim result.size == slots.size()
+  claim if is_built { is_ascending(layout, result) }
+  claim every place: Occurrence {
+    if is_built {
+      result.has(place)
+        == (layout.has(place) and slots.has(slot_of(@order, layout.position(place))))
+    }
+  }
+
+  suffixes = @order[slots.start..slots.end]
+  prove every late in 0..suffixes.size {
+    every early in 0..late {
+      if is_built { suffixes[early].to_int() != suffixes[late].to_int() }
+    }
+  } by {
+    slots_compare(@text, @order, slots.start + early, slots.start + late)
+  }
+
+  prove every position in 0..@text.size {
+    if is_built {
+      slots.has(slot_of(@order, position)) == suffixes.any(suffix => suffix.to_int() == position)
+    }
+  } by {
+    suffix_has_slot(@text, @order, position)
+    if suffixes.find_where(suffix => suffix.to_int() == position) is some(at) {
+      slots_compare(@text, @order, slots.start + at, slot_of(@order, position))
+    }
+
+    if slots.has(slot_of(@order, position)) {
+      prove suffixes[slot_of(@order, position) - slots.start].to_int() == position
+    }
+  }
+
+  prove every place: Occurrence {
+    if layout.has(place) { 0 <= layout.position(place) < layout.size }
+  } by {
+    places_compare(layout, place, place)
+  }
+
+  occurrences_of(suffixes, layout)
+}
+
 fn occurrences_of<Position: Cell>(suffixes: [Position], layout: Layout) -> List<Occurrence> {
+  claim result.size == suffixes.size
+  claim if suffixes.all_distinct(suffix => suffix.to_int()) { is_ascending(layout, result) }
+  claim every place: Occurrence {
+    result.has(place)
+      == (layout.has(place) and suffixes.any(suffix => suffix.to_int() == layout.position(place)))
+  }
+
+  prove every a: Occurrence {
+    every b: Occurrence {
+      if layout.has(a) and layout.has(b) and layout.position(a) == layout.position(b) { a == b }
+    }
+  } by {
+    places_compare(layout, a, b)
+  }
+
   if suffixes is [only] { return [layout.occurrence_at(only.to_int())] }
   var positions = suffixes.list()
   Position.sort_all(edit positions)
-  positions.map(position => layout.occurrence_at(position.to_int()))
+  proof permutation_distinct(positions, suffixes, suffix => suffix.to_int())
+  places = positions.map(position => layout.occurrence_at(position.to_int()))
+  prove every at, place in places {
+    layout.has(place) and layout.position(place) == positions[at].to_int()
+  }
+
+  places
 }
 
 // Returns the length of the longest repeats, and the slots for each of them.
