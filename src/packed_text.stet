@@ -20,6 +20,7 @@ pub type PackedText {
   pub readonly lowest_bits: Int,
 }
   claim @code_bits == bits_for(@code_count) and @window_size == window_bits / @code_bits
+  claim @lowest_bits == keys_of_ones[@code_bits]
   claim is_padded(@bytes, @size, @code_bits)
 
 // The `count` bits from this position's code on, as a number whose highest bit comes first.
@@ -53,6 +54,11 @@ pub spec fn PackedText.code_at(self, at: Int) -> Int {
 pub const window_bits = 57
 
 pub type CodeBits = Int where 1 <= it <= window_bits
+
+// For each width of code, a whole window's key in which every code is 1.
+pub const keys_of_ones: List<Int> = List.filled_by(window_bits + 1, bits => {
+  if bits == 0 { 0 } else { ((1 << (window_bits / bits * bits)) - 1) / ((1 << bits) - 1) }
+})
 
 pub fn bits_for(code_count: Size) -> CodeBits {
   claim code_count <= 1 << result
@@ -235,7 +241,7 @@ fn PackedText.new(take bytes: List<u8>, size: Size, code_count: Size) -> PackedT
 
   code_bits = bits_for(code_count)
   window_size = window_bits / code_bits
-  lowest_bits = ((1 << (window_size * code_bits)) - 1) / ((1 << code_bits) - 1)
+  lowest_bits = keys_of_ones[code_bits]
   PackedText { bytes, size, code_count, code_bits, window_size, lowest_bits }
 }
 

@@ -115,6 +115,16 @@ pub proof fn suffix_has_slot<Position: Cell>(text: PackedText, order: [Position]
   unfold slot_of(order, suffix)
 }
 
+pub proof fn slot_has_suffix<Position: Cell>(text: PackedText, order: [Position], slot: Int) {
+  require is_sorted(text, order), 0 <= slot < order.size
+  claim every suffix in 0..text.size {
+    (slot_of(order, suffix) == slot) == (order[slot].to_int() == suffix)
+  } by {
+    suffix_has_slot(text, order, suffix)
+    slots_compare(text, order, slot, slot_of(order, suffix))
+  }
+}
+
 // Two suffixes that start alike are in the same order as what's left of them.
 pub proof fn rests_are_in_order(text: PackedText, a: Int, b: Int, length: Int) {
   require is_before(text, a, b), length >= 0, agree(text, a, b, length)
@@ -216,4 +226,74 @@ pub proof fn middle_agrees<Position: Cell>(
   keys_are_in_order(text, order, middle, late, 0, length)
   same_keys_agree(text, order[early].to_int(), order[late].to_int(), length)
   same_keys_agree(text, order[early].to_int(), order[middle].to_int(), length)
+}
+
+// How many codes two suffixes share, before they differ or come to a separator.
+pub spec fn shared(text: PackedText, a: Int, b: Int) -> Int {
+  decreases max(text.size - a, 0)
+  claim result >= 0
+
+  if text.code_at(a) == separator or text.code_at(a) != text.code_at(b) { return 0 }
+  1 + shared(text, a + 1, b + 1)
+}
+
+pub proof fn shared_splits(text: PackedText, a: Int, b: Int, length: Int) {
+  require 0 <= length <= shared(text, a, b)
+  decreases length
+  claim shared(text, a + length, b + length) == shared(text, a, b) - length
+
+  if length > 0 { shared_splits(text, a, b, length - 1) }
+}
+
+pub proof fn shared_is_longest(text: PackedText, a: Int, b: Int, length: Int) {
+  require length >= 0
+  decreases length
+  claim (shared(text, a, b) >= length)
+    == (agree(text, a, b, length) and stays_inside(text, a, length))
+
+  if length > 0 {
+    shared_is_longest(text, a, b, length - 1)
+    if shared(text, a, b) >= length - 1 { shared_splits(text, a, b, length - 1) }
+  }
+}
+
+pub proof fn shared_is_mutual(text: PackedText, a: Int, b: Int) {
+  decreases max(text.size - a, 0)
+  claim shared(text, a, b) == shared(text, b, a)
+
+  if text.code_at(a) != separator { shared_is_mutual(text, a + 1, b + 1) }
+}
+
+// What the suffix in a slot shares with the one before it.
+pub spec fn length_in<Position: Cell>(text: PackedText, order: [Position], slot: Int) -> Int {
+  opaque
+
+  claim result >= 0 and (0 < slot < order.size or result == 0)
+
+  if 0 < slot < order.size {
+    shared(text, order[slot].to_int(), order[slot - 1].to_int())
+  } else {
+    0
+  }
+}
+
+// Each two neighbours between two suffixes share at least what those do.
+pub proof fn neighbours_share_more<Position: Cell>(
+  text: PackedText,
+  order: [Position],
+  early: Int,
+  slot: Int,
+  late: Int,
+) {
+  spec length = shared(text, order[late].to_int(), order[early].to_int())
+
+  require is_sorted(text, order), 0 <= early < slot <= late < order.size
+
+  claim length_in(text, order, slot) >= length
+
+  unfold length_in(text, order, slot)
+  shared_is_longest(text, order[late].to_int(), order[early].to_int(), length)
+  middle_agrees(text, order, early, slot, late, length)
+  middle_agrees(text, order, early, slot - 1, late, length)
+  shared_is_longest(text, order[slot].to_int(), order[slot - 1].to_int(), length)
 }

@@ -10,7 +10,9 @@ import ./lookup
 import ./packed_text { PackedText }
 import ./ranking { check_strict }
 import ./search { Slots }
-import ./suffix_order { is_sorted, slot_of, slots_compare, stays_inside, suffix_has_slot }
+import ./suffix_order {
+  is_sorted, slot_has_suffix, slot_of, slots_compare, stays_inside, suffix_has_slot,
+}
 import ./symbol_order { is_ranked, spells }
 
 type Columns<Position: Cell> {
@@ -22,6 +24,7 @@ type Columns<Position: Cell> {
   guide: Guide<Position>,
 }
   claim @guide.fits(@text, @order)
+  claim if is_sorted(@text, @order) { @common_prefixes.fits(@text, @order) }
 
 // The columns are kept in the narrowest numbers that will hold them.
 pub type Tables = short_text(Columns<u32>) | long_text(Columns<Size>)
@@ -86,15 +89,8 @@ proof fn slot_has_one_position(tables: Tables, slot: Int, position: Int) {
     0 <= position < tables.text().size
   claim (tables.slot_for(position) == slot) == (tables.suffix_in(slot) == position)
 
-  if tables is :short_text(columns) {
-    suffix_has_slot(columns.text, columns.order, position)
-    slots_compare(columns.text, columns.order, slot, slot_of(columns.order, position))
-  }
-
-  if tables is :long_text(columns) {
-    suffix_has_slot(columns.text, columns.order, position)
-    slots_compare(columns.text, columns.order, slot, slot_of(columns.order, position))
-  }
+  if tables is :short_text(columns) { slot_has_suffix(columns.text, columns.order, slot) }
+  if tables is :long_text(columns) { slot_has_suffix(columns.text, columns.order, slot) }
 }
 
 proof fn last_slot_counts_once(tables: Tables, slots: Slots, end: Int) {

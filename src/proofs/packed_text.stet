@@ -246,3 +246,29 @@ pub proof fn key_has_codes(text: PackedText, at: Int, codes: [Int]) {
   number_is_key(text.bytes, at, codes, text.code_bits)
   unfold text.key_at(at, codes.size)
 }
+
+// A key's codes are its fields, which here are counted from the lowest.
+pub proof fn key_has_fields(text: PackedText, at: Int, count: Int, field: Int) {
+  spec bits = text.code_bits
+
+  require 0 <= field < count <= text.window_size
+
+  claim text.key_at(at, count) < 1 << (count * bits) and count * bits <= window_bits
+  claim (text.key_at(at, count) >> (field * bits)) & ((1 << bits) - 1)
+    == text.code_at(at + count - 1 - field)
+
+  first = count - field
+  unfold text.key_at(at, count)
+  unfold text.key_at(at, first)
+  mul_monotonic(count, text.window_size, bits)
+  number_splits(text.bytes, at * bits, 0, count * bits)
+  number_splits(text.bytes, at * bits, first * bits, field * bits)
+  index_splits(
+    text.key_at(at, first),
+    number_at(text.bytes, at * bits + first * bits, field * bits),
+    1 << (field * bits),
+  )
+  prove text.key_at(at, count) >> (field * bits) == text.key_at(at, first)
+  key_grows(text, at, first - 1)
+  index_splits(text.key_at(at, first - 1), text.code_at(at + first - 1), 1 << bits)
+}
