@@ -231,7 +231,7 @@ pub proof fn middle_agrees<Position: Cell>(
 // How many codes two suffixes share, before they differ or come to a separator.
 pub spec fn shared(text: PackedText, a: Int, b: Int) -> Int {
   decreases max(text.size - a, 0)
-  claim result >= 0
+  claim 0 <= result <= max(text.size - a, 0)
 
   if text.code_at(a) == separator or text.code_at(a) != text.code_at(b) { return 0 }
   1 + shared(text, a + 1, b + 1)
@@ -268,7 +268,7 @@ pub proof fn shared_is_mutual(text: PackedText, a: Int, b: Int) {
 pub spec fn length_in<Position: Cell>(text: PackedText, order: [Position], slot: Int) -> Int {
   opaque
 
-  claim result >= 0 and (0 < slot < order.size or result == 0)
+  claim 0 <= result <= text.size and (0 < slot < order.size or result == 0)
 
   if 0 < slot < order.size {
     shared(text, order[slot].to_int(), order[slot - 1].to_int())
