@@ -10,10 +10,17 @@ part src/proofs/suffixes
 import ./src/alphabet { Alphabet, is_text_of, start_of }
 import ./src/codes { separator }
 import ./src/layout { Layout, places_compare }
-import ./src/meaning { are_occurrences, is_earlier, occurrence_count, occurs, starts_at }
+import ./src/meaning {
+  are_occurrences, fragment_at, has_room, is_earlier, is_repeated, occurrence_count, occurs,
+  starts_at,
+}
 import ./src/search { Slots }
-import ./src/symbol_order { is_code_of, is_consistent, is_ranked, spells, tie_shares_code, ties }
-import ./src/tables { Tables, slots_count_positions }
+import ./src/suffix_order { shared, shared_is_longest, stays_inside }
+import ./src/symbol_order {
+  is_code_of, is_consistent, is_ranked, spellings_agree, spells, third_fits_in, tie_shares_code,
+  ties,
+}
+import ./src/tables { Tables, are_ascending, slots_count_positions }
 
 // A place where a fragment starts. Its `sequence` is a position in the list that was indexed, and
 // its `offset` is a position in that sequence.
@@ -115,16 +122,82 @@ pub type Repeat { pub readonly length: Size, pub readonly occurrences: List<Occu
 //
 // This takes time that's linear in the sequences' total length.
 pub fn SuffixArray.longest_repeats(self) -> List<Repeat> {
+  spec is_built = @tables.has_sorted_suffixes() and @layout.size == @tables.text().size
+  claim if is_built { @has_longest(result) }
+
   (length, runs) = @tables.longest_repeats()
   var repeats =
     runs.map(slots => Repeat { length, occurrences: @tables.occurrences(slots, @layout) })
+  spec unsorted = repeats
   repeats.sort_by_int(repeat => @layout.position_of(repeat.occurrences[0]))
+  proof if is_built { runs_make_repeats(self, length, runs, unsorted, repeats) }
   repeats
+}
+
+// This is the claim on `longest_repeats` in the user's terms. It's here since it needs the
+// comparison, which that function isn't given.
+pub proof fn longest_repeats_are_right<Symbol>(
+  index: SuffixArray<Symbol>,
+  sequences: [List<Symbol>],
+  before: fn(Symbol, Symbol) -> Bool,
+) {
+  require is_consistent(before), index.is_index_of(sequences, before)
+  claim if index.longest_repeats() returns repeats {
+    are_longest_repeats(repeats, sequences, before)
+  }
+
+  index_is_ready(index, sequences, before)
+  prove every repeats: List<Repeat> {
+    if index.has_longest(repeats) { are_longest_repeats(repeats, sequences, before) }
+  } by {
+    longest_in_text_are_longest(index, sequences, repeats, before)
+  }
+}
+
+spec fn are_longest_repeats<Symbol>(
+  repeats: [Repeat],
+  sequences: [List<Symbol>],
+  before: fn(Symbol, Symbol) -> Bool,
+) -> Bool {
+  length = repeats.first()?.length else 0
+
+  // Each has all the occurrences of the fragment at its first, and a Repeat has at least two.
+  are_whole = every repeat in repeats {
+    first = repeat.occurrences[0]
+    repeat.length == length
+      and has_room(sequences, first, length)
+      and are_occurrences(
+        repeat.occurrences,
+        sequences,
+        fragment_at(sequences, first, length),
+        before,
+      )
+  }
+
+  // So none is given twice.
+  are_in_order = every at in 1..repeats.size {
+    is_earlier(repeats[at - 1].occurrences[0], repeats[at].occurrences[0])
+  }
+
+  // Nothing longer is repeated, and nothing as long is left out.
+  are_all = every a: Occurrence {
+    every b: Occurrence {
+      every size: Size {
+        if is_repeated(sequences, a, b, size, before) {
+          size < length or (size == length and repeats.any(repeat => repeat.occurrences.has(a)))
+        }
+      }
+    }
+  }
+
+  are_whole and are_in_order and are_all
 }
 
 // Returns the repeat's symbols at its first occurrence. Pass the sequences that were indexed.
 pub fn Repeat.fragment<Symbol>(self, sequences: [List<Symbol>]) -> [Symbol] {
   from sequences
+  claim has_room(sequences, @occurrences[0], @length)
+    and identical(result, fragment_at(sequences, @occurrences[0], @length))
 
   first = @occurrences[0]
   sequences[first.sequence][first.offset..first.offset + @length]

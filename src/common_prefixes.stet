@@ -12,11 +12,12 @@ import parallel
 import ./cell { Cell, prefetch_distance }
 import ./codes { separator }
 import ./packed_text { CodeBits, PackedText, key_has_fields, keys_of_ones, window_bits }
-import ./runs { Best, are_runs, runs_skip }
+import ./runs { Best, are_runs, is_run, runs_skip }
 import ./search { Slots }
 import ./suffix_order {
-  is_sorted, length_in, neighbours_share_more, rests_are_in_order, shared, shared_is_longest,
-  shared_splits, slot_has_suffix, slot_of, slots_compare, suffix_has_slot,
+  agree, is_sorted, length_in, neighbours_share_more, rests_are_in_order, shared, shared_is_longest,
+  shared_is_mutual, shared_splits, slot_has_suffix, slot_of, slots_compare, stays_inside,
+  suffix_has_slot,
 }
 
 // samples[k] is the length for the suffix at k * spacing, or 0 if that's past the end.

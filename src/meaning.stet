@@ -56,3 +56,31 @@ pub spec fn occurrence_count<Symbol>(
   occurrence_count(sequences, count - 1, fragment, before)
     + range_list(0, last.size + 1).count(offset => starts_at(last, offset, fragment, before))
 }
+
+pub spec fn has_room<Symbol>(sequences: [List<Symbol>], place: Occurrence, length: Int) -> Bool {
+  place.sequence < sequences.size and 0 <= length <= sequences[place.sequence].size - place.offset
+}
+
+pub spec fn fragment_at<Symbol>(
+  sequences: [List<Symbol>],
+  place: Occurrence,
+  length: Int,
+) -> [Symbol] {
+  require has_room(sequences, place, length)
+
+  sequences[place.sequence][place.offset..place.offset + length]
+}
+
+// Whether the fragment of some length at one place also occurs at another.
+pub spec fn is_repeated<Symbol>(
+  sequences: [List<Symbol>],
+  a: Occurrence,
+  b: Occurrence,
+  length: Int,
+  before: fn(Symbol, Symbol) -> Bool,
+) -> Bool {
+  a != b
+    and length > 0
+    and has_room(sequences, a, length)
+    and occurs(sequences, b, fragment_at(sequences, a, length), before)
+}

@@ -2,7 +2,7 @@
 
 import ./alphabet { Alphabet, rank_symbols }
 import ./cell { Cell }
-import ./common_prefixes { CommonPrefixes }
+import ./common_prefixes { CommonPrefixes, longest_are_repeats }
 import ./guide { Guide }
 import ./induced_sort { sort_suffixes }
 import ./layout { Layout, Occurrence, places_compare }
@@ -11,7 +11,7 @@ import ./packed_text { PackedText }
 import ./ranking { check_strict }
 import ./search { Slots }
 import ./suffix_order {
-  is_sorted, slot_has_suffix, slot_of, slots_compare, stays_inside, suffix_has_slot,
+  is_sorted, shared, slot_has_suffix, slot_of, slots_compare, stays_inside, suffix_has_slot,
 }
 import ./symbol_order { is_ranked, spells }
 
@@ -129,12 +129,12 @@ pub spec fn Tables.are_matches<Symbol>(
 
 // Whether these are just the places of the suffixes in some slots, in the text's order.
 pub spec fn Tables.are_places_of(self, slots: Slots, layout: Layout, places: [Occurrence]) -> Bool {
-  is_ascending(layout, places) and every place: Occurrence {
+  are_ascending(layout, places) and every place: Occurrence {
     places.has(place) == (layout.has(place) and slots.has(@slot_for(layout.position(place))))
   }
 }
 
-spec fn is_ascending(layout: Layout, places: [Occurrence]) -> Bool {
+pub spec fn are_ascending(layout: Layout, places: [Occurrence]) -> Bool {
   (every place in places { layout.has(place) }) and every at in 1..places.size {
     layout.position(places[at - 1]) < layout.position(places[at])
   }
@@ -248,7 +248,7 @@ pub fn Tables.occurrences(self, slots: Slots, layout: Layout) -> List<Occurrence
 fn Columns.occurrences(self, slots: Slots, layout: Layout) -> List<Occurrence> {
   spec is_built = is_sorted(@text, @order) and layout.size == @text.size
   claim result.size == slots.size()
-  claim if is_built { is_ascending(layout, result) }
+  claim if is_built { are_ascending(layout, result) }
   claim every place: Occurrence {
     if is_built {
       result.has(place)
@@ -291,7 +291,7 @@ fn Columns.occurrences(self, slots: Slots, layout: Layout) -> List<Occurrence> {
 
 fn occurrences_of<Position: Cell>(suffixes: [Position], layout: Layout) -> List<Occurrence> {
   claim result.size == suffixes.size
-  claim if suffixes.all_distinct(suffix => suffix.to_int()) { is_ascending(layout, result) }
+  claim if suffixes.all_distinct(suffix => suffix.to_int()) { are_ascending(layout, result) }
   claim every place: Occurrence {
     result.has(place)
       == (layout.has(place) and suffixes.any(suffix => suffix.to_int() == layout.position(place)))
@@ -317,8 +317,43 @@ fn occurrences_of<Position: Cell>(suffixes: [Position], layout: Layout) -> List<
   places
 }
 
+// Whether a run's suffixes share a length with each other, and with no others.
+pub spec fn Tables.is_repeat(self, run: Slots, length: Int) -> Bool {
+  every a in 0..@text().size {
+    every b in 0..@text().size {
+      if run.has(@slot_for(a)) { run.has(@slot_for(b)) == (shared(@text(), a, b) >= length) }
+    }
+  }
+}
+
+// Whether no two suffixes share more than a length, and any that share that much are in these runs.
+pub spec fn Tables.are_longest(self, length: Int, runs: [Slots]) -> Bool {
+  runs.is_empty() == (length == 0)
+    and (every late, run in runs {
+      @is_repeat(run, length) and every early in 0..late { runs[early].end <= run.start }
+    })
+    and every a in 0..@text().size {
+      every b in 0..@text().size {
+        if a != b {
+          shared(@text(), a, b) <= length
+            and if shared(@text(), a, b) == length > 0 { runs.any(run => run.has(@slot_for(a))) }
+        }
+      }
+    }
+}
+
 // Returns the length of the longest repeats, and the slots for each of them.
 pub fn Tables.longest_repeats(self) -> (Size, List<Slots>) {
+  claim if @has_sorted_suffixes() { @are_longest(result.0, result.1) } by {
+    if self is :short_text(columns) {
+      longest_are_repeats(columns.text, columns.order, result.0, result.1)
+    }
+
+    if self is :long_text(columns) {
+      longest_are_repeats(columns.text, columns.order, result.0, result.1)
+    }
+  }
+
   match self {
     :short_text(columns) => columns.common_prefixes.longest(columns.text, columns.order)
     :long_text(columns) => columns.common_prefixes.longest(columns.text, columns.order)

@@ -148,3 +148,234 @@ proof fn offsets_count_occurrences<Symbol>(
     spelling_is_occurrence(index, sequences, place, fragment, before)
   }
 }
+
+// How many codes the text has in common at two places.
+spec fn SuffixArray.shared_at(self, a: Occurrence, b: Occurrence) -> Int {
+  require @layout.has(a), @layout.has(b)
+
+  shared(@tables.text(), @layout.position(a), @layout.position(b))
+}
+
+// Whether a repeat has just the places that share its length with its first, in order.
+spec fn SuffixArray.has_repeat(self, repeat: Repeat) -> Bool {
+  opaque
+
+  are_ascending(@layout, repeat.occurrences) and every place: Occurrence {
+    repeat.occurrences.has(place)
+      == (@layout.has(place) and @shared_at(repeat.occurrences[0], place) >= repeat.length)
+  }
+}
+
+// This says of the text what `are_longest_repeats` does of the sequences.
+spec fn SuffixArray.has_longest(self, repeats: [Repeat]) -> Bool {
+  length = repeats.first()?.length else 0
+  (every repeat in repeats { repeat.length == length and @has_repeat(repeat) })
+    and (every at in 1..repeats.size {
+      is_earlier(repeats[at - 1].occurrences[0], repeats[at].occurrences[0])
+    })
+    and every a: Occurrence {
+      every b: Occurrence {
+        if a != b and @layout.has(a) and @layout.has(b) {
+          @shared_at(a, b) <= length
+            and if @shared_at(a, b) == length > 0 {
+              repeats.any(repeat => repeat.occurrences.has(a))
+            }
+        }
+      }
+    }
+}
+
+proof fn run_makes_repeat<Symbol>(index: SuffixArray<Symbol>, run: Slots, repeat: Repeat) {
+  spec first = repeat.occurrences[0]
+
+  require index.layout.size == index.tables.text().size, index.tables.is_repeat(run, repeat.length)
+  require index.tables.are_places_of(run, index.layout, repeat.occurrences)
+
+  claim index.has_repeat(repeat)
+  claim index.layout.has(first) and run.has(index.tables.slot_for(index.layout.position(first)))
+
+  prove repeat.occurrences.has(first)
+  places_compare(index.layout, first, first)
+  prove every place: Occurrence {
+    if index.layout.has(place) {
+      repeat.occurrences.has(place) == (index.shared_at(first, place) >= repeat.length)
+    }
+  } by {
+    places_compare(index.layout, place, place)
+  }
+
+  unfold index.has_repeat(repeat)
+}
+
+spec fn SuffixArray.first_position(self, repeat: Repeat) -> Int {
+  (@layout.starts.get(repeat.occurrences[0].sequence) else 0) + repeat.occurrences[0].offset
+}
+
+// The runs' repeats are the longest, once they're sorted.
+proof fn runs_make_repeats<Symbol>(
+  index: SuffixArray<Symbol>,
+  length: Int,
+  runs: [Slots],
+  unsorted: [Repeat],
+  repeats: [Repeat],
+) {
+  require index.layout.size == index.tables.text().size, index.tables.are_longest(length, runs)
+  require unsorted.size == runs.size, is_permutation(repeats, unsorted)
+  require every at, repeat in unsorted {
+    repeat.length == length
+      and index.tables.are_places_of(runs[at], index.layout, repeat.occurrences)
+  }
+
+  require every at in 1..repeats.size {
+    index.first_position(repeats[at - 1]) <= index.first_position(repeats[at])
+  }
+
+  claim index.has_longest(repeats)
+
+  prove every at, repeat in unsorted {
+    index.has_repeat(repeat)
+      and index.layout.has(repeat.occurrences[0])
+      and runs[at].has(index.tables.slot_for(index.first_position(repeat)))
+  } by {
+    run_makes_repeat(index, runs[at], repeat)
+  }
+
+  prove unsorted.all_distinct(repeat => index.first_position(repeat))
+
+  permutation_distinct(repeats, unsorted, repeat => index.first_position(repeat))
+  permutation_has_same_items(repeats, unsorted)
+  prove every repeat in repeats {
+    repeat.length == length and index.has_repeat(repeat) and index.layout.has(repeat.occurrences[0])
+  }
+
+  prove (repeats.first()?.length else 0) == length
+  prove every at in 1..repeats.size {
+    is_earlier(repeats[at - 1].occurrences[0], repeats[at].occurrences[0])
+  } by {
+    places_compare(index.layout, repeats[at - 1].occurrences[0], repeats[at].occurrences[0])
+  }
+
+  prove every a: Occurrence {
+    every b: Occurrence {
+      if a != b and index.layout.has(a) and index.layout.has(b) {
+        index.shared_at(a, b) <= length
+          and if index.shared_at(a, b) == length > 0 {
+            repeats.any(repeat => repeat.occurrences.has(a))
+          }
+      }
+    }
+  } by {
+    places_compare(index.layout, a, b)
+    places_compare(index.layout, b, a)
+    if runs.find_where(run => run.has(index.tables.slot_for(index.layout.position(a))))
+        is some(at) {
+      prove unsorted[at].occurrences.has(a)
+    }
+  }
+}
+
+// Two places share some codes just if the second has the symbols that the first does.
+proof fn sharing_is_repeating<Symbol>(
+  index: SuffixArray<Symbol>,
+  sequences: [List<Symbol>],
+  a: Occurrence,
+  b: Occurrence,
+  length: Int,
+  before: fn(Symbol, Symbol) -> Bool,
+) {
+  require is_consistent(before), index.is_index_of(sequences, before), length > 0
+  require index.layout.has(a), index.layout.has(b)
+  claim (index.shared_at(a, b) >= length)
+    == (has_room(sequences, a, length)
+      and occurs(sequences, b, fragment_at(sequences, a, length), before))
+
+  (text, alphabet) = (index.tables.text(), index.alphabet.symbols())
+  (first, second) = (index.layout.position(a), index.layout.position(b))
+  index_is_ready(index, sequences, before)
+  shared_is_longest(text, first, second, length)
+  if has_room(sequences, a, length) {
+    fragment = fragment_at(sequences, a, length)
+    prove every symbol in fragment { ties(symbol, symbol, before) } by {
+      third_fits_in(symbol, symbol, symbol, before)
+    }
+
+    spelling_is_occurrence(index, sequences, a, fragment, before)
+    spelling_is_occurrence(index, sequences, b, fragment, before)
+    prove spells(alphabet, text, first, fragment, before)
+    spellings_agree(alphabet, text, first, second, fragment, before)
+    prove stays_inside(text, first, length)
+  } else {
+    layout_has_starts(index.layout, sequences, a.sequence)
+    prove text.code_at(first + (sequences[a.sequence].size - a.offset)) == separator
+  }
+}
+
+proof fn repeat_is_whole<Symbol>(
+  index: SuffixArray<Symbol>,
+  sequences: [List<Symbol>],
+  repeat: Repeat,
+  before: fn(Symbol, Symbol) -> Bool,
+) {
+  spec first = repeat.occurrences[0]
+
+  require is_consistent(before), index.is_index_of(sequences, before), index.has_repeat(repeat)
+
+  claim has_room(sequences, first, repeat.length)
+    and are_occurrences(
+      repeat.occurrences,
+      sequences,
+      fragment_at(sequences, first, repeat.length),
+      before,
+    )
+
+  unfold index.has_repeat(repeat)
+  hits = repeat.occurrences
+  prove hits.has(first)
+  sharing_is_repeating(index, sequences, first, first, repeat.length, before)
+  prove every place: Occurrence {
+    hits.has(place)
+      == occurs(sequences, place, fragment_at(sequences, first, repeat.length), before)
+  } by {
+    if index.layout.has(place) {
+      sharing_is_repeating(index, sequences, first, place, repeat.length, before)
+    }
+  }
+
+  prove every at in 1..hits.size { is_earlier(hits[at - 1], hits[at]) } by {
+    places_compare(index.layout, hits[at - 1], hits[at])
+  }
+}
+
+proof fn longest_in_text_are_longest<Symbol>(
+  index: SuffixArray<Symbol>,
+  sequences: [List<Symbol>],
+  repeats: [Repeat],
+  before: fn(Symbol, Symbol) -> Bool,
+) {
+  require is_consistent(before), index.is_index_of(sequences, before), index.has_longest(repeats)
+  claim are_longest_repeats(repeats, sequences, before)
+
+  prove every repeat in repeats {
+    has_room(sequences, repeat.occurrences[0], repeat.length)
+      and are_occurrences(
+        repeat.occurrences,
+        sequences,
+        fragment_at(sequences, repeat.occurrences[0], repeat.length),
+        before,
+      )
+  } by {
+    repeat_is_whole(index, sequences, repeat, before)
+  }
+
+  prove every a: Occurrence {
+    every b: Occurrence {
+      every size: Size {
+        if is_repeated(sequences, a, b, size, before) {
+          index.layout.has(a) and index.layout.has(b) and index.shared_at(a, b) >= size
+        }
+      }
+    }
+  } by {
+    sharing_is_repeating(index, sequences, a, b, size, before)
+  }
+}
