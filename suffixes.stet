@@ -7,7 +7,7 @@ pub module
 
 part src/proofs/suffixes
 
-import ./src/alphabet { Alphabet, is_text_of, start_of }
+import ./src/alphabet { Alphabet, is_text_of }
 import ./src/codes { separator }
 import ./src/layout { Layout, places_compare }
 import ./src/meaning {
@@ -17,8 +17,8 @@ import ./src/meaning {
 import ./src/search { Slots }
 import ./src/suffix_order { shared, shared_is_longest, stays_inside }
 import ./src/symbol_order {
-  is_code_of, is_consistent, is_ranked, spellings_agree, spells, third_fits_in, tie_shares_code,
-  ties,
+  is_code_of, is_consistent, is_ranked, spellings_agree, spells, start_of, third_fits_in,
+  tie_shares_code, ties,
 }
 import ./src/tables { Tables, are_ascending, slots_count_positions }
 

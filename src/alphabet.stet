@@ -4,7 +4,9 @@ import ./codes { first_symbol_code, separator }
 import ./few_symbols { FewSymbols }
 import ./packed_text { PackedText }
 import ./ranking
-import ./symbol_order { is_ascending, spells }
+import ./symbol_order {
+  is_ascending, is_consistent, joined, sequence_is_joined, spells, stands_for, start_of,
+}
 import ./symbol_tree { SymbolTree }
 
 // The different symbols of some sequences, in order. Symbols that tie share one code.
@@ -15,13 +17,6 @@ pub spec fn Alphabet.symbols(self) -> [Symbol] {
     :few(few) => few.symbols()
     :many(tree) => tree.symbols
   }
-}
-
-// Where a sequence starts in the text.
-pub spec fn start_of<Symbol>(sequences: [List<Symbol>], number: Int) -> Int {
-  require 0 <= number <= sequences.size
-
-  sequences[..number].sum(sequence => sequence.size + 1)
 }
 
 // Whether the alphabet is in order, and the text has each sequence's codes and then a separator.
@@ -46,9 +41,17 @@ pub fn rank_symbols<Symbol: Copy>(
   max_short_size: u32,
   before: fn(Symbol, Symbol) -> Bool,
 ) -> (Alphabet<Symbol>, PackedText) {
+  claim if is_consistent(before) and result.0 is :few(_) {
+    is_text_of(result.0.symbols(), result.1, sequences, before)
+  }
+
   size = sequences.sum(sequence => sequence.size + 1)
   if few_symbols.rank(sequences, size, before) is some((few, codes)) {
     text = PackedText.of(codes, few.last_code + 1)
+    proof if is_consistent(before) {
+      joined_text_has_sequences(few.symbols(), text, sequences, before)
+    }
+
     return (:few(few), text)
   }
 
@@ -65,4 +68,25 @@ pub fn rank_symbols<Symbol: Copy>(
   (tree, codes) = ranking.rank(sequences, before, id => ids.push(u32(id)))
   text = PackedText.of_ids(ids, codes, first_symbol_code + tree.size())
   (:many(tree), text)
+}
+
+proof fn joined_text_has_sequences<Symbol>(
+  alphabet: [Symbol],
+  text: PackedText,
+  sequences: [List<Symbol>],
+  before: fn(Symbol, Symbol) -> Bool,
+) {
+  require every at, item in joined(sequences, sequences.size) {
+    stands_for(alphabet, text.code_at(at), item, before)
+  }
+
+  claim every number, sequence in sequences {
+    spells(alphabet, text, start_of(sequences, number), sequence, before)
+      and text.code_at(start_of(sequences, number) + sequence.size) == separator
+  } by {
+    sequence_is_joined(sequences, number, sequences.size)
+    prove every at, symbol in sequence {
+      identical(joined(sequences, sequences.size)[start_of(sequences, number) + at], some(symbol))
+    }
+  }
 }

@@ -7,7 +7,10 @@ import ./codes {
 }
 import ./packed_text { bytes_of, squeeze }
 import ./ranking { check_strict }
-import ./symbol_order { floor_divides, floor_of, has_code, is_ranked }
+import ./symbol_order {
+  floor_divides, floor_of, has_code, is_ascending, is_consistent, is_ranked, joined,
+  newcomer_fits_in, sequence_is_joined, stands_for, start_of,
+}
 
 const capacity = 16
 pub const row_size = 16
@@ -32,25 +35,84 @@ pub fn rank<Symbol: Copy>(
   text_size: Size,
   before: fn(Symbol, Symbol) -> Bool,
 ) -> (FewSymbols<Symbol>, List<u8>)? {
+  spec items = joined(sequences, sequences.size)
+  proved require text_size == start_of(sequences, sequences.size)
+  claim if result is some((_, text)) { text.size == text_size }
+  claim if is_consistent(before) and result is some((few, text)) {
+    is_ascending(few.symbols(), before) and few.encodes(text, items, text_size, before)
+  }
+
   first = try sequences.find_where(sequence => not sequence.is_empty())
   var known = FewSymbols { by_code: [sequences[first][0]; capacity], last_code: first_symbol_code }
   var text = List.filled(text_size, u8(separator)), start = 0
-  for sequence in sequences {
+  proof unfold is_ranked(known.symbols(), before)
+  for number, sequence in sequences {
+    invariant start == start_of(sequences, number) and 0 <= start <= text.size == text_size
+    invariant every at in start..text.size { text[at] == separator }
+    invariant if is_consistent(before) {
+      is_ranked(known.symbols(), before) and known.encodes(text, items, start, before)
+    }
+
+    proof sequence_is_joined(sequences, number, sequences.size)
     end = start + sequence.size
     var done = 0
     loop {
+      invariant 0 <= done <= sequence.size and text.size == text_size
+      invariant every at in end..text.size { text[at] == separator }
+      invariant if is_consistent(before) {
+        is_ranked(known.symbols(), before) and known.encodes(text, items, start + done, before)
+      }
+
+      decreases capacity - known.last_code
+
+      spec was_done = done
       done += known.encode(sequence[done..], edit text[start + done..end], before)
+      prove every at in start + was_done..start + done {
+        if is_consistent(before) { stands_for(known.symbols(), text[at], items[at], before) }
+      } by {
+        prove text[at] == known.code_of(sequence[at - start], before)
+        unfold known.code_of(sequence[at - start], before)
+      }
+
       if done == sequence.size { break }
+      proof unfold known.code_of(sequence[done], before)
       check_strict(sequence[done], before)
       if known.last_code == capacity - 1 { return none }
+      spec was = known
+      spec codes = text
       added = known.add(sequence[done], before)
-      for edit code in text[..start + done] { code += u8(Int(code >= added)) }
+      move_up(edit text[..start + done], added)
+      prove every at in 0..start + done {
+        if is_consistent(before) { stands_for(known.symbols(), text[at], items[at], before) }
+      } by {
+        prove stands_for(was.symbols(), codes[at], items[at], before)
+      }
     }
 
     start = end + 1
   }
 
+  proof unfold is_ranked(known.symbols(), before)
   (known, text)
+}
+
+// Whether the text's first codes are right for the joined sequences.
+pub spec fn FewSymbols.encodes(
+  self,
+  text: [u8],
+  items: [Symbol?],
+  end: Int,
+  before: fn(Symbol, Symbol) -> Bool,
+) -> Bool {
+  end <= text.size == items.size
+    and every at in 0..end { stands_for(@symbols(), text[at], items[at], before) }
+}
+
+// Makes room for a new code.
+inline fn move_up(edit codes: [u8], added: u8) {
+  claim every at, code in old codes { codes[at] == code + Int(code >= added) }
+
+  for edit code in codes { code += u8(Int(code >= added)) }
 }
 
 // Returns the new symbol's code. Those that come after it each move up by one.
@@ -61,6 +123,20 @@ fn FewSymbols.add<Symbol: Copy>(
 ) -> u8 {
   require @last_code < capacity - 1
   from symbol
+  claim first_symbol_code <= result <= @last_code == old @last_code + 1
+  claim identical(@symbols()[result - 1], symbol)
+  claim every at, each in (old self).symbols() {
+    identical(@symbols()[at + Int(at + 1 >= result)], each)
+  }
+
+  claim if is_ranked((old self).symbols(), before)
+      and not has_code((old self).symbols(), symbol, before) {
+    is_ranked(@symbols(), before)
+  } by {
+    newcomer_fits_in((old self).symbols(), symbol, before)
+    prove every at in 1..@symbols().size { before(@symbols()[at - 1], @symbols()[at]) }
+    unfold is_ranked(@symbols(), before)
+  }
 
   added = 1 + min(@floor(symbol, before), @last_code)
   spec was = @by_code

@@ -1,7 +1,7 @@
 // What codes mean in terms of the user's symbols. This module is only for claims, and none of it is
 // compiled. An *alphabet* here is a list of symbols, of which the first has the code 1.
 
-import ./codes { first_symbol_code }
+import ./codes { first_symbol_code, separator }
 import ./packed_text { PackedText }
 import ./suffix_order { agree }
 
@@ -175,4 +175,68 @@ pub proof fn tie_shares_code<Symbol>(
   third_fits_in(b, a, kept, before)
   third_fits_in(kept, b, a, before)
   third_fits_in(b, kept, a, before)
+}
+
+// The first `count` sequences one after another, with none for the separator after each.
+pub spec fn joined<Symbol>(sequences: [List<Symbol>], count: Int) -> [Symbol?] {
+  require 0 <= count <= sequences.size
+  decreases count
+  claim result.size == start_of(sequences, count)
+
+  if count == 0 { return [] }
+  joined(sequences, count - 1) + sequences[count - 1].map(symbol => some(symbol)) + [none]
+}
+
+// Where a sequence starts in the text.
+pub spec fn start_of<Symbol>(sequences: [List<Symbol>], number: Int) -> Int {
+  require 0 <= number <= sequences.size
+
+  sequences[..number].sum(sequence => sequence.size + 1)
+}
+
+pub proof fn sequence_is_joined<Symbol>(sequences: [List<Symbol>], number: Int, count: Int) {
+  spec start = start_of(sequences, number)
+  spec sequence = sequences[number]
+
+  require 0 <= number < count <= sequences.size
+  decreases count
+
+  claim 0 <= start and start + sequence.size + 1 == start_of(sequences, number + 1)
+  claim start + sequence.size < start_of(sequences, count)
+  claim every at in start..start + sequence.size {
+    identical(joined(sequences, count)[at], some(sequence[at - start]))
+  }
+
+  claim joined(sequences, count)[start + sequence.size] is none
+
+  if number < count - 1 { sequence_is_joined(sequences, number, count - 1) }
+}
+
+// Whether a code is right for one item of the joined sequences.
+pub spec fn stands_for<Symbol>(
+  alphabet: [Symbol],
+  code: Int,
+  item: Symbol?,
+  before: fn(Symbol, Symbol) -> Bool,
+) -> Bool {
+  if item is some(symbol) { is_code_of(alphabet, code, symbol, before) } else { code == separator }
+}
+
+// A symbol that has no code belongs strictly between its floor and the next.
+pub proof fn newcomer_fits_in<Symbol>(
+  alphabet: [Symbol],
+  symbol: Symbol,
+  before: fn(Symbol, Symbol) -> Bool,
+) {
+  spec floor = floor_of(alphabet, symbol, before)
+
+  require is_ranked(alphabet, before), not has_code(alphabet, symbol, before)
+
+  claim floor == 0 or before(alphabet[floor - 1], symbol)
+  claim floor == alphabet.size or before(symbol, alphabet[floor])
+  claim is_consistent(before) and is_ascending(alphabet, before) and ties(symbol, symbol, before)
+
+  floor_divides(alphabet, symbol, before)
+  unfold is_ranked(alphabet, before)
+  third_fits_in(symbol, symbol, symbol, before)
 }
