@@ -8,7 +8,7 @@
 
 import ./cell { prefetch_distance }
 import ./codes { CodeRange, first_symbol_code, unknown }
-import ./symbol_order { floor_divides, floor_of, is_ranked }
+import ./symbol_order { floor_divides, floor_of, has_code, is_ranked }
 
 pub type SymbolTree<Symbol> {
   pub readonly symbols: List<Symbol>,
@@ -203,10 +203,29 @@ pub fn SymbolTree.floor_range(
 }
 
 // The symbol is a slice of one, so that it can be prefetched. The number is the caller's.
-pub data Search<Symbol> { symbol: [Symbol], number: Int }
+pub data Search<Symbol> { symbol: [Symbol], number: Int } where symbol.size == 1
 
 // If the symbol was found, its floor is its code.
 pub data Answer { floor: Size, is_found: Bool }
+
+pub spec fn SymbolTree.is_answer(
+  self,
+  answer: Answer,
+  symbol: Symbol,
+  before: fn(Symbol, Symbol) -> Bool,
+) -> Bool {
+  answer.floor == floor_of(@symbols, symbol, before)
+    and answer.is_found == has_code(@symbols, symbol, before)
+}
+
+spec fn SymbolTree.brackets(
+  self,
+  range: CodeRange,
+  search: Search<Symbol>,
+  before: fn(Symbol, Symbol) -> Bool,
+) -> Bool {
+  range.low <= floor_of(@symbols, search.symbol[0], before) <= range.high <= @symbols.size
+}
 
 // Looks up a batch of symbols, in a third of the time that they'd take one by one. The searches are
 // divided at each node as in quicksort, so that no branch depends on a comparison's answer, and no
@@ -216,37 +235,132 @@ pub fn SymbolTree.find_all(
   edit searches: [Search<Symbol>],
   before: fn(Symbol, Symbol) -> Bool,
 ) -> List<Answer> {
-  var sides = List.filled(searches.size, u8(0))
-  var ranges = List.filled(searches.size, @leaves[0]), groups = List<(i32, Int, Int)>()
-  if not @nodes.is_empty() { groups.push((0, 0, searches.size)) }
-  while groups.pop() is some((at, start, end)) {
-    node = @nodes[at]
-    for child in node.children { @nodes.prefetch(child) }
-    middle =
-      start + divide(edit searches[start..end], edit sides[..end - start], node.symbol, before)
-    for side, (first, past) in [(start, middle), (middle, end)] {
-      child = node.children[side]
-      if child <= 0 {
-        ranges[first..past].fill(@leaves[-child])
-      } else if first < past {
-        groups.push((child, first, past))
-      }
-    }
+  claim result.size == searches.size and is_permutation(searches, old searches)
+  claim if is_ranked(@symbols, before) {
+    every at, search in searches { @is_answer(result[at], search.symbol[0], before) }
   }
 
-  var answers = List<Answer>()
+  var ranges = @leaves_for(edit searches, before), answers = List<Answer>()
   answers.reserve(searches.size)
-  for start in 0..searches.size by side_by_side {
+  for batch in 0..searches.size.ceil_div(side_by_side) {
+    invariant ranges.size == searches.size
+      and answers.size == min(batch * side_by_side, searches.size)
+    invariant if is_ranked(@symbols, before) {
+      (every at, range in ranges { @brackets(range, searches[at], before) })
+        and every at, answer in answers { @is_answer(answer, searches[at].symbol[0], before) }
+    }
+
+    start = batch * side_by_side
     end = min(start + side_by_side, searches.size)
     @close_in(searches[start..end], edit ranges[start..end], before)
     for at in start..end {
+      invariant answers.size == at
+      invariant if is_ranked(@symbols, before) {
+        every done, answer in answers { @is_answer(answer, searches[done].symbol[0], before) }
+      }
+
       floor = ranges[at].low
       is_found = floor != unknown and not before(@symbol(floor), searches[at].symbol[0])
+      prove if is_ranked(@symbols, before) {
+        @is_answer(Answer { floor, is_found }, searches[at].symbol[0], before)
+      } by {
+        floor_divides(@symbols, searches[at].symbol[0], before)
+      }
+
       answers.push(Answer { floor, is_found })
     }
   }
 
   answers
+}
+
+// Some searches that have all come to one node.
+type Group { node: i32, start: Int, end: Int }
+
+// Takes the searches down the tree, and returns the leaf that each comes to.
+fn SymbolTree.leaves_for(
+  self,
+  edit searches: [Search<Symbol>],
+  before: fn(Symbol, Symbol) -> Bool,
+) -> List<CodeRange> {
+  claim result.size == searches.size and is_permutation(searches, old searches)
+  claim if is_ranked(@symbols, before) {
+    every at, range in result { @brackets(range, searches[at], before) }
+  }
+
+  everything = CodeRange { low: unknown, high: @symbols.size }
+  var sides = List.filled(searches.size, u8(0))
+  var ranges = List.filled(searches.size, everything), groups = List<Group>()
+  if not @nodes.is_empty() { groups.push(Group { node: 0, start: 0, end: searches.size }) }
+  while groups.pop() is some(group) {
+    invariant ranges.size == searches.size and is_permutation(searches, old searches)
+    invariant every late, each in groups {
+      0 <= each.node < @nodes.size
+        and 0 <= each.start <= each.end <= searches.size
+        and (every early in 0..late { groups[early].end <= each.start })
+        and every at in each.start..each.end { ranges[at] == everything }
+    }
+
+    invariant if is_ranked(@symbols, before) {
+      (every at, range in ranges { @brackets(range, searches[at], before) })
+        and every each in groups {
+          every at in each.start..each.end { @brackets(@spans[each.node], searches[at], before) }
+        }
+    }
+
+    decreases groups.sum(each => @width_of(each.node))
+
+    node = @nodes[group.node]
+    for child in node.children { @nodes.prefetch(child) }
+    (start, end) = (group.start, group.end)
+    spec was = searches
+    middle =
+      start + divide(edit searches[start..end], edit sides[..end - start], node.symbol, before)
+    prove is_permutation(searches, was)
+    prove if is_ranked(@symbols, before) {
+      every search in searches[start..end] { @brackets(@spans[group.node], search, before) }
+    } by {
+      permutation_all(
+        searches[start..end],
+        was[start..end],
+        search => @brackets(@spans[group.node], search, before),
+      )
+    }
+
+    prove every at in start..end {
+      if is_ranked(@symbols, before) {
+        @brackets(span_of(node.children[Int(at >= middle)], @spans, @leaves), searches[at], before)
+      }
+    } by {
+      prove identical(searches[at], searches[start..end][at - start])
+      floor_divides(@symbols, searches[at].symbol[0], before)
+    }
+
+    @send_on(Group { node: node.children[0], start, end: middle }, edit groups, edit ranges)
+    @send_on(Group { node: node.children[1], start: middle, end }, edit groups, edit ranges)
+  }
+
+  ranges
+}
+
+spec fn SymbolTree.width_of(self, node: Int) -> Int {
+  claim result >= 0
+
+  if @spans.get(node) is some(span) { max(span.high - span.low, 0) } else { 0 }
+}
+
+// Here the group's node is a child, which may be a leaf.
+inline fn SymbolTree.send_on(
+  self,
+  group: Group,
+  edit groups: List<Group>,
+  edit ranges: [CodeRange],
+) {
+  if group.node <= 0 {
+    ranges[group.start..group.end].fill(@leaves[-group.node])
+  } else if group.start < group.end {
+    groups.push(group)
+  }
 }
 
 // Moves the searches for symbols that come before the pivot to the front, and counts them.
@@ -257,14 +371,23 @@ fn divide<Symbol>(
   before: fn(Symbol, Symbol) -> Bool,
 ) -> Size {
   require sides.size == searches.size
+  claim result <= searches.size and is_permutation(searches, old searches)
+  claim every at, search in searches { (at < result) == before(search.symbol[0], pivot) }
 
   for at, search in searches {
+    invariant every done in 0..at { sides[done] <= 1 }
+    invariant every done in 0..at { sides[done] == Int(before(searches[done].symbol[0], pivot)) }
+
     if searches.get(at + prefetch_distance) is some(ahead) { ahead.symbol.prefetch(0) }
     sides[at] = u8(Int(before(search.symbol[0], pivot)))
   }
 
   var count = 0
   for at, is_before in sides {
+    invariant 0 <= count <= at and is_permutation(searches, old searches)
+    invariant every done in 0..at { (done < count) == before(searches[done].symbol[0], pivot) }
+    invariant every later in at..searches.size { identical(searches[later], (old searches)[later]) }
+
     searches.swap(at, count)
     count += is_before
   }
@@ -281,30 +404,104 @@ fn SymbolTree.close_in(
   edit ranges: [CodeRange],
   before: fn(Symbol, Symbol) -> Bool,
 ) {
+  spec is_ready = is_ranked(@symbols, before)
+    and every at, range in old ranges { @brackets(range, searches[at], before) }
   require ranges.size == searches.size <= side_by_side
+  claim every range in ranges { range.low >= range.high }
+  claim if is_ready {
+    every at, range in ranges { @brackets(range, searches[at], before) }
+  }
 
   var open = [u8(0); side_by_side], open_count = 0
   for at, range in ranges {
+    invariant 0 <= open_count <= at and are_open(open[..open_count], ranges, at)
+
     @prefetch((range.low + range.high + 1) >> 1)
     searches[at].symbol.prefetch(0)
     open[open_count] = u8(at)
     open_count += Int(range.low < range.high)
   }
 
+  spec var widest = 1 << 56
   while open_count > 0 {
+    invariant 0 <= open_count <= ranges.size and are_open(open[..open_count], ranges, ranges.size)
+    invariant widest >= 0 and every range in ranges { range.high - range.low <= widest }
+    invariant if is_ready {
+      every at, range in ranges { @brackets(range, searches[at], before) }
+    }
+
+    decreases widest
+
+    prove widest > 0 by {
+      prove ranges[open[..open_count][0]].low < ranges[open[..open_count][0]].high
+    }
+
+    spec listed = open[..open_count]
+    spec was = ranges
     var kept = 0
     for next in 0..open_count {
+      spec done = if next == 0 { 0 } else { listed[next - 1] + 1 }
+
+      invariant 0 <= kept <= next
+        and every later in next..open_count { open[later] == listed[later] }
+      invariant are_open(open[..kept], ranges, done)
+      invariant every at, range in ranges {
+        if at < done { range.high - range.low < widest } else { range == was[at] }
+      }
+
+      invariant if is_ready {
+        every at, range in ranges { @brackets(range, searches[at], before) }
+      }
+
       at = open[next]
+      prove every skipped in done..at { ranges[skipped].low >= ranges[skipped].high }
       edit range = ranges[at]
-      middle = (range.low + range.high + 1) >> 1
-      is_before = Int(before(searches[at].symbol[0], @symbol(middle)))
-      range.low = middle + is_before * (range.low - middle)
-      range.high += is_before * (middle - 1 - range.high)
-      @prefetch((range.low + range.high + 1) >> 1)
+      @halve(edit range, searches[at], before)
       open[kept] = at
       kept += Int(range.low < range.high)
     }
 
+    prove every skipped in listed[open_count - 1] + 1..ranges.size {
+      ranges[skipped].low >= ranges[skipped].high
+    }
+
+    spec widest = widest - 1
     open_count = kept
   }
+}
+
+// Whether these are, in order, just the positions before `end` that have several floors.
+spec fn are_open(open: [u8], ranges: [CodeRange], end: Int) -> Bool {
+  end <= ranges.size
+    and (every late, at in open {
+      at < end and ranges[at].low < ranges[at].high and every early in 0..late { open[early] < at }
+    })
+    and every at in 0..end {
+      if ranges[at].low < ranges[at].high { open.any(each => each == at) }
+    }
+}
+
+inline fn SymbolTree.halve(
+  self,
+  edit range: CodeRange,
+  search: Search<Symbol>,
+  before: fn(Symbol, Symbol) -> Bool,
+) {
+  claim if old range.low < old range.high {
+    range.high - range.low < old range.high - old range.low
+  }
+
+  claim if is_ranked(@symbols, before)
+      and old range.low < old range.high
+      and @brackets(old range, search, before) {
+    @brackets(range, search, before)
+  } by {
+    floor_divides(@symbols, search.symbol[0], before)
+  }
+
+  middle = (range.low + range.high + 1) >> 1
+  is_before = Int(before(search.symbol[0], @symbol(middle)))
+  range.low = middle + is_before * (range.low - middle)
+  range.high += is_before * (middle - 1 - range.high)
+  @prefetch((range.low + range.high + 1) >> 1)
 }
