@@ -54,8 +54,10 @@ pub fn SuffixArray.new<Symbol: Copy>(
   sequences: [List<Symbol>],
   before: fn(Symbol, Symbol) -> Bool,
 ) -> SuffixArray<Symbol> {
-  claim lays_out(result.layout, sequences)
-  tested claim result.is_index_of(sequences, before)
+  // That the suffixes are sorted is the one thing here that's only tested.
+  claim if is_consistent(before) and result.tables.has_sorted_suffixes() {
+    result.is_index_of(sequences, before)
+  }
 
   (alphabet, tables) = tables.build(sequences, before)
   SuffixArray { alphabet, tables, layout: Layout.new(sequences.map(sequence => sequence.size)) }

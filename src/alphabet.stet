@@ -2,6 +2,7 @@
 
 import ./codes { first_symbol_code, separator }
 import ./few_symbols { FewSymbols }
+import ./ids { Ids }
 import ./packed_text { PackedText }
 import ./ranking
 import ./symbol_order {
@@ -41,9 +42,7 @@ pub fn rank_symbols<Symbol: Copy>(
   max_short_size: u32,
   before: fn(Symbol, Symbol) -> Bool,
 ) -> (Alphabet<Symbol>, PackedText) {
-  claim if is_consistent(before) and result.0 is :few(_) {
-    is_text_of(result.0.symbols(), result.1, sequences, before)
-  }
+  claim if is_consistent(before) { is_text_of(result.0.symbols(), result.1, sequences, before) }
 
   size = sequences.sum(sequence => sequence.size + 1)
   if few_symbols.rank(sequences, size, before) is some((few, codes)) {
@@ -55,18 +54,13 @@ pub fn rank_symbols<Symbol: Copy>(
     return (:few(few), text)
   }
 
-  if size > max_short_size {
-    var ids = List<Size>()
-    ids.reserve_exact(size)
-    (tree, codes) = ranking.rank(sequences, before, id => ids.push(id))
-    text = PackedText.of_ids(ids, codes, first_symbol_code + tree.size())
-    return (:many(tree), text)
+  var ids = Ids.new(size, max_short_size)
+  (tree, codes) = ranking.rank(sequences, edit ids, before)
+  text = ids.packed(codes, first_symbol_code + tree.size())
+  proof if is_consistent(before) {
+    joined_text_has_sequences(tree.symbols, text, sequences, before)
   }
 
-  var ids = List<u32>()
-  ids.reserve_exact(size)
-  (tree, codes) = ranking.rank(sequences, before, id => ids.push(u32(id)))
-  text = PackedText.of_ids(ids, codes, first_symbol_code + tree.size())
   (:many(tree), text)
 }
 

@@ -82,7 +82,7 @@ test "a new symbol can come at any point, on either side of the limit for a few"
 }
 
 test "no id is as large as the text's size" (sequences: List<List<Int>>) {
-  var ids = List<Int>()
-  _ = ranking.rank(sequences, less, id => ids.push(id))
-  expect ids.all(id => id < ids.size)
+  var ids = Ids.new(0, 0)
+  _ = ranking.rank(sequences, edit ids, less)
+  expect ids is :short(numbers) and numbers.all(id => id < numbers.size)
 }
