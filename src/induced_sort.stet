@@ -9,8 +9,8 @@ import ./cell { Cell, prefetch_distance }
 import ./induce
 import ./induce_few
 import ./marks { Marks }
+import ./order_check { is_suffix_array }
 import ./packed_text { PackedText }
-import ./suffix_order { is_sorted }
 import ./tuning { Tuning }
 import ./valley_sort { Tie, sort_valleys }
 import ./valleys { next_valley }
@@ -21,7 +21,7 @@ pub fn sort_suffixes<Position: Cell>(
   text: PackedText,
   tuning: Tuning = Tuning {},
 ) -> List<Position> {
-  tested claim is_sorted(text, result)
+  tested claim is_suffix_array(text, result)
 
   var order = List.filled(text.size, Position.from_int(0))
   if text.size > 0 { sort_into(text, tuning, edit order) }
