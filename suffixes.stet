@@ -68,6 +68,7 @@ pub fn SuffixArray.new<Symbol: Copy>(
 //
 // At worst, this takes the fragment's length times the logarithm of the sequences' total length.
 pub fn SuffixArray.count(self, fragment: [Symbol], before: fn(Symbol, Symbol) -> Bool) -> Size {
+  claim terminates
   claim every sequences: List<List<Symbol>> {
     if is_consistent(before) and @is_index_of(sequences, before) {
       result == occurrence_count(sequences, sequences.size, fragment, before)
@@ -95,6 +96,7 @@ pub fn SuffixArray.locate(
   fragment: [Symbol],
   before: fn(Symbol, Symbol) -> Bool,
 ) -> List<Occurrence> {
+  claim terminates
   claim every sequences: List<List<Symbol>> {
     if is_consistent(before) and @is_index_of(sequences, before) {
       are_occurrences(result, sequences, fragment, before)

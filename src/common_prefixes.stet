@@ -424,6 +424,7 @@ inline fn chunk_of(slot_count: Size, chunk: Size) -> Slots {
 
 // How many codes the suffixes at a and b share, given that they share at least `known`.
 inline fn shared_length(text: PackedText, a: Size, b: Size, known: Size) -> Size {
+  claim terminates
   claim if known <= shared(text, a, b) { result == shared(text, a, b) }
 
   (bits, count) = (text.code_bits, text.window_size)

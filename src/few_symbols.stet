@@ -37,6 +37,7 @@ pub fn rank<Symbol: Copy>(
 ) -> (FewSymbols<Symbol>, List<u8>)? {
   spec items = joined(sequences, sequences.size)
   proved require text_size == start_of(sequences, sequences.size)
+  claim terminates
   claim if result is some((_, text)) { text.size == text_size }
   claim if is_consistent(before) and result is some((few, text)) {
     is_ascending(few.symbols(), before) and few.encodes(text, items, text_size, before)

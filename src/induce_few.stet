@@ -35,6 +35,8 @@ pub fn from_valleys<Position: Cell>(
     }
 
     while slot < next[code] {
+      decreases max(order.size - slot, 0)
+
       end = min(next[code], slot + piece_count * grain)
       place(text, slot, end, :forward, grain, edit next, edit pieces, edit order)
       slot = end
@@ -139,6 +141,8 @@ fn place<Position: Cell>(
   edit pieces: List<Piece<Position>>,
   edit order: [Position],
 ) {
+  require start <= end <= order.size
+
   if end - start <= grain {
     for at in 0..end - start {
       slot = if direction is :forward { start + at } else { end - 1 - at }

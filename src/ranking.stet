@@ -21,6 +21,7 @@ pub fn rank<Symbol: Copy>(
 ) -> (SymbolTree<Symbol>, List<Int>) {
   spec items = joined(sequences, sequences.size)
   proved require ids.numbers().is_empty()
+  claim terminates
   claim ids.numbers().size == items.size
   claim if is_consistent(before) {
     is_ascending(result.0.symbols, before) and every at, item in items {

@@ -134,9 +134,27 @@ const max_insertion_size = 8
 // Splitting a group takes about as long as reading this many windows for each of its valleys.
 const split_cost = 3
 
+// Whether the groups are apart and start no earlier than `start`, with the first in the order on
+// top.
+spec fn is_stacked(groups: [Group], start: Int) -> Bool {
+  (every group in groups { start <= group.start < group.end })
+    and every at in 1..groups.size { groups[at].end <= groups[at - 1].start }
+}
+
 fn Sorter.sort(edit self, text: PackedText, all: Group, edit valleys: [Position]) {
+  require @groups.is_empty(), all.start < all.end
+  claim terminates
+
+  text_bits = text.size * text.code_bits
   @groups.push(all)
   while @groups.pop() is some(group) {
+    invariant is_stacked(@groups, 0)
+    decreases (
+      if @groups.last() is some(top) { max(valleys.size - top.start, 0) + 1 } else { 0 },
+      if @groups.last() is some(top) { max(text_bits - top.depth, 0) } else { 0 },
+    )
+
+    if group.depth >= text_bits { panic("two valleys differ before the text ends") }
     edit members = valleys[group.start..group.end]
     if members.size <= max_insertion_size and @insertion_sort(text, group.depth, edit members) {
       continue
@@ -183,6 +201,11 @@ inline fn Sorter.insertion_sort(
 
 // Sorts a group by its next bits, and adds a new group for each run that has the same ones.
 fn Sorter.split(edit self, text: PackedText, group: Group, edit members: [Position]) {
+  require members.size == group.end - group.start
+  claim if is_stacked(old @groups, group.end) { is_stacked(@groups, group.start) }
+  claim @groups.size >= old @groups.size and @groups[..old @groups.size] == old @groups
+  claim every added in @groups[old @groups.size..] { added.depth > group.depth }
+
   // An item has those bits, and then the valley's position.
   position_bits = max(u64(text.size).bit_width(), 64 - window_bits)
   position_mask = (u64(1) << position_bits) - 1
@@ -199,6 +222,12 @@ fn Sorter.split(edit self, text: PackedText, group: Group, edit members: [Positi
 
   var end = items.size
   while end > 1 {
+    invariant 0 <= end <= items.size
+      and @groups.size >= old @groups.size
+      and @groups[..old @groups.size] == old @groups
+    invariant if is_stacked(old @groups, group.end) { is_stacked(@groups, group.start + end) }
+    invariant every added in @groups[old @groups.size..] { added.depth > group.depth }
+
     var start = end - 1
     while start > 0 and (items[start - 1] ^ items[start]) <= position_mask { start -= 1 }
     if end - start > 1 {
