@@ -240,3 +240,10 @@ pub proof fn newcomer_fits_in<Symbol>(
   unfold is_ranked(alphabet, before)
   third_fits_in(symbol, symbol, symbol, before)
 }
+
+// The claims that ask for a consistent comparison aren't empty: they take in one that has ties.
+pub proof fn comparing_keys_is_consistent() {
+  claim is_consistent(has_fewer_tens) by { unfold is_consistent(has_fewer_tens) }
+}
+
+fn has_fewer_tens(a: Int, b: Int) -> Bool { a / 10 < b / 10 }
