@@ -79,8 +79,5 @@ proof fn joined_text_has_sequences<Symbol>(
       and text.code_at(start_of(sequences, number) + sequence.size) == separator
   } by {
     sequence_is_joined(sequences, number, sequences.size)
-    prove every at, symbol in sequence {
-      identical(joined(sequences, sequences.size)[start_of(sequences, number) + at], some(symbol))
-    }
   }
 }

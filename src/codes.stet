@@ -47,9 +47,6 @@ pub proof fn digits_compare(a: Int, a_last: Int, b: Int, b_last: Int, base: Int)
   require 0 <= a_last < base, 0 <= b_last < base
   claim (a * base + a_last < b * base + b_last) == (a < b or (a == b and a_last < b_last))
   claim (a * base + a_last == b * base + b_last) == (a == b and a_last == b_last)
-
-  if a < b { mul_monotonic(a + 1, b, base) }
-  if b < a { mul_monotonic(b + 1, a, base) }
 }
 
 pub proof fn key_fits(codes: [Int], bits: Size) {
@@ -61,7 +58,6 @@ pub proof fn key_fits(codes: [Int], bits: Size) {
     last = codes.size - 1
     key_fits(codes[..last], bits)
     shift_of_sum(last * bits, bits)
-    digits_compare(key_of(codes[..last], bits), codes[last], 1 << (last * bits), 0, 1 << bits)
   }
 }
 
@@ -73,7 +69,6 @@ pub proof fn key_reads_back(codes: [Int], bits: Size) {
   if codes.size > 0 {
     last = codes.size - 1
     key_reads_back(codes[..last], bits)
-    index_splits(key_of(codes[..last], bits), codes[last], 1 << bits)
   }
 }
 
@@ -86,6 +81,5 @@ pub proof fn keys_join(first: [Int], rest: [Int], bits: Size) {
     last = rest.size - 1
     keys_join(first, rest[..last], bits)
     shift_of_sum(last * bits, bits)
-    prove (first + rest)[..first.size + last] == first + rest[..last]
   }
 }

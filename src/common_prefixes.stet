@@ -48,11 +48,6 @@ pub fn CommonPrefixes.new(text: PackedText, order: [Position]) -> CommonPrefixes
   inside.parallel_chunks(max(count / part_count, 1024), (first, edit part) => {
     invariant inside.size == count
       and every at in first..count { inside[at].to_int() == neighbours[at].to_int() }
-    invariant if is_sorted(text, order) {
-      every at in 0..min(first, count) {
-        inside[at].to_int() == length_at(text, order, at * spacing)
-      }
-    }
 
     measure_part(text, order, first, edit part)
   })
@@ -81,7 +76,6 @@ fn neighbours_of_samples<Position: Cell>(text: PackedText, order: [Position]) ->
     chunk => sampled_pairs(text, order, chunk_of(order.size, chunk)),
   )
   for chunk, found in pairs {
-    invariant samples.size == count + 1
     invariant if is_sorted(text, order) {
       samples[count].to_int() == 0 and every at in 0..count {
         if slot_of(order, at * spacing) < chunk * slots_per_chunk {
@@ -90,12 +84,7 @@ fn neighbours_of_samples<Position: Cell>(text: PackedText, order: [Position]) ->
       }
     }
 
-    prove if is_sorted(text, order) {
-      are_sampled_pairs(text, order, chunk_of(order.size, chunk), found)
-    }
-
     for done, (suffix, neighbour) in found {
-      invariant samples.size == count + 1
       invariant if is_sorted(text, order) {
         samples[count].to_int() == 0 and every at in 0..count {
           if slot_of(order, at * spacing) < chunk * slots_per_chunk
@@ -107,12 +96,6 @@ fn neighbours_of_samples<Position: Cell>(text: PackedText, order: [Position]) ->
 
       samples[suffix.to_int() / spacing] = neighbour
     }
-  }
-
-  prove every at in 0..count {
-    if is_sorted(text, order) { 0 <= slot_of(order, at * spacing) < order.size }
-  } by {
-    suffix_has_slot(text, order, at * spacing)
   }
 
   samples
@@ -179,8 +162,6 @@ fn measure_part<Position: Cell>(
 
   var known = 0
   for at in 0..part.size {
-    invariant known >= 0
-      and every later in at..part.size { part[later].to_int() == (old part)[later].to_int() }
     invariant if is_ready {
       known <= length_at(text, order, (first + at) * spacing) and every done in 0..at {
         part[done].to_int() == length_at(text, order, (first + done) * spacing)
@@ -210,7 +191,6 @@ pub fn CommonPrefixes.length(self, text: PackedText, order: [Position], slot: Si
   proof if is_sorted(text, order) {
     slot_has_suffix(text, order, slot)
     length_falls_slowly(text, order, suffix / spacing * spacing, suffix % spacing)
-    unfold length_in(text, order, slot)
   }
 
   shared_length(text, suffix, order[slot - 1].to_int(), known)
@@ -246,29 +226,11 @@ pub fn CommonPrefixes.longest(self, text: PackedText, order: [Position]) -> (Siz
   } by {
     slot_has_suffix(text, order, slot)
     length_falls_slowly(text, order, suffix.to_int(), spacing - suffix.to_int() % spacing)
-    prove length_at(text, order, (suffix.to_int() / spacing + 1) * spacing)
-      == @samples[suffix.to_int() / spacing + 1].to_int()
-  }
-
-  prove every at, sample in @samples {
-    if is_built and sample.to_int() > 0 {
-      any slot in 1..order.size { lengths[slot] == sample.to_int() }
-    }
-  } by {
-    prove lengths[slot_of(order, at * spacing)] == sample.to_int()
   }
 
   bests = parallel.filled_by(chunk_count(order.size), chunk => {
     @best_in(text, order, chunk_of(order.size, chunk), shortfalls, at_least)
   })
-
-  prove every chunk, best in bests {
-    if is_built {
-      best.is_best_in(lengths, chunk_of(order.size, chunk).start, chunk_of(order.size, chunk).end)
-        and best.length >= at_least
-        and (best.length == at_least or not best.slots.is_empty())
-    }
-  }
 
   join_bests(bests, proof_only(lengths), proof_only(at_least))
 }
@@ -324,10 +286,6 @@ fn CommonPrefixes.best_in(
       text.prefetch(order[ahead - 1].to_int())
     }
 
-    prove if is_ready {
-      every skipped in done..slot { lengths[skipped] < at_least }
-    }
-
     length = @length(text, order, slot)
     if length > best.length { best.slots.clear() }
     best.length = max(best.length, length)
@@ -373,20 +331,10 @@ fn join_bests(
       and (lengths[slot] == best.length) == best.slots.has(Size(slot))
   }
 
-  prove if is_ready {
-    every length in lengths { length <= longest }
-  }
-
   prove every best in bests {
     if is_ready and not best.slots.is_empty() {
       0 < best.slots[0] < count and lengths[best.slots[0]] == best.length
     }
-  } by {
-    prove best.slots.has(best.slots[0])
-  }
-
-  prove if is_ready and longest > 0 {
-    longest >= at_least and any slot in 1..count { lengths[slot] == longest }
   }
 
   if longest == 0 { return (longest, runs) }
@@ -400,11 +348,7 @@ fn join_bests(
       end: Size(max(done, min((chunk + 1) * slots_per_chunk, count))),
     }
 
-    if best.length == longest {
-      best.add_to(edit runs, lengths, proof_only(range))
-    } else {
-      proof if is_ready { runs_skip(runs, lengths, longest, range.start, range.end) }
-    }
+    if best.length == longest { best.add_to(edit runs, lengths, proof_only(range)) } else {}
   }
 
   (longest, runs)

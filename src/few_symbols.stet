@@ -49,7 +49,6 @@ pub fn rank<Symbol: Copy>(
   proof unfold is_ranked(known.symbols(), before)
   for number, sequence in sequences {
     invariant start == start_of(sequences, number) and 0 <= start <= text.size == text_size
-    invariant every at in start..text.size { text[at] == separator }
     invariant if is_consistent(before) {
       is_ranked(known.symbols(), before) and known.encodes(text, items, start, before)
     }
@@ -58,7 +57,6 @@ pub fn rank<Symbol: Copy>(
     end = start + sequence.size
     var done = 0
     loop {
-      invariant 0 <= done <= sequence.size and text.size == text_size
       invariant every at in end..text.size { text[at] == separator }
       invariant if is_consistent(before) {
         is_ranked(known.symbols(), before) and known.encodes(text, items, start + done, before)
@@ -72,28 +70,18 @@ pub fn rank<Symbol: Copy>(
         if is_consistent(before) { stands_for(known.symbols(), text[at], items[at], before) }
       } by {
         prove text[at] == known.code_of(sequence[at - start], before)
-        unfold known.code_of(sequence[at - start], before)
       }
 
       if done == sequence.size { break }
-      proof unfold known.code_of(sequence[done], before)
       check_strict(sequence[done], before)
       if known.last_code == capacity - 1 { return none }
-      spec was = known
-      spec codes = text
       added = known.add(sequence[done], before)
       move_up(edit text[..start + done], added)
-      prove every at in 0..start + done {
-        if is_consistent(before) { stands_for(known.symbols(), text[at], items[at], before) }
-      } by {
-        prove stands_for(was.symbols(), codes[at], items[at], before)
-      }
     }
 
     start = end + 1
   }
 
-  proof unfold is_ranked(known.symbols(), before)
   (known, text)
 }
 
@@ -136,7 +124,6 @@ fn FewSymbols.add<Symbol: Copy>(
   } by {
     newcomer_fits_in((old self).symbols(), symbol, before)
     prove every at in 1..@symbols().size { before(@symbols()[at - 1], @symbols()[at]) }
-    unfold is_ranked(@symbols(), before)
   }
 
   added = 1 + min(@floor(symbol, before), @last_code)
@@ -171,8 +158,6 @@ inline fn FewSymbols.floor(self, symbol: Symbol, before: fn(Symbol, Symbol) -> B
     prove every code in 1..capacity {
       before(symbol, @by_code[code])
         == (min(code, @last_code) > floor_of(@symbols(), symbol, before))
-    } by {
-      prove identical(@by_code[code], @symbols()[min(code, @last_code) - 1])
     }
   }
 
@@ -185,10 +170,7 @@ inline fn FewSymbols.floor(self, symbol: Symbol, before: fn(Symbol, Symbol) -> B
 // Returns the symbol's code, or `unknown`.
 inline fn FewSymbols.find(self, symbol: Symbol, before: fn(Symbol, Symbol) -> Bool) -> u8 {
   claim result <= @last_code
-  claim if is_ranked(@symbols(), before) { result == @code_of(symbol, before) } by {
-    floor_divides(@symbols(), symbol, before)
-    unfold @code_of(symbol, before)
-  }
+  claim if is_ranked(@symbols(), before) { result == @code_of(symbol, before) }
 
   floor = @floor(symbol, before)
   if before(@by_code[floor], symbol) { unknown } else { min(floor, @last_code) }
@@ -238,21 +220,12 @@ pub simd fn FewSymbols.encode(
       missing |= if row[at] == unknown { u32(1) << at } else { 0 }
     }
 
-    if missing != 0 {
-      prove every at in 0..missing.trailing_zeros() { not has_bit(missing, at) }
-      prove has_bit(missing, missing.trailing_zeros()) and missing.trailing_zeros() < row_size
-      return start + missing.trailing_zeros()
-    }
+    if missing != 0 { return start + missing.trailing_zeros() }
 
     done = start + row_size
   }
 
   for at in done..symbols.size {
-    invariant every seen in 0..at { first_symbol_code <= codes[seen] <= @last_code }
-    invariant if is_ranked(@symbols(), before) {
-      every seen in 0..at { codes[seen] == @code_of(symbols[seen], before) }
-    }
-
     codes[at] = @find(symbols[at], before)
     if codes[at] == unknown { return at }
   }

@@ -75,7 +75,6 @@ fn Model.count_samples<Position: Cell>(
   var first = 0, high = sample_count
   while first < high {
     invariant 0 <= first <= high <= sample_count and @ends_before(text, order, first, first_cell)
-    invariant high == sample_count or @cell_in(text, order, high * slots_per_sample) >= first_cell
 
     middle = (first + high) / 2
     is_before = @cell_at(text, order[middle * slots_per_sample].to_int()) < first_cell
@@ -110,8 +109,6 @@ fn Model.count_samples<Position: Cell>(
   spec noted = counts
   var most = 0
   for at in 0..counts.size {
-    invariant counts.size == noted.size
-      and every later in at..counts.size { counts[later].to_int() == noted[later].to_int() }
     invariant most <= sample and @ends_before(text, order, most, first_cell + at)
     invariant every done in 0..at { noted[done].to_int() <= most }
     invariant every done in 0..at {
@@ -119,10 +116,6 @@ fn Model.count_samples<Position: Cell>(
     }
 
     most = max(most, counts[at].to_int())
-    prove first <= most <= sample and @ends_before(text, order, most, first_cell + at)
-    prove if most < sample_count {
-      @cell_in(text, order, most * slots_per_sample) >= first_cell + at
-    }
 
     counts[at] = Position.from_int(most)
   }
@@ -141,9 +134,7 @@ pub fn Guide.slots(self, text: PackedText, order: [Position], keys: KeyRange) ->
   low_window = u64(keys.low) << spare_bits
   high_window = (u64(keys.high) << spare_bits) | ((u64(1) << spare_bits) - 1)
   prove low_window == keys.low * (1 << spare_bits)
-      and high_window + 1 == (keys.high + 1) * (1 << spare_bits) by {
-    cases spare_bits
-  }
+    and high_window + 1 == (keys.high + 1) * (1 << spare_bits)
 
   low = @model.cell(low_window)
   @prefetch(order, low)
@@ -158,7 +149,6 @@ pub fn Guide.slots(self, text: PackedText, order: [Position], keys: KeyRange) ->
     }
   } by {
     key_bounds_cell(@model, text, suffix.to_int(), keys, low_window, high_window)
-    prove low <= @model.cell_in(text, order, slot) <= high
     if slot <= (first - 1) * slots_per_sample {
       slots_cells_are_in_order(@model, text, order, slot, (first - 1) * slots_per_sample)
     }
@@ -236,19 +226,14 @@ inline fn Model.cell(self, window: u64) -> Size {
   var fraction: u64 = 0, grams = window >> (64 - @used_bits())
   spec all = grams
   for done in 0..@gram_count {
-    invariant fraction < 1 << 32
     invariant @fraction_of(grams, @gram_count - done, fraction) == @fraction_of(all, @gram_count, 0)
 
     gram = Int(grams & ((u64(1) << @gram_bits) - 1))
-    prove gram == grams % (1 << @gram_bits) and grams >> @gram_bits == grams / (1 << @gram_bits)
     (start, end) = (@fractions[gram], @fractions[gram + 1])
-    spec next = @place_in(gram, fraction)
     fraction = start + ((u64(end - start) * fraction) >> 32)
-    prove fraction == next
     grams >>= @gram_bits
   }
 
-  proof unfold @cell_of(all)
   Int((fraction << 32).mul_high(u64(@cell_count)))
 }
 

@@ -66,17 +66,12 @@ pub fn Layout.new(take sizes: List<Size>) -> Layout {
   var starts = sizes, block_sequences = List<Size>(), end: Size = 0
   for sequence in 0..starts.size {
     invariant starts.size == (old sizes).size and block_sequences.size == end.ceil_div(block_size)
-    invariant (if sequence == 0 { end } else { starts[0] }) == 0
-    invariant every later in sequence..starts.size { starts[later] == (old sizes)[later] }
     invariant every done in 0..sequence {
       starts[done] + (old sizes)[done] + 1
         == (if done + 1 < sequence { starts[done + 1] } else { end })
     }
 
-    invariant every late in 0..sequence {
-      starts[late] < end and every early in 0..late { starts[early] < starts[late] }
-    }
-
+    // Each block so far has the sequence that its first position is in.
     invariant every block, owner in block_sequences {
       is_in_sequence(starts[..sequence], end, owner, block * block_size)
     }

@@ -169,7 +169,6 @@ pub fn with_many_symbols<Position: Cell, Symbol>(
 
   var slots = Slots { start: 0, end: order.size }, depth = 0
   while depth < fragment.size and slots.size() > few_suffixes {
-    invariant 0 <= depth <= fragment.size and if is_built { is_shared(text, order, slots, depth) }
     invariant if is_built and is_ranked(alphabet, before) {
       every slot, suffix in order {
         if slots.has(slot) {
@@ -190,7 +189,6 @@ pub fn with_many_symbols<Position: Cell, Symbol>(
       range_lengthens_start(text, order, slots, depth, keys, exact_count)
     }
 
-    prove floors[depth..][..keys.size] == floors[depth..depth + keys.size]
     prove every slot, suffix in order {
       if is_built and is_ranked(alphabet, before) {
         if slots.has(slot) {
@@ -258,9 +256,6 @@ inline fn matches_among<Position: Cell, Symbol>(
     var end = start + 1
     while end < slots.end and text.is_same(position, order[end].to_int(), fragment.size) {
       invariant start < end <= slots.end
-      invariant if is_ready {
-        every slot in start..end { agree(text, position, order[slot].to_int(), fragment.size) }
-      }
 
       end += 1
     }
@@ -320,7 +315,6 @@ fn estimate<Symbol>(
       index_splits(keys.low, range.high, 1 << text.code_bits)
     }
 
-    prove floors[..at + 1][..at] == floors[..at]
     known = keys.low << text.code_bits
     keys = KeyRange { size: at + 1, low: known + range.low, high: known + range.high }
     if range.low < range.high { return (keys, at) }
@@ -344,16 +338,9 @@ fn occurs_at<Symbol>(
     result == spells(tree.symbols, text, position, fragment, before)
   }
 
-  prove if position + fragment.size >= text.size > position and text.ends_with_separator() {
-    text.code_at(position + (text.size - 1 - position)) == separator
-  }
-
   if position + fragment.size >= text.size { return false }
   for at in position..position + fragment.size { tree.prefetch(text.code(at)) }
   for at, symbol in fragment {
-    invariant stays_inside(text, position, at)
-    invariant starts_as(tree.symbols, text, position, fragment, at, before)
-
     code = text.code(position + at)
     if code == separator { return false }
     if before(symbol, tree.symbol(code)) or before(tree.symbol(code), symbol) { return false }

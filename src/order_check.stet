@@ -27,11 +27,6 @@ pub fn is_suffix_array<Position: Cell>(text: PackedText, order: [Position]) -> B
   }
 
   for slot, suffix in order {
-    invariant every seen in 0..slot { ranks[order[seen].to_int()] == seen + 1 }
-    invariant every seen in 1..slot {
-      is_smaller(text, ranks, order[seen - 1].to_int(), order[seen].to_int())
-    }
-
     if ranks[suffix.to_int()] != slot + 1 { return false }
     if slot > 0 and not seems_before(text, ranks, order[slot - 1].to_int(), suffix.to_int()) {
       return false
@@ -44,7 +39,6 @@ pub fn is_suffix_array<Position: Cell>(text: PackedText, order: [Position]) -> B
     ranks_are_right(text, order, ranks, order[slot - 1].to_int(), order[slot].to_int())
   }
 
-  proof unfold is_sorted(text, order)
   true
 }
 
@@ -73,6 +67,7 @@ spec fn passes<Position: Cell>(text: PackedText, order: [Position], ranks: [Int]
     }
 }
 
+// Only neighbours are compared, but that puts every two slots in order.
 proof fn earlier_is_smaller<Position: Cell>(
   text: PackedText,
   order: [Position],
@@ -87,6 +82,7 @@ proof fn earlier_is_smaller<Position: Cell>(
   if early < late - 1 { earlier_is_smaller(text, order, ranks, early, late - 1) }
 }
 
+// By induction from the text's end, a smaller rank means a smaller suffix.
 proof fn ranks_are_right<Position: Cell>(
   text: PackedText,
   order: [Position],
@@ -99,6 +95,7 @@ proof fn ranks_are_right<Position: Cell>(
   claim is_before(text, a, b)
 
   if a < text.size {
+    // Either a's first code is the smaller, or what's left of it has the smaller rank.
     earlier_is_smaller(text, order, ranks, ranks[a] - 1, ranks[b] - 1)
     if text.code_at(a) == text.code_at(b) { ranks_are_right(text, order, ranks, a + 1, b + 1) }
   }

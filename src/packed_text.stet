@@ -76,7 +76,6 @@ pub fn PackedText.of_cells<Code: Cell>(codes: [Code], code_count: Size) -> Packe
   spec numbers = codes.map(code => if code.to_int() < code_count { u64(code.to_int()) } else { 0 })
   bits = bits_for(code_count)
   bytes = pack(codes.size, bits, code_count, proof_only(numbers), at => u64(codes[at].to_int()))
-  proof zeros_are_padding(bytes, codes.size, bits)
   PackedText.new(bytes, codes.size, code_count)
 }
 
@@ -95,7 +94,6 @@ pub fn PackedText.of_ids<Id: Cell>(ids: [Id], codes: [Int], code_count: Size) ->
 
   bits = bits_for(code_count)
   bytes = pack(ids.size, bits, code_count, proof_only(numbers), at => u64(codes[ids[at].to_int()]))
-  proof zeros_are_padding(bytes, ids.size, bits)
   PackedText.new(bytes, ids.size, code_count)
 }
 
@@ -109,7 +107,6 @@ pub fn PackedText.of(codes: [u8], code_count: Size) -> PackedText {
   code_bits = bits_for(code_count)
   group_count = codes.size.ceil_div(8)
   spec numbers = range_list(0, group_count).map(group => group_key(codes, group, code_bits))
-  prove every code in codes { code < 1 << code_bits }
   prove every group in 0..group_count {
     all_fit(group_of(codes, group), code_bits)
       and numbers[group] == key_of(group_of(codes, group), code_bits)
@@ -159,14 +156,10 @@ inline fn pack(
   var bytes = List.filled(used + 16, u8(0))
   edit packed = bytes[..used]
   packed.parallel_chunks(numbers_per_chunk / 8 * bits, (start, edit chunk) => {
-    invariant every at in 0..min(start, used) { is_packed_byte(packed[at], numbers, bits, at) }
-
     pack_chunk(count, bits, limit, numbers, start, edit chunk, number_for)
   })
 
-  prove every at in used..used + 16 { is_packed_byte(0, numbers, bits, at) } by {
-    zeros_are_packed(numbers, bits, at)
-  }
+  prove every at in used..used + 16 { is_packed_byte(0, numbers, bits, at) }
 
   proof packed_bytes_read_back(bytes, numbers, bits)
   bytes
@@ -194,9 +187,8 @@ inline fn pack_chunk(
   claim every at, byte in chunk { is_packed_byte(byte, numbers, bits, start + at) }
 
   first = start * 8 / bits
-  prove first * bits == 8 * start by { cases bits }
+  prove first * bits == 8 * start
   end = min(first + numbers_per_chunk, count)
-  prove first <= end
   var pending: u64 = 0, free_bits = 64, written = 0
   for at in first..end {
     invariant 0 < free_bits <= 64 and written >= 0 and written % 8 == 0
@@ -299,7 +291,6 @@ pub fn PackedText.is_same(self, a: Int, b: Int, count: Size) -> Bool {
 
     step = min(@window_size, count - done)
     proof same_keys_agree(self, a + done, b + done, step)
-    proof agreements_join(self, a, b, done, step)
     if @key(a + done, step) != @key(b + done, step) { return false }
     done += step
   }

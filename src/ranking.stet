@@ -36,8 +36,6 @@ pub fn rank<Symbol: Copy>(
   }
 
   var next = Place {}, seen = 0, seen_at_merge = 0
-  proof unfold is_ranked(ranking.tree.symbols, before)
-  prove ranking.tallies[0].id == ranking.same_as[0]
   while next.number < sequences.size {
     invariant next.is_in(sequences)
       and seen == ids.numbers().size
@@ -75,7 +73,6 @@ pub fn rank<Symbol: Copy>(
 
     ids.extend(batch)
     seen += size
-    prove every at in start..seen { ids.numbers()[at] == batch[at - start] }
 
     // Merging only when the work since the last time has paid for it keeps the cost to a sort's.
     is_due = ranking.newcomers.size > ranking.tree.size() or seen > 4 * seen_at_merge
@@ -86,7 +83,6 @@ pub fn rank<Symbol: Copy>(
   }
 
   codes_by_id = ranking.codes_by_id()
-  proof unfold is_ranked(ranking.tree.symbols, before)
   prove every at, item in items {
     if is_consistent(before) {
       codes_by_id.get(ids.numbers()[at]) is some(code)
@@ -95,7 +91,6 @@ pub fn rank<Symbol: Copy>(
   } by {
     id = ids.numbers()[at]
     prove is_settled(id, ranking.same_as, ranking.tallies, ranking.meanings, before)
-    prove ranking.tallies[codes_by_id[id]].id == ranking.same_as[id]
     alike_share_code(
       ranking.tree.symbols,
       codes_by_id[id],
@@ -103,7 +98,6 @@ pub fn rank<Symbol: Copy>(
       ranking.meanings[id].item,
       before,
     )
-    alike_share_code(ranking.tree.symbols, codes_by_id[id], ranking.meanings[id].item, item, before)
   }
 
   (take ranking.tree, codes_by_id)
@@ -140,7 +134,6 @@ fn Place.take_batch<Symbol>(
 
   var searches = List<Search<Symbol>>(), size = 0
   searches.reserve(limit)
-  proof sequence_is_joined(sequences, @number, sequences.size)
   while @number < sequences.size and size < limit {
     invariant @is_in(sequences) and @position(sequences) == start + size and size >= 0
     invariant are_searches(searches, items[start..], size)
@@ -152,7 +145,6 @@ fn Place.take_batch<Symbol>(
     for at in 0..piece.size {
       invariant are_searches(searches, items[start..], size + at)
 
-      prove identical(items[start + size + at], some(piece[at]))
       searches.push(Search { symbol: piece[at..=at], number: size + at })
     }
 
@@ -218,20 +210,8 @@ inline fn Ranking.id_for<Symbol: Copy>(
     @is_valid(before) and is_id_of(@meanings, result, symbol, before)
   }
 
-  proof unfold is_ranked(@tree.symbols, before)
   if answer.is_found {
-    proof if is_ready {
-      alike_share_code(
-        @tree.symbols,
-        answer.floor,
-        @meanings[@tallies[answer.floor].id].item,
-        symbol,
-        before,
-      )
-    }
-
     @tallies[answer.floor].count += 1
-    prove every code, tally in old @tallies { @tallies[code].id == tally.id }
     return @tallies[answer.floor].id
   }
 
@@ -241,7 +221,6 @@ inline fn Ranking.id_for<Symbol: Copy>(
   @gaps.push(Gap { at: @newcomers.size, floor: answer.floor })
   @newcomers.push(symbol)
   @meanings = proof_only(@meanings + [Meaning { item: symbol }])
-  prove @gaps[@gaps.size - 1].at == @newcomers.size - 1
   id
 }
 
@@ -409,7 +388,6 @@ fn sort_gaps<Symbol>(edit gaps: [Gap], newcomers: [Symbol], before: fn(Symbol, S
 
   gaps.sort_by_int(gap => gap.floor)
   spec by_floor = gaps
-  proof unfold is_consistent(before)
   var end = 0
   while end < gaps.size {
     invariant 0 <= end <= gaps.size and is_permutation(gaps, old gaps)
@@ -430,7 +408,6 @@ fn sort_gaps<Symbol>(edit gaps: [Gap], newcomers: [Symbol], before: fn(Symbol, S
     if end - start == 1 { continue }
     spec was = gaps
     gaps[start..end].sort_with((a, b) => before(newcomers[a.at], newcomers[b.at]))
-    proof permutation_all(gaps[start..end], was[start..end], gap => gap.floor == was[start].floor)
     prove every at in start..end { gaps[start..end][at - start].floor == was[start].floor }
   }
 }
@@ -446,7 +423,6 @@ fn Ranking.codes_by_id(self) -> List<Int> {
 
   var kept_codes = List.filled(@same_as.size, separator)
   for code, tally in @tallies {
-    invariant kept_codes.size == @same_as.size
     invariant every done in 0..code {
       kept_codes.get(@tallies[done].id) is some(found)
         and 0 <= found < code

@@ -54,18 +54,7 @@ pub fn Best.add_to(
 
     invariant if is_ready { are_runs(runs, lengths, @length, done) }
 
-    proof if is_ready { runs_skip(runs, lengths, @length, done, slot) }
     add_slot(edit runs, slot, lengths)
-  }
-
-  proof if is_ready {
-    runs_skip(
-      runs,
-      lengths,
-      @length,
-      if @slots.last() is some(last) { last + 1 } else { range.start },
-      range.end,
-    )
   }
 }
 

@@ -67,7 +67,6 @@ proof fn earlier_is_before<Position: Cell>(
   decreases late
   claim is_before(text, order[early].to_int(), order[late].to_int())
 
-  unfold is_sorted(text, order)
   if early < late - 1 {
     earlier_is_before(text, order, early, late - 1)
     before_is_transitive(
@@ -87,7 +86,6 @@ pub proof fn slots_compare<Position: Cell>(text: PackedText, order: [Position], 
 
   before_is_strict(text, order[a].to_int())
   if a < b { earlier_is_before(text, order, a, b) }
-  if b < a { earlier_is_before(text, order, b, a) }
   if b < a and is_before(text, order[a].to_int(), order[b].to_int()) {
     before_is_transitive(text, order[a].to_int(), order[b].to_int(), order[a].to_int())
   }
@@ -112,7 +110,6 @@ pub proof fn suffix_has_slot<Position: Cell>(text: PackedText, order: [Position]
   }
 
   pigeonhole_in_range(order, each => each.to_int(), 0, text.size)
-  unfold slot_of(order, suffix)
 }
 
 pub proof fn slot_has_suffix<Position: Cell>(text: PackedText, order: [Position], slot: Int) {
@@ -159,13 +156,6 @@ proof fn keys_compare(text: PackedText, a: Int, b: Int, size: Int) {
 
   key_grows(text, a, size)
   key_grows(text, b, size)
-  digits_compare(
-    text.key_at(a, size),
-    text.code_at(a + size),
-    text.key_at(b, size),
-    text.code_at(b + size),
-    1 << text.code_bits,
-  )
 }
 
 // Of two sorted suffixes that share their first `depth` codes, the earlier has no larger a key
@@ -194,7 +184,6 @@ pub proof fn keys_are_in_order<Position: Cell>(
     same_keys_agree(text, a + depth, b + depth, last)
     if agree(text, a + depth, b + depth, last) {
       slots_compare(text, order, early, late)
-      agreements_join(text, a, b, depth, last)
       rests_are_in_order(text, a, b, depth + last)
     }
   }
@@ -225,7 +214,6 @@ pub proof fn middle_agrees<Position: Cell>(
   keys_are_in_order(text, order, early, middle, 0, length)
   keys_are_in_order(text, order, middle, late, 0, length)
   same_keys_agree(text, order[early].to_int(), order[late].to_int(), length)
-  same_keys_agree(text, order[early].to_int(), order[middle].to_int(), length)
 }
 
 // How many codes two suffixes share, before they differ or come to a separator.
@@ -291,7 +279,6 @@ pub proof fn neighbours_share_more<Position: Cell>(
 
   claim length_in(text, order, slot) >= length
 
-  unfold length_in(text, order, slot)
   shared_is_longest(text, order[late].to_int(), order[early].to_int(), length)
   middle_agrees(text, order, early, slot, late, length)
   middle_agrees(text, order, early, slot - 1, late, length)

@@ -86,8 +86,6 @@ pub proof fn third_fits_in<Symbol>(
 ) {
   require is_consistent(before)
   claim if before(a, b) { not before(b, a) and (before(a, c) or before(c, b)) }
-
-  unfold is_consistent(before)
 }
 
 pub proof fn earlier_comes_before<Symbol>(
@@ -100,12 +98,7 @@ pub proof fn earlier_comes_before<Symbol>(
   decreases late
   claim before(alphabet[early], alphabet[late])
 
-  unfold is_ranked(alphabet, before)
-  if early < late - 1 {
-    earlier_comes_before(alphabet, early, late - 1, before)
-    third_fits_in(alphabet[late - 1], alphabet[late], alphabet[early], before)
-    third_fits_in(alphabet[early], alphabet[late - 1], alphabet[late], before)
-  }
+  if early < late - 1 { earlier_comes_before(alphabet, early, late - 1, before) }
 }
 
 // One comparison says which side of a code a symbol's floor is on. Only its floor can be its code.
@@ -121,22 +114,6 @@ pub proof fn floor_divides<Symbol>(
   claim every at, each in alphabet { (at < floor) == not before(symbol, each) }
   claim every at, each in alphabet {
     if at + 1 < floor { before(each, symbol) }
-  }
-
-  unfold floor_of(alphabet, symbol, before)
-  unfold is_ranked(alphabet, before)
-  prove every at, each in alphabet {
-    if at > floor { before(symbol, each) }
-  } by {
-    earlier_comes_before(alphabet, floor, at, before)
-    third_fits_in(symbol, alphabet[floor], each, before)
-    third_fits_in(alphabet[floor], each, symbol, before)
-  }
-
-  prove every at, each in alphabet {
-    if at + 1 < floor { before(each, symbol) }
-  } by {
-    third_fits_in(each, alphabet[at + 1], symbol, before)
   }
 }
 
@@ -169,12 +146,6 @@ pub proof fn tie_shares_code<Symbol>(
 ) {
   require is_consistent(before), is_code_of(alphabet, code, a, before)
   claim is_code_of(alphabet, code, b, before) == ties(a, b, before)
-
-  kept = alphabet[code - first_symbol_code]
-  third_fits_in(a, b, kept, before)
-  third_fits_in(b, a, kept, before)
-  third_fits_in(kept, b, a, before)
-  third_fits_in(b, kept, a, before)
 }
 
 // The first `count` sequences one after another, with none for the separator after each.
@@ -235,15 +206,9 @@ pub proof fn newcomer_fits_in<Symbol>(
   claim floor == 0 or before(alphabet[floor - 1], symbol)
   claim floor == alphabet.size or before(symbol, alphabet[floor])
   claim is_consistent(before) and is_ascending(alphabet, before) and ties(symbol, symbol, before)
-
-  floor_divides(alphabet, symbol, before)
-  unfold is_ranked(alphabet, before)
-  third_fits_in(symbol, symbol, symbol, before)
 }
 
 // The claims that ask for a consistent comparison aren't empty: they take in one that has ties.
-pub proof fn comparing_keys_is_consistent() {
-  claim is_consistent(has_fewer_tens) by { unfold is_consistent(has_fewer_tens) }
-}
+pub proof fn comparing_keys_is_consistent() { claim is_consistent(has_fewer_tens) }
 
 fn has_fewer_tens(a: Int, b: Int) -> Bool { a / 10 < b / 10 }

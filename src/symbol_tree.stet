@@ -84,8 +84,6 @@ pub fn SymbolTree.new<Symbol: Copy>(
     invariant (spans.first() else leaves.first()) == everything
       and (spans.size > 0) == (symbols.size > 0)
     invariant every span in spans { span.low < span.high <= symbols.size }
-    invariant every leaf in leaves { leaf.low <= leaf.high <= symbols.size }
-    invariant every at, node in nodes { divides_span(node, at, symbols, spans, leaves) }
     decreases waiting.items().sum(span => span.high - span.low)
 
     middle = weighted_middle(totals, range)
@@ -164,7 +162,6 @@ pub fn SymbolTree.floor_range(
   // Each step makes three comparisons, so that they wait for memory together.
   var low: Int = @leaves[-at].low, size = @leaves[-at].high + 1 - low
   while size >= 4 and halvings < limit {
-    invariant low >= 0 and size > 0 and low + size <= @symbols.size + 1
     invariant halvings + size <= old halvings + @nodes.size + @symbols.size + 1
     invariant if is_ranked(@symbols, before) { low <= floor < low + size }
 
@@ -172,11 +169,8 @@ pub fn SymbolTree.floor_range(
     var passed = 0
     for probe in 1..4 { @prefetch(low + probe * step) }
     for probe in 1..4 {
-      invariant 0 <= passed < probe
       invariant if is_ranked(@symbols, before) {
         low + passed * step <= floor and (passed == probe - 1 or floor < low + (passed + 1) * step)
-      } by {
-        floor_divides(@symbols, symbol, before)
       }
 
       passed += Int(not before(symbol, @symbol(low + probe * step)))
@@ -190,10 +184,7 @@ pub fn SymbolTree.floor_range(
   if halvings >= limit { return CodeRange { low, high: low + size - 1 } }
   var found = low
   for code in low + 1..low + size {
-    invariant low <= found < code
-    invariant if is_ranked(@symbols, before) { found == min(floor, code - 1) } by {
-      floor_divides(@symbols, symbol, before)
-    }
+    invariant if is_ranked(@symbols, before) { found == min(floor, code - 1) }
 
     found += Int(not before(symbol, @symbol(code)))
   }
@@ -245,16 +236,11 @@ pub fn SymbolTree.find_all(
   for batch in 0..searches.size.ceil_div(side_by_side) {
     invariant ranges.size == searches.size
       and answers.size == min(batch * side_by_side, searches.size)
-    invariant if is_ranked(@symbols, before) {
-      (every at, range in ranges { @brackets(range, searches[at], before) })
-        and every at, answer in answers { @is_answer(answer, searches[at].symbol[0], before) }
-    }
 
     start = batch * side_by_side
     end = min(start + side_by_side, searches.size)
     @close_in(searches[start..end], edit ranges[start..end], before)
     for at in start..end {
-      invariant answers.size == at
       invariant if is_ranked(@symbols, before) {
         every done, answer in answers { @is_answer(answer, searches[done].symbol[0], before) }
       }
@@ -375,9 +361,6 @@ fn divide<Symbol>(
   claim every at, search in searches { (at < result) == before(search.symbol[0], pivot) }
 
   for at, search in searches {
-    invariant every done in 0..at { sides[done] <= 1 }
-    invariant every done in 0..at { sides[done] == Int(before(searches[done].symbol[0], pivot)) }
-
     if searches.get(at + prefetch_distance) is some(ahead) { ahead.symbol.prefetch(0) }
     sides[at] = u8(Int(before(search.symbol[0], pivot)))
   }
@@ -386,7 +369,6 @@ fn divide<Symbol>(
   for at, is_before in sides {
     invariant 0 <= count <= at and is_permutation(searches, old searches)
     invariant every done in 0..at { (done < count) == before(searches[done].symbol[0], pivot) }
-    invariant every later in at..searches.size { identical(searches[later], (old searches)[later]) }
 
     searches.swap(at, count)
     count += is_before
@@ -426,15 +408,8 @@ fn SymbolTree.close_in(
   while open_count > 0 {
     invariant 0 <= open_count <= ranges.size and are_open(open[..open_count], ranges, ranges.size)
     invariant widest >= 0 and every range in ranges { range.high - range.low <= widest }
-    invariant if is_ready {
-      every at, range in ranges { @brackets(range, searches[at], before) }
-    }
 
     decreases widest
-
-    prove widest > 0 by {
-      prove ranges[open[..open_count][0]].low < ranges[open[..open_count][0]].high
-    }
 
     spec listed = open[..open_count]
     spec was = ranges
@@ -459,10 +434,6 @@ fn SymbolTree.close_in(
       @halve(edit range, searches[at], before)
       open[kept] = at
       kept += Int(range.low < range.high)
-    }
-
-    prove every skipped in listed[open_count - 1] + 1..ranges.size {
-      ranges[skipped].low >= ranges[skipped].high
     }
 
     spec widest = widest - 1

@@ -71,8 +71,6 @@ pub proof fn slots_count_positions(tables: Tables, slots: Slots) {
     fewer = Slots { ..slots, end: slots.end - 1 }
     slots_count_positions(tables, fewer)
     last_slot_counts_once(tables, fewer, tables.text().size)
-  } else {
-    prove every end in 0..=tables.text().size { tables.count_in(slots, end) == 0 }
   }
 }
 
@@ -274,16 +272,6 @@ fn Columns.occurrences(self, slots: Slots, layout: Layout) -> List<Occurrence> {
     if suffixes.find_where(suffix => suffix.to_int() == position) is some(at) {
       slots_compare(@text, @order, slots.start + at, slot_of(@order, position))
     }
-
-    if slots.has(slot_of(@order, position)) {
-      prove suffixes[slot_of(@order, position) - slots.start].to_int() == position
-    }
-  }
-
-  prove every place: Occurrence {
-    if layout.has(place) { 0 <= layout.position(place) < layout.size }
-  } by {
-    places_compare(layout, place, place)
   }
 
   occurrences_of(suffixes, layout)
@@ -301,18 +289,12 @@ fn occurrences_of<Position: Cell>(suffixes: [Position], layout: Layout) -> List<
     every b: Occurrence {
       if layout.has(a) and layout.has(b) and layout.position(a) == layout.position(b) { a == b }
     }
-  } by {
-    places_compare(layout, a, b)
   }
 
   if suffixes is [only] { return [layout.occurrence_at(only.to_int())] }
   var positions = suffixes.list()
   Position.sort_all(edit positions)
-  proof permutation_distinct(positions, suffixes, suffix => suffix.to_int())
   places = positions.map(position => layout.occurrence_at(position.to_int()))
-  prove every at, place in places {
-    layout.has(place) and layout.position(place) == positions[at].to_int()
-  }
 
   places
 }

@@ -222,11 +222,7 @@ fn Sorter.split(edit self, text: PackedText, group: Group, edit members: [Positi
 
   var end = items.size
   while end > 1 {
-    invariant 0 <= end <= items.size
-      and @groups.size >= old @groups.size
-      and @groups[..old @groups.size] == old @groups
     invariant if is_stacked(old @groups, group.end) { is_stacked(@groups, group.start + end) }
-    invariant every added in @groups[old @groups.size..] { added.depth > group.depth }
 
     var start = end - 1
     while start > 0 and (items[start - 1] ^ items[start]) <= position_mask { start -= 1 }

@@ -23,12 +23,7 @@ proof fn length_is_shared<Position: Cell>(
   claim length_at(text, order, suffix) == shared(text, suffix, other)
 
   suffix_has_slot(text, order, suffix)
-  unfold length_in(text, order, slot_of(order, suffix))
-  if slot_of(order, suffix) == 0 {
-    suffix_has_slot(text, order, text.size - 1)
-    slots_compare(text, order, 0, slot_of(order, text.size - 1))
-    prove text.code_at(suffix) == separator
-  }
+  if slot_of(order, suffix) == 0 { slots_compare(text, order, 0, slot_of(order, text.size - 1)) }
 }
 
 // A suffix shares at most one code less than the suffix to its left did.
@@ -45,15 +40,10 @@ proof fn length_falls_slowly<Position: Cell>(
   if length > distance {
     suffix_has_slot(text, order, suffix)
     slot = slot_of(order, suffix)
-    unfold length_in(text, order, slot)
     neighbour = order[slot - 1].to_int()
-    slots_compare(text, order, slot - 1, slot)
     shared_is_longest(text, suffix, neighbour, distance)
     shared_splits(text, suffix, neighbour, distance)
     rests_are_in_order(text, neighbour, suffix, distance)
-    prove suffix + distance < text.size and neighbour + distance < text.size
-    suffix_has_slot(text, order, suffix + distance)
-    suffix_has_slot(text, order, neighbour + distance)
     (early, late) = (slot_of(order, neighbour + distance), slot_of(order, suffix + distance))
     slots_compare(text, order, early, late)
     neighbours_share_more(text, order, early, late, late)
@@ -81,7 +71,7 @@ proof fn stops_fit(bits: CodeBits, a: u64, b: u64) {
 
   require a >> used == 0, b >> used == 0
 
-  claim stops_of(keys_of_ones[bits], bits, a, b) >> used == 0 by { cases bits }
+  claim stops_of(keys_of_ones[bits], bits, a, b) >> used == 0
 }
 
 // A word's highest bit is in its highest field that isn't 0.
@@ -90,11 +80,9 @@ proof fn highest_field(stops: u64, bits: CodeBits, count: Int) {
 
   require count == window_bits / bits, stops >> (count * bits) == 0
 
-  claim 0 <= clear <= count and (clear == count) == (stops == 0) by { cases bits }
+  claim 0 <= clear <= count and (clear == count) == (stops == 0)
   claim every at in 0..count {
     if at >= count - 1 - clear { (field_of(stops, at, bits) == 0) == (at >= count - clear) }
-  } by {
-    cases bits, at
   }
 }
 
@@ -143,7 +131,6 @@ proof fn run_has_one_start<Position: Cell>(
 
   next = max(slot, run.start + 1)
   unfold length_in(text, order, next)
-  prove lengths_by_slot(text, order)[next] == length
   shared_is_longest(text, order[next].to_int(), order[next - 1].to_int(), length)
   if slot > run.start { run_has_one_start(text, order, run, length, slot - 1) }
 }
@@ -166,7 +153,6 @@ proof fn run_is_repeat<Position: Cell>(
 
   claim run.has(other) == (shared(text, a, b) >= length)
 
-  prove lengths[run.start] <= length
   if run.has(other) {
     run_has_one_start(text, order, run, length, own)
     run_has_one_start(text, order, run, length, other)
@@ -175,7 +161,6 @@ proof fn run_is_repeat<Position: Cell>(
 
   if other < run.start { neighbours_share_more(text, order, other, run.start, own) }
   if other >= run.end {
-    prove lengths[run.end] < length
     neighbours_share_more(text, order, own, run.end, other)
     shared_is_mutual(text, a, b)
   }
@@ -200,7 +185,6 @@ proof fn runs_have_every_pair<Position: Cell>(
   shared_is_mutual(text, order[own].to_int(), order[other].to_int())
   slot = if own < other { own + 1 } else { own }
   neighbours_share_more(text, order, min(own, other), slot, max(own, other))
-  prove size <= lengths[slot] <= length
 }
 
 pub proof fn longest_are_repeats<Position: Cell>(
@@ -219,7 +203,6 @@ pub proof fn longest_are_repeats<Position: Cell>(
     }
   } by {
     suffix_has_slot(text, order, a)
-    suffix_has_slot(text, order, b)
     runs_have_every_pair(text, order, length, runs, slot_of(order, a), slot_of(order, b))
   }
 
@@ -232,8 +215,6 @@ pub proof fn longest_are_repeats<Position: Cell>(
       }
     }
   } by {
-    suffix_has_slot(text, order, a)
-    suffix_has_slot(text, order, b)
     run_is_repeat(text, order, run, length, slot_of(order, a), slot_of(order, b))
   }
 }

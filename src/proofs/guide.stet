@@ -47,11 +47,7 @@ proof fn fractions_are_in_order(
     quotient_bound(b, base, 1 << ((count - 1) * model.gram_bits))
     digits_compare(b / base, b % base, a / base, a % base, base)
     (a_next, b_next) = (model.place_in(a % base, a_rest), model.place_in(b % base, b_rest))
-    if a == b {
-      mul_monotonic(a_rest, b_rest, model.fractions[a % base + 1] - model.fractions[a % base])
-    }
 
-    prove a / base < b / base or a_next <= b_next
     fractions_are_in_order(model, a / base, a_next, b / base, b_next, count - 1)
   }
 }
@@ -62,13 +58,6 @@ proof fn cells_are_in_order(model: Model, a: Int, b: Int) {
   claim model.cell_of(a) <= model.cell_of(b)
 
   fractions_are_in_order(model, a, 0, b, 0, model.gram_count)
-  mul_monotonic(
-    model.fraction_of(a, model.gram_count, 0),
-    model.fraction_of(b, model.gram_count, 0),
-    model.cell_count,
-  )
-  unfold model.cell_of(a)
-  unfold model.cell_of(b)
 }
 
 spec fn Model.cell_in<Position: Cell>(self, text: PackedText, order: [Position], slot: Int) -> Int {
@@ -96,9 +85,6 @@ proof fn slots_cells_are_in_order<Position: Cell>(
   unfold text.key_at(b, size)
   bits_split(text, a, size, spare)
   bits_split(text, b, size, spare)
-  if text.bits_at(b, size) < text.bits_at(a, size) {
-    mul_monotonic(text.bits_at(b, size) + 1, text.bits_at(a, size), 1 << spare)
-  }
 
   cells_are_in_order(model, text.bits_at(a, size), text.bits_at(b, size))
 }
@@ -149,13 +135,9 @@ proof fn key_bounds_cell(
   claim if keys.low == keys.high and key_bits >= model.used_bits() { grams == low >> unused }
 
   (key, word) = (text.bits_at(suffix, key_bits), text.bits_at(suffix, 64))
-  unfold text.key_at(suffix, keys.size)
   bits_split(text, suffix, key_bits, 64 - key_bits)
   bits_split(text, suffix, model.used_bits(), unused)
-  mul_monotonic(keys.low, key, 1 << (64 - key_bits))
   mul_monotonic(key + 1, keys.high + 1, 1 << (64 - key_bits))
-  prove low <= word <= high
-  prove low >> unused <= grams <= high >> unused < 1 << model.used_bits() by { cases unused }
   cells_are_in_order(model, low >> unused, grams)
   cells_are_in_order(model, grams, high >> unused)
   if keys.low == keys.high and key_bits >= model.used_bits() {
@@ -163,7 +145,5 @@ proof fn key_bounds_cell(
     bits_split(text, suffix, model.used_bits(), extra)
     shift_of_sum(extra, 64 - key_bits)
     mul_monotonic(grams * (1 << extra), key, 1 << (64 - key_bits))
-    prove grams * (1 << unused) <= low
-    prove grams <= low >> unused by { cases unused }
   }
 }

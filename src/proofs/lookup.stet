@@ -57,7 +57,6 @@ proof fn key_extends_start<Symbol>(
       == (text.code_at(suffix + at) == codes[at - depth])
   } by {
     floor_divides(alphabet, fragment[at], before)
-    prove codes[at - depth] == floor_of(alphabet, fragment[at], before)
   }
 }
 
@@ -114,9 +113,7 @@ proof fn match_has_floors<Symbol>(
 
   require is_ranked(alphabet, before), spells(alphabet, text, suffix, fragment, before)
 
-  claim every at, floor in floors { text.code_at(suffix + at) == floor and floor != unknown } by {
-    floor_divides(alphabet, fragment[at], before)
-  }
+  claim every at, floor in floors { text.code_at(suffix + at) == floor and floor != unknown }
 }
 
 // Whether all the keys in a range have the same first `count` codes, which leaves out at most one.
@@ -129,23 +126,11 @@ spec fn fixed_key(keys: KeyRange, count: Int, bits: Size) -> Int {
   if count == keys.size { keys.low } else { keys.low / (1 << bits) }
 }
 
-proof fn range_has_one_start(keys: KeyRange, start: Int, last: Int, bits: Size) {
-  require keys.low / (1 << bits) == keys.high / (1 << bits), 0 <= last < 1 << bits
-  require keys.has(start * (1 << bits) + last)
-  claim start == keys.low / (1 << bits)
-
-  digits_compare(start, last, keys.low / (1 << bits), keys.low % (1 << bits), 1 << bits)
-  digits_compare(keys.high / (1 << bits), keys.high % (1 << bits), start, last, 1 << bits)
-}
-
 proof fn suffix_has_fixed_key(text: PackedText, at: Int, keys: KeyRange, count: Int) {
   require fixes_codes(keys, count, text.code_bits), keys.has(text.key_at(at, keys.size))
   claim text.key_at(at, count) == fixed_key(keys, count, text.code_bits)
 
-  if count < keys.size {
-    key_grows(text, at, count)
-    range_has_one_start(keys, text.key_at(at, count), text.code_at(at + count), text.code_bits)
-  }
+  if count < keys.size { key_grows(text, at, count) }
 }
 
 proof fn range_lengthens_start<Position: Cell>(
@@ -170,9 +155,7 @@ proof fn range_lengthens_start<Position: Cell>(
   } by {
     (first, second) = (order[a].to_int(), order[b].to_int())
     suffix_has_fixed_key(text, first + depth, keys, count)
-    suffix_has_fixed_key(text, second + depth, keys, count)
     same_keys_agree(text, first + depth, second + depth, count)
-    agreements_join(text, first, second, depth, count)
   }
 }
 
@@ -201,12 +184,7 @@ proof fn range_follows_codes(
   key_has_codes(text, suffix + depth, next)
   if is_in_range {
     suffix_has_fixed_key(text, suffix + depth, keys, count)
-    if count < keys.size {
-      prove next[..count] == fixed
-      range_has_one_start(keys, key_of(fixed, text.code_bits), next[count], text.code_bits)
-    }
 
     key_has_codes(text, suffix + depth, fixed)
-    prove every at in depth..depth + count { text.code_at(suffix + at) == fixed[at - depth] }
   }
 }

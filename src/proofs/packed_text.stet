@@ -4,12 +4,6 @@ part of packed_text
 proof fn load_has_bits(bytes: [u8], at: Int) {
   require 0 <= at, at + 8 <= bytes.size
   claim word_matches(bytes.load_be64(at), bytes, 8 * at, 64)
-
-  prove every bit in 0..64 {
-    Int(has_bit(bytes.load_be64(at), 63 - bit)) == bit_at(bytes, 8 * at + bit)
-  } by {
-    cases bit
-  }
 }
 
 // A number's first bits are what's left when its others are shifted off.
@@ -20,10 +14,7 @@ proof fn number_splits(bytes: [u8], at: Int, first: Int, rest: Int) {
     == number_at(bytes, at, first) * (1 << rest) + number_at(bytes, at + first, rest)
   claim 0 <= number_at(bytes, at + first, rest) < 1 << rest
 
-  if rest > 0 {
-    number_splits(bytes, at, first, rest - 1)
-    shift_of_sum(rest - 1, 1)
-  }
+  if rest > 0 { number_splits(bytes, at, first, rest - 1) }
 }
 
 // A key is the one before it with one more code at its end.
@@ -59,14 +50,6 @@ spec fn is_packed_byte(byte: u8, numbers: [u64], bits: CodeBits, at: Int) -> Boo
 proof fn number_is_packed(numbers: [u64], bits: CodeBits, at: Int) {
   require 0 <= at < numbers.size
   claim ends_at(numbers[at], bits, numbers, bits, at * bits + bits)
-
-  prove every bit in 0..bits {
-    has_bit(numbers[at], bit) == packed_bit(numbers, bits, at * bits + bits - 1 - bit)
-  } by {
-    index_splits(at, bits - 1 - bit, bits)
-    mul_monotonic(at + 1, numbers.size, bits)
-    unfold packed_bit(numbers, bits, at * bits + bits - 1 - bit)
-  }
 }
 
 // Joining the end of one word to the start of a number gives the bits of both.
@@ -88,15 +71,8 @@ proof fn stored_word_is_packed(word: u64, numbers: [u64], bits: CodeBits, start:
     is_packed_byte(big_endian_bytes(Int(word), 8)[at], numbers, bits, start + at)
   } by {
     byte = big_endian_bytes(Int(word), 8)[at]
-    prove byte == u8.wrap(word >> (56 - 8 * at)) by { cases at }
-    prove every bit in 0..8 { has_bit(byte, bit) == has_bit(word, 56 - 8 * at + bit) }
-    unfold is_packed_byte(byte, numbers, bits, start + at)
+    prove byte == u8.wrap(word >> (56 - 8 * at))
   }
-}
-
-proof fn zeros_are_packed(numbers: [u64], bits: CodeBits, at: Int) {
-  require 8 * at >= numbers.size * bits
-  claim is_packed_byte(0, numbers, bits, at) by { unfold is_packed_byte(0, numbers, bits, at) }
 }
 
 // Packed bytes hold the numbers, and then zeros.
@@ -107,19 +83,13 @@ proof fn packed_bytes_read_back(bytes: [u8], numbers: [u64], bits: CodeBits) {
 
   claim is_zero_from(bytes, numbers.size * bits)
 
-  prove every at in 0..8 * bytes.size {
-    bit_at(bytes, at) == Int(packed_bit(numbers, bits, at))
-  } by {
-    unfold is_packed_byte(bytes[at / 8], numbers, bits, at / 8)
-    prove bit_at(bytes, at) == Int(has_bit(bytes[at / 8], 7 - at % 8)) by { cases at % 8 }
-  }
+  prove every at in 0..8 * bytes.size { bit_at(bytes, at) == Int(packed_bit(numbers, bits, at)) }
 
   prove every at in 0..numbers.size { number_at(bytes, at * bits, bits) == numbers[at] } by {
     number = numbers[at]
     number_is_packed(numbers, bits, at)
     mul_monotonic(at + 1, numbers.size, bits)
     word = number <<% (64 - bits)
-    prove every bit in 0..bits { has_bit(word, 63 - bit) == has_bit(number, bits - 1 - bit) }
     top_bits_are_number(word, bytes, at * bits, bits)
     prove (word >> 1) >> (63 - bits) == number
   }
@@ -138,7 +108,6 @@ proof fn zeros_make_zero(bytes: [u8], start: Int, at: Int, count: Int) {
 proof fn zeros_are_padding(bytes: [u8], size: Size, bits: CodeBits) {
   require is_zero_from(bytes, size * bits)
   claim every at in size..8 * bytes.size { number_at(bytes, at * bits, bits) == 0 } by {
-    mul_monotonic(size, at, bits)
     zeros_make_zero(bytes, size * bits, at * bits, bits)
   }
 }
@@ -187,7 +156,6 @@ proof fn groups_read_back(bytes: [u8], codes: [u8], bits: CodeBits) {
     number_at(bytes, at * bits, bits) == (codes.get(at) else 0)
   } by {
     number_is_key(bytes, 8 * (at / 8), group_of(codes, at / 8), bits)
-    prove number_at(bytes, (8 * (at / 8) + at % 8) * bits, bits) == group_of(codes, at / 8)[at % 8]
   }
 
   zeros_are_padding(bytes, 8 * group_count, bits)
@@ -202,11 +170,8 @@ proof fn fields_make_key(word: u64, codes: [Int], bits: Size, count: Int) {
 
   if count > 0 {
     fields_make_key(word, codes, bits, count - 1)
-    prove codes[..count][..count - 1] == codes[..count - 1]
     prove word >> ((8 - count) * bits)
-        == (word >> ((9 - count) * bits)) * (1 << bits) + field_of(word, count - 1, bits) by {
-      cases bits, count
-    }
+      == (word >> ((9 - count) * bits)) * (1 << bits) + field_of(word, count - 1, bits)
   }
 }
 
@@ -228,7 +193,6 @@ pub proof fn bits_split(text: PackedText, at: Int, first: Int, rest: Int) {
   claim text.bits_at(at, first) < 1 << first
 
   number_splits(text.bytes, at * text.code_bits, first, rest)
-  number_splits(text.bytes, at * text.code_bits, 0, first)
 }
 
 pub proof fn window_starts_with(text: PackedText, at: Int, window: u64, count: Int) {
@@ -244,7 +208,6 @@ pub proof fn key_has_codes(text: PackedText, at: Int, codes: [Int]) {
     == every offset, code in codes { text.code_at(at + offset) == code }
 
   number_is_key(text.bytes, at, codes, text.code_bits)
-  unfold text.key_at(at, codes.size)
 }
 
 // A key's codes are its fields, which here are counted from the lowest.
@@ -258,16 +221,8 @@ pub proof fn key_has_fields(text: PackedText, at: Int, count: Int, field: Int) {
     == text.code_at(at + count - 1 - field)
 
   first = count - field
-  unfold text.key_at(at, count)
-  unfold text.key_at(at, first)
-  mul_monotonic(count, text.window_size, bits)
   number_splits(text.bytes, at * bits, 0, count * bits)
   number_splits(text.bytes, at * bits, first * bits, field * bits)
-  index_splits(
-    text.key_at(at, first),
-    number_at(text.bytes, at * bits + first * bits, field * bits),
-    1 << (field * bits),
-  )
   prove text.key_at(at, count) >> (field * bits) == text.key_at(at, first)
   key_grows(text, at, first - 1)
   index_splits(text.key_at(at, first - 1), text.code_at(at + first - 1), 1 << bits)

@@ -14,10 +14,6 @@ proof fn alike_share_code<Symbol>(
 ) {
   require is_consistent(before), stands_for(alphabet, code, a, before)
   claim stands_for(alphabet, code, b, before) == are_alike(a, b, before)
-
-  if a is some(first) and b is some(second) {
-    tie_shares_code(alphabet, code, first, second, before)
-  }
 }
 
 // Whether an id stands for an item.

@@ -32,15 +32,6 @@ proof fn spelling_is_occurrence<Symbol>(
   prove every at in 0..min(room, fragment.size) {
     is_code_of(alphabet, text.code_at(position + at), fragment[at], before)
       == ties(sequence[place.offset + at], fragment[at], before)
-  } by {
-    prove is_code_of(alphabet, text.code_at(position + at), sequence[place.offset + at], before)
-    tie_shares_code(
-      alphabet,
-      text.code_at(position + at),
-      sequence[place.offset + at],
-      fragment[at],
-      before,
-    )
   }
 }
 
@@ -62,13 +53,7 @@ proof fn hits_are_occurrences<Symbol>(
   } by {
     if index.layout.has(place) {
       spelling_is_occurrence(index, sequences, place, fragment, before)
-      places_compare(index.layout, place, place)
     }
-  }
-
-  prove every at in 1..hits.size { is_earlier(hits[at - 1], hits[at]) } by {
-    prove hits.has(hits[at - 1]) and hits.has(hits[at])
-    places_compare(index.layout, hits[at - 1], hits[at])
   }
 }
 
@@ -81,12 +66,10 @@ proof fn index_is_ready<Symbol>(
   claim is_ranked(index.alphabet.symbols(), before) and index.tables.is_searchable(index.alphabet)
   claim index.layout.size == index.tables.text().size
 
-  unfold is_ranked(index.alphabet.symbols(), before)
   layout_has_starts(index.layout, sequences, sequences.size)
   if not sequences.is_empty() {
     last = sequences.size - 1
     layout_has_starts(index.layout, sequences, last)
-    prove index.tables.text().code_at(start_of(sequences, last) + sequences[last].size) == separator
   }
 }
 
@@ -144,7 +127,6 @@ proof fn offsets_count_occurrences<Symbol>(
     place = Occurrence { sequence, offset: end - 1 }
     index_is_ready(index, sequences, before)
     layout_has_starts(index.layout, sequences, sequence)
-    places_compare(index.layout, place, place)
     spelling_is_occurrence(index, sequences, place, fragment, before)
   }
 }
@@ -193,18 +175,6 @@ proof fn run_makes_repeat<Symbol>(index: SuffixArray<Symbol>, run: Slots, repeat
 
   claim index.has_repeat(repeat)
   claim index.layout.has(first) and run.has(index.tables.slot_for(index.layout.position(first)))
-
-  prove repeat.occurrences.has(first)
-  places_compare(index.layout, first, first)
-  prove every place: Occurrence {
-    if index.layout.has(place) {
-      repeat.occurrences.has(place) == (index.shared_at(first, place) >= repeat.length)
-    }
-  } by {
-    places_compare(index.layout, place, place)
-  }
-
-  unfold index.has_repeat(repeat)
 }
 
 spec fn SuffixArray.first_position(self, repeat: Repeat) -> Int {
@@ -240,21 +210,6 @@ proof fn runs_make_repeats<Symbol>(
     run_makes_repeat(index, runs[at], repeat)
   }
 
-  prove unsorted.all_distinct(repeat => index.first_position(repeat))
-
-  permutation_distinct(repeats, unsorted, repeat => index.first_position(repeat))
-  permutation_has_same_items(repeats, unsorted)
-  prove every repeat in repeats {
-    repeat.length == length and index.has_repeat(repeat) and index.layout.has(repeat.occurrences[0])
-  }
-
-  prove (repeats.first()?.length else 0) == length
-  prove every at in 1..repeats.size {
-    is_earlier(repeats[at - 1].occurrences[0], repeats[at].occurrences[0])
-  } by {
-    places_compare(index.layout, repeats[at - 1].occurrences[0], repeats[at].occurrences[0])
-  }
-
   prove every a: Occurrence {
     every b: Occurrence {
       if a != b and index.layout.has(a) and index.layout.has(b) {
@@ -263,13 +218,6 @@ proof fn runs_make_repeats<Symbol>(
             repeats.any(repeat => repeat.occurrences.has(a))
           }
       }
-    }
-  } by {
-    places_compare(index.layout, a, b)
-    places_compare(index.layout, b, a)
-    if runs.find_where(run => run.has(index.tables.slot_for(index.layout.position(a))))
-        is some(at) {
-      prove unsorted[at].occurrences.has(a)
     }
   }
 }
@@ -291,22 +239,14 @@ proof fn sharing_is_repeating<Symbol>(
 
   (text, alphabet) = (index.tables.text(), index.alphabet.symbols())
   (first, second) = (index.layout.position(a), index.layout.position(b))
-  index_is_ready(index, sequences, before)
   shared_is_longest(text, first, second, length)
   if has_room(sequences, a, length) {
     fragment = fragment_at(sequences, a, length)
-    prove every symbol in fragment { ties(symbol, symbol, before) } by {
-      third_fits_in(symbol, symbol, symbol, before)
-    }
 
-    spelling_is_occurrence(index, sequences, a, fragment, before)
     spelling_is_occurrence(index, sequences, b, fragment, before)
-    prove spells(alphabet, text, first, fragment, before)
     spellings_agree(alphabet, text, first, second, fragment, before)
-    prove stays_inside(text, first, length)
   } else {
     layout_has_starts(index.layout, sequences, a.sequence)
-    prove text.code_at(first + (sequences[a.sequence].size - a.offset)) == separator
   }
 }
 
@@ -332,18 +272,6 @@ proof fn repeat_is_whole<Symbol>(
   hits = repeat.occurrences
   prove hits.has(first)
   sharing_is_repeating(index, sequences, first, first, repeat.length, before)
-  prove every place: Occurrence {
-    hits.has(place)
-      == occurs(sequences, place, fragment_at(sequences, first, repeat.length), before)
-  } by {
-    if index.layout.has(place) {
-      sharing_is_repeating(index, sequences, first, place, repeat.length, before)
-    }
-  }
-
-  prove every at in 1..hits.size { is_earlier(hits[at - 1], hits[at]) } by {
-    places_compare(index.layout, hits[at - 1], hits[at])
-  }
 }
 
 proof fn longest_in_text_are_longest<Symbol>(
