@@ -44,8 +44,7 @@ pub fn rank_symbols<Symbol: Copy>(
 ) -> (Alphabet<Symbol>, PackedText) {
   claim if is_consistent(before) { is_text_of(result.0.symbols(), result.1, sequences, before) }
 
-  size = sequences.sum(sequence => sequence.size + 1)
-  if few_symbols.rank(sequences, size, before) is some((few, codes)) {
+  if few_symbols.rank(sequences, before) is some((few, codes)) {
     text = PackedText.of(codes, few.last_code + 1)
     proof if is_consistent(before) {
       joined_text_has_sequences(few.symbols(), text, sequences, before)
@@ -54,7 +53,7 @@ pub fn rank_symbols<Symbol: Copy>(
     return (:few(few), text)
   }
 
-  var ids = Ids.new(size, max_short_size)
+  var ids = Ids.new(sequences.sum(sequence => sequence.size + 1), max_short_size)
   (tree, codes) = ranking.rank(sequences, edit ids, before)
   text = ids.packed(codes, first_symbol_code + tree.size())
   proof if is_consistent(before) {

@@ -32,18 +32,17 @@ spec fn FewSymbols.code_of(self, symbol: Symbol, before: fn(Symbol, Symbol) -> B
 // Returns the different symbols and the text. Returns none if there are too many, or none at all.
 pub fn rank<Symbol: Copy>(
   sequences: [List<Symbol>],
-  text_size: Size,
   before: fn(Symbol, Symbol) -> Bool,
 ) -> (FewSymbols<Symbol>, List<u8>)? {
   spec items = joined(sequences, sequences.size)
-  proved require text_size == start_of(sequences, sequences.size)
   claim terminates
-  claim if result is some((_, text)) { text.size == text_size }
+  claim if result is some((_, text)) { text.size == items.size }
   claim if is_consistent(before) and result is some((few, text)) {
-    is_ascending(few.symbols(), before) and few.encodes(text, items, text_size, before)
+    is_ascending(few.symbols(), before) and few.encodes(text, items, items.size, before)
   }
 
   first = try sequences.find_where(sequence => not sequence.is_empty())
+  text_size = sequences.sum(sequence => sequence.size + 1)
   var known = FewSymbols { by_code: [sequences[first][0]; capacity], last_code: first_symbol_code }
   var text = List.filled(text_size, u8(separator)), start = 0
   proof unfold is_ranked(known.symbols(), before)

@@ -29,6 +29,13 @@ pub spec fn Ids.numbers(self) -> [Int] {
   }
 }
 
+pub fn Ids.is_empty(self) -> Bool {
+  match self {
+    :short(ids) => ids.is_empty()
+    :long(ids) => ids.is_empty()
+  }
+}
+
 pub fn Ids.extend(edit self, batch: [Int]) {
   claim @numbers() == (old self).numbers() + batch
 

@@ -20,7 +20,7 @@ pub fn rank<Symbol: Copy>(
   before: fn(Symbol, Symbol) -> Bool,
 ) -> (SymbolTree<Symbol>, List<Int>) {
   spec items = joined(sequences, sequences.size)
-  proved require ids.numbers().is_empty()
+  require ids.is_empty()
   claim terminates
   claim ids.numbers().size == items.size
   claim if is_consistent(before) {

@@ -105,7 +105,7 @@ proof fn zeros_make_zero(bytes: [u8], start: Int, at: Int, count: Int) {
   claim number_at(bytes, at, count) == 0
 }
 
-proof fn zeros_are_padding(bytes: [u8], size: Size, bits: CodeBits) {
+proof fn zeros_are_padding(bytes: [u8], size: Int, bits: CodeBits) {
   require is_zero_from(bytes, size * bits)
   claim every at in size..8 * bytes.size { number_at(bytes, at * bits, bits) == 0 } by {
     zeros_make_zero(bytes, size * bits, at * bits, bits)
