@@ -65,17 +65,30 @@ bench/main.stet times some less usual inputs. Run `stet build bench/main.stet -o
 ## How it works
 | Step | Modules in src/ |
 |-|-|
-| Rank the symbols, and pack their ranks into one text | alphabet, few_symbols, ranking, symbol_tree, packed_text |
+| Rank the symbols, and pack their ranks into one text | alphabet, few_symbols, ranking, symbol_tree, ids, packed_text |
 | Sort the valleys (LMS suffixes) by their first symbols, and any that still tie by recursion | induced_sort, valleys, valley_sort, copies |
 | Induce the order of all the other suffixes | induce, induce_few |
-| Find the common-prefix lengths of neighbouring suffixes, keeping one in 64 | common_prefixes |
+| Find the common-prefix lengths of neighbouring suffixes, keeping one in 64 | common_prefixes, runs |
 | Search, starting from a table of roughly where each prefix is | lookup, guide, search |
 
 ## What's proved, and what's tested
-**Proved:** one step of the search behind `count` and `locate`. Given a range of suffixes that are in order by the next few symbols that it reads, it keeps all of those that have the wanted symbols there, and no others.
+**Proved, provided that the suffixes were sorted correctly:**
+- `locate` returns exactly the places that a naive scan of your sequences finds, in order, and `count` returns how many there are.
+- `longest_repeats` returns each longest fragment that appears twice, once, with all of its occurrences, ordered by the first. `Repeat.fragment` returns the symbols at that one.
+- No match or repeat runs into the next sequence. A search's matches don't even if it's given the wrong comparison.
+- Two symbols match just if neither comes before the other, so no value is reserved.
 
-**Only tested:** that those steps add up to exactly a fragment's matches, and that no match runs into the next sequence. The same goes for ranking the symbols and looking them up, packing and reading the text, the table that a search starts from, putting the suffixes in order, their common-prefix lengths, turning a hit into a sequence and an offset, and finding the repeats. The tests compare every answer with a naive scan, on every small collection of two letters and on generated ones. A script checks the answers for a tenth of the callers' load, on one core and on four. The 64-bit tables are only tested on small inputs.
+That covers ranking the symbols, packing and reading the text, the table that a search starts from, both kinds of search, the common-prefix lengths, sorting the hits and turning them into occurrences, with 32-bit and 64-bit tables. The claims are in suffixes.stet, and src/meaning.stet defines the naive scan. The longer proofs are in src/proofs/.
 
-The costs aren't proved. Tests count the comparisons that ranking makes, and run two million very repetitive symbols against a time limit.
+It's also proved that `count`, `locate` and ranking come to an end, and so do the loops that measure a common prefix and that sort a group of valleys. `stet add` still lists 8 loops that may not, since it doesn't read those proofs.
 
-**Checked at run time:** each index and conversion that the compiler couldn't prove safe, so a bug there would panic and not read out of range.
+**Where the proofs stop:**
+- **Sorting the suffixes is only tested.** Tests compare it with a plain sort, on every short text of a few letters and on generated ones. A script holds it to a check of the whole order, on six texts of at least 9 million codes, on real threads and at both widths. It's proved that only a correct order passes that check, but building doesn't run it.
+- They're for a comparison that's a consistent order and has no effects, and that you both build and search with. One that has effects is only tested.
+- They're for `Int` symbols with any such comparison. `count`, `locate` and building are also proved for bytes and `Text` with `<`. Other types run the same code.
+- They say nothing of a call that panics. That ordinary calls return is only tested, by comparing every answer with a naive scan, on every small collection of two letters and on generated ones. A script checks the answers for a tenth of the callers' load, on one core and on four.
+- They assume the claims of Stet's own libraries, such as its sorts, and that parallel work has a plain loop's result.
+
+**Also only tested:** the costs. Tests count the comparisons that ranking and searching make. One script counts the work that each call does, on eight kinds of input at two sizes, and another runs two million very repetitive symbols against a time limit. That an index doesn't change with your sequences is tested too. Nothing has been run on 2^32 symbols.
+
+**Checked at run time:** some 240 indexes and conversions that the compiler couldn't prove safe, about half of them in the sort, so a bug there would panic and not read out of range. Each code is also checked against the alphabet's size before it's packed.
