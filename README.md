@@ -89,6 +89,6 @@ It's also proved that `count`, `locate` and ranking come to an end, and so do th
 - They say nothing of a call that panics. That ordinary calls return is only tested, by comparing every answer with a naive scan, on every small collection of two letters and on generated ones. A script checks the answers for a tenth of the callers' load, on one core and on four.
 - They assume the claims of Stet's own libraries, such as its sorts, and that parallel work has a plain loop's result.
 
-**Also only tested:** the costs. Tests count the comparisons that ranking and searching make. One script counts the work that each call does, on eight kinds of input at two sizes, and another runs two million very repetitive symbols against a time limit. That an index doesn't change with your sequences is tested too. Nothing has been run on 2^32 symbols.
+**Also only tested:** the costs. Tests count the comparisons that ranking and searching make. One script counts the work that each call does, on ten kinds of input at two sizes, and another runs two million very repetitive symbols against a time limit. That an index doesn't change with your sequences is tested too. Nothing has been run on 2^32 symbols.
 
 **Checked at run time:** some 240 indexes and conversions that the compiler couldn't prove safe, about half of them in the sort, so a bug there would panic and not read out of range. Each code is also checked against the alphabet's size before it's packed.

@@ -17,12 +17,14 @@ QUERIES = 20
 INPUTS = {
     "one symbol": "[List.filled(size, 1)]",
     "a Fibonacci word": "[as_ints(samples.fibonacci_word(size))]",
+    "a few long runs": "[List.filled_by(size, at => Int(at % (size / 4) == 0))]",
     "random bases": "[noise(size, 4)]",
     "equal sequences": "List.filled(size / 512, noise(512, 4))",
     "short sequences": "noise(size, 2).chunks(2).map(pair => pair.list())",
     "many kinds": "[noise(size, 300)]",
     "many kinds, and a long run": "[noise(100, 100) + List.filled(size, 1)]",
     "many kinds, in a cycle": "[List.filled_by(size, at => at % 100)]",
+    "two copies of symbols that all differ": "List.filled(2, List.filled_by(size / 2, at => at))",
 }
 
 # In units of work. Each is about twice the most that any input takes today.
