@@ -13,14 +13,15 @@ import ./symbol_tree { Answer, Search, SymbolTree }
 
 // Returns the different symbols. A symbol's code isn't known until all have been seen, so `ids` is
 // given an id for each code of the text, and the list that's returned has the code for each id. No
-// id is as large as the text's size.
+// id is as large as the text's size. Tests lower the batches' size, to have many in a short text.
 pub fn rank<Symbol: Copy>(
   sequences: [List<Symbol>],
   edit ids: Ids,
   before: fn(Symbol, Symbol) -> Bool,
+  max_batch_size: Size = 1 << 17,
 ) -> (SymbolTree<Symbol>, List<Int>) {
   spec items = joined(sequences, sequences.size)
-  require ids.is_empty()
+  require ids.is_empty(), max_batch_size > 0
   claim terminates
   claim ids.numbers().size == items.size
   claim if is_consistent(before) {
@@ -164,7 +165,6 @@ pub inline fn check_strict<Symbol>(symbol: Symbol, before: fn(Symbol, Symbol) ->
   }
 }
 
-const max_batch_size = 1 << 17
 const separator_id = 0
 
 type Tally { id: Int = separator_id, count: Int = 0 }

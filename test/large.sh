@@ -1,6 +1,6 @@
 #!/bin/sh
-# Runs large inputs, some of them very repetitive, through optimized code. They take seconds if
-# building is linear, and would take hours if any part of it were quadratic.
+# Runs large inputs, some of them very repetitive, through optimized code. They take seconds. The
+# time limit only catches the worst slips, so it's test/work.py that holds each call to its cost.
 set -e
 stet build bench/main.stet -o tmp/large-test
 timeout 120 tmp/large-test 2000000

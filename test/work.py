@@ -14,6 +14,9 @@ SIZES = [1 << 10, 1 << 17]
 LENGTHS = [1, 4, 40, 400]
 QUERIES = 20
 
+# Ranking's real batches are as long as the large input, which would hide a cost for each of them.
+BATCH_SIZE = 256
+
 INPUTS = {
     "one symbol": "[List.filled(size, 1)]",
     "a Fibonacci word": "[as_ints(samples.fibonacci_word(size))]",
@@ -30,12 +33,15 @@ INPUTS = {
 # In units of work. Each is about twice the most that any input takes today.
 LIMITS = {
     "building, for each symbol": 1300,
+    "ranking in short batches, for each symbol and each halving of the text": 100,
     "repeats, for each symbol": 400,
     "locating, for each hit": 400,
     "counting, for each of a fragment's symbols and each halving of the text": 140,
 }
 
 PROGRAM = f"""
+import ./src/ids {{ Ids }}
+import ./src/ranking
 fn noise(size: Size, kinds: Int) -> List<Int> {{
   var rng = random.new(1)
   List.filled_by(size, _ => rng.below(kinds))
@@ -43,6 +49,10 @@ fn noise(size: Size, kinds: Int) -> List<Int> {{
 fn ask(sequences: [List<Int>], call: Str, length: Size) -> Int {{
   joined = sequences.flatten()
   if call == "input" {{ return 0 }}
+  if call == "rank" {{
+    var ids = Ids.new(0, u32.max_value())
+    return ranking.rank(sequences, edit ids, less, max_batch_size: {BATCH_SIZE}).0.size()
+  }}
   index = SuffixArray.new(sequences, less)
   if call == "repeats" {{ return index.longest_repeats().size }}
   if call == "locate" {{ return index.locate(joined[500..=500], less).size }}
@@ -60,7 +70,7 @@ fn ask(sequences: [List<Int>], call: Str, length: Size) -> Int {{
 
 def work_for(sequences):
     """Returns the work and the result for each size, call and fragment length."""
-    calls = [(call, 0) for call in ["input", "new", "repeats", "locate"]]
+    calls = [(call, 0) for call in ["input", "rank", "new", "repeats", "locate"]]
     calls += [("count", length) for length in LENGTHS]
     keys = [(size, call, length) for size in SIZES for call, length in calls]
     lines = [f'ask(input({size}), "{call}", {length})' for size, call, length in keys]
@@ -74,14 +84,15 @@ def work_for(sequences):
 
 
 def costs_at(size, work):
-    """Returns a cost for each of LIMITS. Every call also makes the input and builds the index."""
-    built, halvings = work[size, "new", 0][0], math.log2(size)
+    """Returns a cost for each of LIMITS. Each call makes the input, and each query builds first."""
+    made, built, halvings = work[size, "input", 0][0], work[size, "new", 0][0], math.log2(size)
     located, hits = work[size, "locate", 0]
 
     # Starting a search takes about as long as two more symbols would.
     counting = max((work[size, "count", length][0] - built) / (length + 2) for length in LENGTHS)
     return [
-        (built - work[size, "input", 0][0]) / size,
+        (built - made) / size,
+        (work[size, "rank", 0][0] - made) / size / halvings,
         (work[size, "repeats", 0][0] - built) / size,
         (located - built) / (hits + halvings),
         counting / QUERIES / halvings,
