@@ -40,9 +40,9 @@ demo/main.stet also finds copied code among tokens. Build it with `stet build de
 - **Repeats that tie** are all returned. If no symbol occurs twice, there are none.
 
 ## Size and speed
-There's no limit but memory. For each symbol, the index takes about 4.6 bytes, plus the bits that it takes to number the different ones. That makes 5 bytes for DNA, and 7 for tokens of 300,000 kinds. It also keeps a copy of each different symbol, and a second copy of up to some 30,000 of them. Each sequence counts as one more symbol, plus 8 bytes. From 2^32 symbols on, the 4.6 bytes become 9.2.
+There's no limit but memory. For each symbol, the index takes about 4.6 bytes, plus the bits that it takes to number the different ones. That makes 5 bytes for DNA, and 7 for tokens of 300,000 kinds. Each different symbol also costs a copy of itself and 4 to 8 bytes, and up to some 30,000 of them cost a second copy and 24 bytes more. Each sequence counts as one more symbol, plus 8 bytes. From 2^32 symbols on, the 4.6 bytes become 9.2.
 
-Building sorts the suffixes on all cores. Your comparison is only ever called on your own thread, so it can have effects. With many kinds of symbol, those calls are most of the time that building takes.
+Building sorts the suffixes on all cores, except inside a server's request or a `tasks.isolated` call, where Stet gives it one. Your comparison is only ever called on your own thread, so it can have effects. With many kinds of symbol, those calls are most of the time that building takes.
 
 These times are for four cores of a cloud server. The peak includes the caller's own sequences. To measure your own, run `stet build load/main.stet -o tmp/load && tmp/load genome 100`, or the same with `reads` or `code`.
 
@@ -89,6 +89,6 @@ It's also proved that `count`, `locate` and ranking come to an end, and so do th
 - They say nothing of a call that panics. That ordinary calls return is only tested, by comparing every answer with a naive scan, on every small collection of two letters and on generated ones. A script checks the answers for a tenth of the callers' load, on one core and on four.
 - They assume the claims of Stet's own libraries, such as its sorts, and that parallel work has a plain loop's result.
 
-**Also only tested:** the costs. Tests count the comparisons that ranking and searching make. One script counts the work that each call does, on ten kinds of input at two sizes, and another runs two million very repetitive symbols against a time limit. That an index doesn't change with your sequences is tested too. Nothing has been run on 2^32 symbols.
+**Also only tested:** the costs. Tests count the comparisons that ranking and searching make. One script counts the work that each call does, on ten kinds of input at two sizes, and another runs two million very repetitive symbols against a time limit. That an index doesn't change with your sequences is tested too. The largest runs were by hand: an index of three billion bases, and the sort alone on 2^32 - 1 codes, which is the most that 32-bit tables take. Nothing longer has been run.
 
 **Checked at run time:** some 240 indexes and conversions that the compiler couldn't prove safe, about half of them in the sort, so a bug there would panic and not read out of range. Each code is also checked against the alphabet's size before it's packed.
