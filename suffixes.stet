@@ -1,5 +1,5 @@
 // An index over sequences of any ordered symbol. Build it once, and then ask how often a fragment
-// occurs, where it occurs, and which fragments are the longest to appear twice.
+// occurs, where it occurs, which fragments are repeated, and which the sequences share.
 //
 // Occurrences may overlap, but none runs from one sequence into the next. No symbol is reserved.
 
@@ -9,7 +9,9 @@ part src/proofs/suffixes
 
 import ./src/alphabet { Alphabet, is_text_of }
 import ./src/codes { separator }
+import ./src/intervals { Wanted }
 import ./src/layout { Layout, places_compare }
+import ./src/maximal
 import ./src/meaning {
   are_occurrences, fragment_at, has_room, is_earlier, is_repeated, occurrence_count, occurs,
   starts_at,
@@ -205,4 +207,22 @@ pub fn Repeat.fragment<Symbol>(self, sequences: [List<Symbol>]) -> [Symbol] {
 
   first = @occurrences[0]
   sequences[first.sequence][first.offset..first.offset + @length]
+}
+
+// A fragment that occurs at least twice, and would lose an occurrence if any symbol were added at
+// either end. It has a `length`, an `occurrence_count`, the `sequence_count` of different sequences
+// that it occurs in, and its `first` occurrence. `repeat.fragment(sequences)` gives its symbols.
+pub type MaximalRepeat = maximal.MaximalRepeat
+
+// Returns each maximal repeat that has at least min_length symbols, and occurs in at least
+// min_sequences different sequences. A minimum below 1 acts as 1. The longest come first, and equal
+// lengths are ordered by first occurrence.
+//
+// For n symbols this takes at worst n log n time, however many occurrences the repeats have.
+pub fn SuffixArray.maximal_repeats(
+  self,
+  min_length: Int,
+  min_sequences: Int,
+) -> List<MaximalRepeat> {
+  @tables.maximal_repeats(@layout, Wanted { min_length, min_sequences })
 }

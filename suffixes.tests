@@ -81,6 +81,34 @@ test "there's no repeat if no symbol occurs twice" {
   expect repeats_in(["abc", "d"]).is_empty()
 }
 
+// Describes each repeat, as its text, its counts and its first occurrence.
+fn describe(repeats: [MaximalRepeat], words: [Str]) -> List<Text> {
+  sequences = words.map(word => word.bytes.list())
+  repeats.map(repeat => {
+    "{repeat.fragment(sequences).utf8_lossy()}, in {repeat.sequence_count} "
+      + "({repeat.occurrence_count} from {repeat.first.sequence}:{repeat.first.offset})"
+  })
+}
+
+fn maximal_in(words: [Str], min_length: Int, min_sequences: Int) -> List<Text> {
+  describe(index_of(words).maximal_repeats(min_length, min_sequences), words)
+}
+
+test "no maximal repeat runs into the next sequence" {
+  expect maximal_in(["a", "b", "ab"], 1, 1) == ["a, in 2 (2 from 0:0)", "b, in 2 (2 from 1:0)"]
+}
+
+test "there's no maximal repeat if no symbol occurs twice" {
+  expect maximal_in([], 0, 0).is_empty()
+  expect maximal_in(["", ""], 0, 0).is_empty()
+  expect maximal_in(["abc", "d"], 0, 0).is_empty()
+}
+
+test "a minimum that nothing reaches gives no maximal repeats" {
+  expect maximal_in(["mississippi"], each(5, 1 << 32, Int.max_value()), 1).is_empty()
+  expect maximal_in(["mississippi"], 1, each(2, 1 << 32, Int.max_value())).is_empty()
+}
+
 data Token { kind: Text, line: Int }
 
 test "only the comparison decides which symbols are the same" {
@@ -146,6 +174,27 @@ fn expect_naive_answers(take sequences: List<List<Int>>, fragments: [List<Int>],
     == naive.longest_repeats(sequences)
   for repeat in repeats {
     expect as_pairs(repeat.occurrences) == naive.scan(sequences, repeat.fragment(sequences))
+  }
+
+  expect_naive_maximal_repeats(index, sequences)
+}
+
+fn expect_naive_maximal_repeats(index: SuffixArray<Int>, sequences: [List<Int>]) {
+  all = index.maximal_repeats(1, 1)
+  expect all.map(repeat => repeat.fragment(sequences).list()) == naive.maximal_repeats(sequences)
+  for repeat in all {
+    fragment = repeat.fragment(sequences)
+    hits = naive.scan(sequences, fragment)
+    expect repeat.occurrence_count == hits.size and as_pairs([repeat.first]) == hits[..1]
+    expect repeat.sequence_count == Set.of(hits.map(hit => hit.0)).size
+  }
+
+  for min_sequences in 1..=4 {
+    shared = all.filter(repeat => repeat.sequence_count >= min_sequences)
+    for min_length in [1, 2, 5] {
+      expect index.maximal_repeats(min_length, min_sequences)
+        == shared.filter(repeat => repeat.length >= min_length)
+    }
   }
 }
 

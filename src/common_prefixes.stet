@@ -196,6 +196,8 @@ pub fn CommonPrefixes.length(self, text: PackedText, order: [Position], slot: Si
   shared_length(text, suffix, order[slot - 1].to_int(), known)
 }
 
+pub inline fn CommonPrefixes.prefetch(self, suffix: Size) { @samples.prefetch(suffix / spacing) }
+
 pub spec fn lengths_by_slot<Position: Cell>(text: PackedText, order: [Position]) -> [Int] {
   claim result.size == order.size
     and every slot, length in result { length == length_in(text, order, slot) }

@@ -5,8 +5,10 @@ import ./cell { Cell }
 import ./common_prefixes { CommonPrefixes, longest_are_repeats }
 import ./guide { Guide }
 import ./induced_sort { sort_suffixes }
+import ./intervals { Wanted }
 import ./layout { Layout, Occurrence, places_compare }
 import ./lookup
+import ./maximal { MaximalRepeat }
 import ./packed_text { PackedText }
 import ./ranking { check_strict }
 import ./search { Slots }
@@ -339,5 +341,14 @@ pub fn Tables.longest_repeats(self) -> (Size, List<Slots>) {
   match self {
     :short_text(columns) => columns.common_prefixes.longest(columns.text, columns.order)
     :long_text(columns) => columns.common_prefixes.longest(columns.text, columns.order)
+  }
+}
+
+pub fn Tables.maximal_repeats(self, layout: Layout, wanted: Wanted) -> List<MaximalRepeat> {
+  match self {
+    :short_text(columns) =>
+      maximal.list(columns.text, columns.order, columns.common_prefixes, layout, wanted)
+    :long_text(columns) =>
+      maximal.list(columns.text, columns.order, columns.common_prefixes, layout, wanted)
   }
 }

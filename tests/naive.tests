@@ -12,18 +12,46 @@ pub fn scan(sequences: [List<Int>], fragment: [Int]) -> List<(Int, Int)> {
   found
 }
 
+// Returns how often each fragment of this length occurs, in the order that they first appear.
+fn fragment_counts(sequences: [List<Int>], length: Int) -> Map<List<Int>, Int> {
+  var counts = Map<List<Int>, Int>()
+  for sequence in sequences {
+    for end in length..=sequence.size { counts.increment(sequence[end - length..end].list()) }
+  }
+
+  counts
+}
+
 // Returns each longest fragment that occurs twice, in the order that they first appear.
 pub fn longest_repeats(sequences: [List<Int>]) -> List<List<Int>> {
   var longest = List<List<Int>>(), length = 1
   loop {
-    var counts = Map<List<Int>, Int>()
-    for sequence in sequences {
-      for end in length..=sequence.size { counts.increment(sequence[end - length..end].list()) }
-    }
-
+    counts = fragment_counts(sequences, length)
     repeated = counts.keys().filter(fragment => counts.get(fragment) != 1)
     if repeated.is_empty() { return longest }
     longest = repeated
     length += 1
   }
+}
+
+// Returns each fragment that occurs twice, and less often with any symbol added at either end. The
+// longest come first, and equal lengths are in the order that they first appear.
+pub fn maximal_repeats(sequences: [List<Int>]) -> List<List<Int>> {
+  var maximal = List<List<Int>>(), length = 1, counts = fragment_counts(sequences, 1)
+  while counts.any((_, count) => count >= 2) {
+    longer = fragment_counts(sequences, length + 1)
+    var extendable = Set<List<Int>>()
+    for fragment, count in longer {
+      for part in [fragment[1..], fragment[..length]] {
+        if counts.get(part) == count { extendable.add(part.list()) }
+      }
+    }
+
+    repeated = counts.keys().filter(fragment => counts.get(fragment) != 1)
+    maximal = repeated.filter(fragment => not extendable.has(fragment)) + maximal
+    counts = longer
+    length += 1
+  }
+
+  maximal
 }

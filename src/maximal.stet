@@ -1,0 +1,88 @@
+// Lists the maximal repeats. It describes the sorted suffixes to the pass that finds their
+// intervals, and then puts those in order.
+
+import parallel
+import ./cell { Cell, prefetch_distance }
+import ./codes { separator }
+import ./common_prefixes { CommonPrefixes }
+import ./intervals { Interval, Pass, Suffix, Wanted }
+import ./layout { Layout, Occurrence }
+import ./packed_text { PackedText }
+
+pub type MaximalRepeat {
+  pub readonly length: Size,
+  pub readonly occurrence_count: Size,
+  pub readonly sequence_count: Size,
+  pub readonly first: Occurrence,
+}
+
+// Returns the repeat's symbols at its first occurrence. Pass the sequences that were indexed.
+pub fn MaximalRepeat.fragment<Symbol>(self, sequences: [List<Symbol>]) -> [Symbol] {
+  from sequences
+
+  sequences[@first.sequence][@first.offset..@first.offset + @length]
+}
+
+// Suffixes are described on all cores, a batch at a time so that they take little memory.
+const batch_size = 1 << 16
+
+pub fn list<Position: Cell>(
+  text: PackedText,
+  order: [Position],
+  prefixes: CommonPrefixes<Position>,
+  layout: Layout,
+  wanted: Wanted,
+) -> List<MaximalRepeat> {
+  var pass = Pass<Position>.new(wanted, layout.starts.size)
+  for batch in 0..order.size.ceil_div(batch_size) {
+    start = batch * batch_size
+    suffixes = parallel.filled_by(min(batch_size, order.size - start), at => {
+      describe(text, order, prefixes, layout, start + at)
+    })
+
+    for suffix in suffixes { pass.add(suffix) }
+  }
+
+  var found = pass.finish()
+  parallel.sort_with(edit found, is_listed_before)
+  parallel.map(found, interval => repeat_of(interval, layout))
+}
+
+inline fn describe<Position: Cell>(
+  text: PackedText,
+  order: [Position],
+  prefixes: CommonPrefixes<Position>,
+  layout: Layout,
+  slot: Size,
+) -> Suffix {
+  if order.get(slot + prefetch_distance) is some(ahead) {
+    text.prefetch(ahead.to_int())
+    prefixes.prefetch(ahead.to_int())
+  }
+
+  position = order[slot].to_int()
+  Suffix {
+    position,
+    sequence: layout.occurrence_at(position).sequence,
+    preceding: if position == 0 { separator } else { text.code(position - 1) },
+    shared_with_next: if slot + 1 == order.size {
+      0
+    } else {
+      prefixes.length(text, order, slot + 1)
+    },
+  }
+}
+
+fn is_listed_before<Position: Cell>(a: Interval<Position>, b: Interval<Position>) -> Bool {
+  a.length.to_int() > b.length.to_int()
+    or (a.length.to_int() == b.length.to_int() and a.first.to_int() < b.first.to_int())
+}
+
+fn repeat_of<Position: Cell>(interval: Interval<Position>, layout: Layout) -> MaximalRepeat {
+  MaximalRepeat {
+    length: interval.length.to_int(),
+    occurrence_count: interval.end.to_int() - interval.start.to_int(),
+    sequence_count: interval.sequence_count.to_int(),
+    first: layout.occurrence_at(interval.first.to_int()),
+  }
+}
