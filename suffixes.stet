@@ -226,3 +226,11 @@ pub fn SuffixArray.maximal_repeats(
 ) -> List<MaximalRepeat> {
   @tables.maximal_repeats(@layout, Wanted { min_length, min_sequences })
 }
+
+// Returns what `locate` would for the repeat's fragment, in constant time for each occurrence.
+//
+// The repeat has to come from this index, which can't tell if it doesn't. One from another index
+// either panics, or gives places in this one that have nothing to do with it.
+pub fn SuffixArray.locate_repeat(self, repeat: MaximalRepeat) -> List<Occurrence> {
+  @tables.locate_repeat(repeat, @layout)
+}

@@ -81,21 +81,71 @@ test "there's no repeat if no symbol occurs twice" {
   expect repeats_in(["abc", "d"]).is_empty()
 }
 
-// Describes each repeat, as its text, its counts and its first occurrence.
-fn describe(repeats: [MaximalRepeat], words: [Str]) -> List<Text> {
+// Describes each repeat, as its text, its number of sequences and its occurrences.
+fn describe(repeats: [MaximalRepeat], index: SuffixArray<u8>, words: [Str]) -> List<Text> {
   sequences = words.map(word => word.bytes.list())
   repeats.map(repeat => {
-    "{repeat.fragment(sequences).utf8_lossy()}, in {repeat.sequence_count} "
-      + "({repeat.occurrence_count} from {repeat.first.sequence}:{repeat.first.offset})"
+    hits = index.locate_repeat(repeat).map(hit => "{hit.sequence}:{hit.offset}")
+    "{repeat.fragment(sequences).utf8_lossy()}, in {repeat.sequence_count} ({hits.join(" ")})"
   })
 }
 
 fn maximal_in(words: [Str], min_length: Int, min_sequences: Int) -> List<Text> {
-  describe(index_of(words).maximal_repeats(min_length, min_sequences), words)
+  index = index_of(words)
+  describe(index.maximal_repeats(min_length, min_sequences), index, words)
+}
+
+test "maximal repeats are listed from the longest, and then by first occurrence" {
+  expect maximal_in(["mississippi"], 1, 1) == [
+    "issi, in 1 (0:1 0:4)",
+    "i, in 1 (0:1 0:4 0:7 0:10)",
+    "s, in 1 (0:2 0:3 0:5 0:6)",
+    "p, in 1 (0:8 0:9)",
+  ]
+}
+
+test "maximal repeats that are too short are left out" {
+  expect maximal_in(["mississippi"], 4, 1) == ["issi, in 1 (0:1 0:4)"]
+}
+
+test "maximal repeats that are in too few sequences are left out" {
+  words = ["xabcdy", "zabcdw", "qbcr"]
+  expect maximal_in(words, 2, 1) == ["abcd, in 2 (0:1 1:1)", "bc, in 3 (0:2 1:2 2:1)"]
+  expect maximal_in(words, 2, 3) == ["bc, in 3 (0:2 1:2 2:1)"]
+}
+
+test "a sequence counts once, however often it has a repeat" {
+  words = ["abcdxabcd", "cdy", "zcd"]
+  expect maximal_in(words, 1, 1) == ["abcd, in 1 (0:0 0:5)", "cd, in 3 (0:2 0:7 1:0 2:1)"]
+  expect maximal_in(words, 1, 2) == ["cd, in 3 (0:2 0:7 1:0 2:1)"]
+  expect maximal_in(words, 1, 4).is_empty()
+}
+
+test "equal sequences count separately, and a minimum below 1 acts as 1" {
+  minimum = each(1, 0, Int.min_value())
+  expect maximal_in(["ab", "", "ab", "ab"], minimum, minimum) == ["ab, in 3 (0:0 2:0 3:0)"]
 }
 
 test "no maximal repeat runs into the next sequence" {
-  expect maximal_in(["a", "b", "ab"], 1, 1) == ["a, in 2 (2 from 0:0)", "b, in 2 (2 from 1:0)"]
+  expect maximal_in(["a", "b", "ab"], 1, 1) == ["a, in 2 (0:0 2:0)", "b, in 2 (1:0 2:1)"]
+}
+
+test "the comparison that built the index decides whether a repeat can be extended" {
+  words = ["Xab1", "xab2"]
+  index = SuffixArray.new(
+    words.map(word => word.bytes.list()),
+    (a, b) => a.lower_ascii() < b.lower_ascii(),
+  )
+  expect describe(index.maximal_repeats(1, 1), index, words) == ["Xab, in 2 (0:0 1:0)"]
+  expect maximal_in(words, 1, 1) == ["ab, in 2 (0:1 1:1)"]
+}
+
+test "a repeat from another index gives unrelated places, or panics" {
+  sim.allow_panics(1)
+  repeat = index_of(["banana"]).maximal_repeats(1, 1)[0]
+  expect as_pairs(index_of(["uvwxyz"]).locate_repeat(repeat)) == [(0, 1), (0, 2)]
+  smaller = index_of(["a"])
+  expect tasks.isolated(() => smaller.locate_repeat(repeat)) fails tasks.StopReport { .. }
 }
 
 test "there's no maximal repeat if no symbol occurs twice" {
@@ -185,6 +235,7 @@ fn expect_naive_maximal_repeats(index: SuffixArray<Int>, sequences: [List<Int>])
   for repeat in all {
     fragment = repeat.fragment(sequences)
     hits = naive.scan(sequences, fragment)
+    expect as_pairs(index.locate_repeat(repeat)) == hits
     expect repeat.occurrence_count == hits.size and as_pairs([repeat.first]) == hits[..1]
     expect repeat.sequence_count == Set.of(hits.map(hit => hit.0)).size
   }

@@ -8,12 +8,20 @@ import ./common_prefixes { CommonPrefixes }
 import ./intervals { Interval, Pass, Suffix, Wanted }
 import ./layout { Layout, Occurrence }
 import ./packed_text { PackedText }
+import ./search { Slots }
 
 pub type MaximalRepeat {
   pub readonly length: Size,
   pub readonly occurrence_count: Size,
   pub readonly sequence_count: Size,
   pub readonly first: Occurrence,
+
+  // Where its suffixes start in the order.
+  start: Size,
+}
+
+internal fn MaximalRepeat.slots(self) -> Slots {
+  Slots { start: @start, end: @start + @occurrence_count }
 }
 
 // Returns the repeat's symbols at its first occurrence. Pass the sequences that were indexed.
@@ -84,5 +92,6 @@ fn repeat_of<Position: Cell>(interval: Interval<Position>, layout: Layout) -> Ma
     occurrence_count: interval.end.to_int() - interval.start.to_int(),
     sequence_count: interval.sequence_count.to_int(),
     first: layout.occurrence_at(interval.first.to_int()),
+    start: interval.start.to_int(),
   }
 }

@@ -352,3 +352,7 @@ pub fn Tables.maximal_repeats(self, layout: Layout, wanted: Wanted) -> List<Maxi
       maximal.list(columns.text, columns.order, columns.common_prefixes, layout, wanted)
   }
 }
+
+pub fn Tables.locate_repeat(self, repeat: MaximalRepeat, layout: Layout) -> List<Occurrence> {
+  @occurrences(repeat.slots(), layout)
+}
