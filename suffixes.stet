@@ -224,7 +224,13 @@ pub fn SuffixArray.maximal_repeats(
   min_length: Int,
   min_sequences: Int,
 ) -> List<MaximalRepeat> {
-  @tables.maximal_repeats(@layout, Wanted { min_length, min_sequences })
+  @tables.maximal_repeats(@layout, Wanted { min_length, min_sequences, only_longest: false })
+}
+
+// Returns the repeats that tie for longest in `maximal_repeats(1, min_sequences)`, in the same
+// order. This takes at worst n log n time too, but doesn't hold the shorter ones in memory.
+pub fn SuffixArray.longest_shared_repeats(self, min_sequences: Int) -> List<MaximalRepeat> {
+  @tables.maximal_repeats(@layout, Wanted { min_length: 1, min_sequences, only_longest: true })
 }
 
 // Returns what `locate` would for the repeat's fragment, in constant time for each occurrence.

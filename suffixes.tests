@@ -159,6 +159,22 @@ test "a minimum that nothing reaches gives no maximal repeats" {
   expect maximal_in(["mississippi"], 1, each(2, 1 << 32, Int.max_value())).is_empty()
 }
 
+fn longest_shared_in(words: [Str], min_sequences: Int) -> List<Text> {
+  index = index_of(words)
+  describe(index.longest_shared_repeats(min_sequences), index, words)
+}
+
+test "the longest shared repeats are the longest that enough sequences have" {
+  words = ["xyzab", "abxyz", "xyqab"]
+  expect longest_shared_in(words, each(-1, 0, 1, 2)) == ["xyz, in 2 (0:0 1:2)"]
+  expect longest_shared_in(words, 3) == ["xy, in 3 (0:0 1:2 2:0)", "ab, in 3 (0:3 1:0 2:3)"]
+  expect longest_shared_in(words, each(4, 1 << 32, Int.max_value())).is_empty()
+}
+
+test "an index of no sequences has no longest shared repeats" {
+  expect longest_shared_in([], each(0, 1)).is_empty()
+}
+
 data Token { kind: Text, line: Int }
 
 test "only the comparison decides which symbols are the same" {
@@ -226,6 +242,10 @@ fn expect_naive_answers(take sequences: List<List<Int>>, fragments: [List<Int>],
     expect as_pairs(repeat.occurrences) == naive.scan(sequences, repeat.fragment(sequences))
   }
 
+  expect repeats == index.longest_shared_repeats(1).map(repeat => {
+    Repeat { length: repeat.length, occurrences: index.locate_repeat(repeat) }
+  })
+
   expect_naive_maximal_repeats(index, sequences)
 }
 
@@ -242,6 +262,8 @@ fn expect_naive_maximal_repeats(index: SuffixArray<Int>, sequences: [List<Int>])
 
   for min_sequences in 1..=4 {
     shared = all.filter(repeat => repeat.sequence_count >= min_sequences)
+    expect index.longest_shared_repeats(min_sequences)
+      == shared.filter(repeat => repeat.length == shared[0].length)
     for min_length in [1, 2, 5] {
       expect index.maximal_repeats(min_length, min_sequences)
         == shared.filter(repeat => repeat.length >= min_length)

@@ -32,8 +32,8 @@ pub data Interval<Position: Cell> {
   sequence_count: Position,
 }
 
-// Which repeats to find.
-pub data Wanted { min_length: Int, min_sequences: Int }
+// Which repeats to find: all that reach the minimums, or only those of them that tie for longest.
+pub data Wanted { min_length: Int, min_sequences: Int, only_longest: Bool }
 
 // The slots from `start` up to the next group's.
 data Group<Position: Cell> {
@@ -63,6 +63,7 @@ inline fn Group.joined(self, later: Group<Position>) -> Group<Position> {
 }
 
 pub type Pass<Position: Cell> {
+  // If only the longest are wanted, its min_length rises to the longest so far.
   wanted: Wanted,
 
   // How many suffixes have been added.
@@ -120,6 +121,11 @@ inline fn Pass.offer(edit self, group: Group<Position>, length: Position) {
   if preceding.to_int() == separator
       and length.to_int() >= @wanted.min_length
       and sequence_count.to_int() >= @wanted.min_sequences {
+    if @wanted.only_longest and length.to_int() > @wanted.min_length {
+      @wanted.min_length = length.to_int()
+      @found.clear()
+    }
+
     @found.push(Interval { start, end: Position.from_int(@done), length, first, sequence_count })
   }
 }

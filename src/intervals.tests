@@ -20,19 +20,21 @@ fn plain_intervals(suffixes: [Suffix], wanted: Wanted) -> List<Interval<Size>> {
     }
   }
 
-  found
+  longest = found.map(interval => interval.length).max()
+  found.filter(interval => not wanted.only_longest or interval.length == longest)
 }
 
 test "the pass finds what trying every range of slots does" (
   rows: List<(u8, Small, Small, Small)>,
   min_length: Small,
   min_sequences: Small,
+  only_longest: Bool,
 ) {
   suffixes = rows.first_items(40).map(((position, sequence, preceding, shared_with_next)) => {
     Suffix { position, sequence, preceding, shared_with_next }
   })
 
-  wanted = Wanted { min_length, min_sequences }
+  wanted = Wanted { min_length, min_sequences, only_longest }
   var pass = Pass<Size>.new(wanted, 4)
   for suffix in suffixes { pass.add(suffix) }
   expect pass.finish() == plain_intervals(suffixes, wanted)
