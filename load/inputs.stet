@@ -7,13 +7,13 @@ fn skewed(edit rng: Rng, low: Int, high: Int) -> Int {
   (F64(low) * (F64(high + 1) / F64(low)).pow(rng.float())).to_int_clamped(low, high)
 }
 
-pub fn unequal_sizes(edit rng: Rng, total: Int, count: Int) -> List<Int> {
+fn unequal_sizes(edit rng: Rng, total: Int, count: Int) -> List<Int> {
   weights = List.filled_by(count, _ => skewed(edit rng, 100, 3000))
   total_weight = weights.sum()
   weights.map(weight => total * weight / total_weight)
 }
 
-pub fn cut<T: Plain>(take symbols: List<T>, sizes: [Int]) -> List<List<T>> {
+fn cut<T: Plain>(take symbols: List<T>, sizes: [Int]) -> List<List<T>> {
   var end = 0
   sizes.map(size => {
     end += size
@@ -71,12 +71,7 @@ fn spelling(edit rng: Rng, kind: Int) -> Text {
 
 // The kinds of token follow Zipf's law. About a tenth of the tokens are in short idioms, which
 // occur thousands of times, and another tenth are in copied runs.
-pub fn source_files(
-  edit rng: Rng,
-  size: Int,
-  file_count: Int,
-  kind_count: Int,
-) -> List<List<Text>> {
+fn source_files(edit rng: Rng, size: Int, file_count: Int, kind_count: Int) -> List<List<Text>> {
   spellings = List.filled_by(kind_count, kind => spelling(edit rng, kind))
   var kinds = List.filled_by(size, _ => u32(skewed(edit rng, 1, kind_count) - 1))
   idioms = List.filled_by(50, idiom => {
@@ -96,6 +91,23 @@ pub fn source_files(
 
   files = cut(kinds, unequal_sizes(edit rng, size, file_count))
   files.map(file => file.map(kind => copy spellings[kind]))
+}
+
+// The callers' sequences, at a percentage of their full size.
+pub fn chromosomes(percent: Int) -> List<List<u8>> {
+  var rng = random.new(1)
+  sizes = unequal_sizes(edit rng, 500_000 * percent, 24)
+  cut(genome(edit rng, 500_000 * percent), sizes)
+}
+
+pub fn reads(percent: Int) -> List<List<u8>> {
+  var rng = random.new(1)
+  cut(genome(edit rng, 500_000 * percent), List.filled(500_000 * percent / 150, 150))
+}
+
+pub fn code(percent: Int) -> List<List<Text>> {
+  var rng = random.new(1)
+  source_files(edit rng, 100_000 * percent, 60 * percent, 3100 * percent)
 }
 
 // Returns a piece of a sequence. Some have a symbol changed, which nearly always makes them absent.

@@ -88,18 +88,12 @@ fn main() {
   percent = argument.to_int() else fail Usage {}
   if percent < 1 { fail Usage {} }
 
-  var rng = random.new(1)
-  base_count = 500_000 * percent
   if caller == "genome" {
-    sizes = inputs.unequal_sizes(edit rng, base_count, 24)
-    chromosomes = inputs.cut(inputs.genome(edit rng, base_count), sizes)
-    run(chromosomes, 8, 100, percent)
+    run(inputs.chromosomes(percent), 8, 100, percent)
   } else if caller == "reads" {
-    reads = inputs.cut(inputs.genome(edit rng, base_count), List.filled(base_count / 150, 150))
-    run(reads, 8, 100, percent)
+    run(inputs.reads(percent), 8, 100, percent)
   } else if caller == "code" {
-    files = inputs.source_files(edit rng, 100_000 * percent, 60 * percent, 3100 * percent)
-    run(files, 3, 50, percent)
+    run(inputs.code(percent), 3, 50, percent)
   } else {
     fail Usage {}
   }
