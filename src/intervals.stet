@@ -7,7 +7,7 @@
 // Intervals nest, so the pass keeps a stack of *groups* of slots, and joins groups to make each
 // interval as it ends. It never goes through an interval's slots, which would take quadratic time.
 
-import ./cell { Cell }
+import ./cell { Cell, prefetch_distance }
 import ./codes { separator }
 
 // What the pass needs to know of the suffix in a slot.
@@ -79,8 +79,16 @@ pub fn Pass.new(wanted: Wanted, sequence_count: Size) -> Pass<Position> {
   Pass { wanted, done: 0, stack: [], latest_slots: List.filled(sequence_count, -1), found: [] }
 }
 
+// Adds the suffixes in the next slots.
+pub fn Pass.add_all(edit self, batch: [Suffix]) {
+  for at, suffix in batch {
+    if batch.get(at + prefetch_distance) is some(ahead) { @latest_slots.prefetch(ahead.sequence) }
+    @add(suffix)
+  }
+}
+
 // Adds the suffix in the next slot, and finds the intervals that end with it.
-pub fn Pass.add(edit self, suffix: Suffix) {
+inline fn Pass.add(edit self, suffix: Suffix) {
   uncount(edit @stack, replace(edit @latest_slots[suffix.sequence], @done))
   var group = Group {
     start: Position.from_int(@done),

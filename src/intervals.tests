@@ -36,6 +36,6 @@ test "the pass finds what trying every range of slots does" (
 
   wanted = Wanted { min_length, min_sequences, only_longest }
   var pass = Pass<Size>.new(wanted, 4)
-  for suffix in suffixes { pass.add(suffix) }
+  pass.add_all(suffixes)
   expect pass.finish() == plain_intervals(suffixes, wanted)
 }

@@ -48,7 +48,7 @@ pub fn list<Position: Cell>(
       describe(text, order, prefixes, layout, start + at)
     })
 
-    for suffix in suffixes { pass.add(suffix) }
+    pass.add_all(suffixes)
   }
 
   var found = pass.finish()
