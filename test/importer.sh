@@ -12,7 +12,7 @@ cd user
 rm -f src/*.tests
 stet add "$package" local/suffixes
 cat > src/main.stet <<'END'
-import local/suffixes { SuffixArray }
+import local/suffixes { MaximalRepeat, SuffixArray }
 
 data Word { text: Str, line: Int }
 
@@ -26,7 +26,17 @@ fn main() {
 
   hits = index.locate(words[..2], (a, b) => a.text[0] < b.text[0])
   Console.print("{hits.size} {index.longest_repeats()[0].length} {comparisons > 0}")
+  sequences = [words]
+  for repeat in index.maximal_repeats(1, 1) + index.longest_shared_repeats(1) {
+    Console.print("{describe(repeat, sequences)} {index.locate_repeat(repeat)[1].offset}")
+  }
+}
+
+fn describe(repeat: MaximalRepeat, sequences: [List<Word>]) -> Text {
+  "{repeat.fragment(sequences)[repeat.length - 1].text} {repeat.occurrence_count}"
 }
 END
 stet prove
-test "$(stet run src/main.stet)" = "2 2 true"
+test "$(stet run src/main.stet)" = "2 2 true
+be 2 4
+be 2 4"

@@ -1,5 +1,5 @@
 #!/usr/bin/env python3
-"""Checks the costs in rules 5 and 6 of NOTES.md by counting work, which is the same on any machine.
+"""Checks the costs in rules 5, 6 and 10 of NOTES.md by counting work, the same on any machine.
 
 Each input is tried at a small size and a large one. Work that should grow with the input, or with
 its logarithm, is divided by that, and what's left has to be under a limit at both sizes.
@@ -19,6 +19,8 @@ BATCH_SIZE = 256
 
 INPUTS = {
     "one symbol": "[List.filled(size, 1)]",
+    "two runs of one symbol": "List.filled(2, List.filled(size / 2, 1))",
+    "many runs of one symbol": "List.filled_by(size / 512, at => List.filled(512 - at, 1))",
     "a Fibonacci word": "[as_ints(samples.fibonacci_word(size))]",
     "a few long runs": "[List.filled_by(size, at => Int(at % (size / 4) == 0))]",
     "random bases": "[noise(size, 4)]",
@@ -37,6 +39,9 @@ LIMITS = {
     "repeats, for each symbol": 400,
     "locating, for each hit": 400,
     "counting, for each of a fragment's symbols and each halving of the text": 140,
+    "maximal repeats, for each symbol and each halving of the text": 150,
+    "longest shared repeats, for each symbol and each halving of the text": 100,
+    "locating a repeat, for each hit": 400,
 }
 
 PROGRAM = f"""
@@ -56,6 +61,13 @@ fn ask(sequences: [List<Int>], call: Str, length: Size) -> Int {{
   index = SuffixArray.new(sequences, less)
   if call == "repeats" {{ return index.longest_repeats().size }}
   if call == "locate" {{ return index.locate(joined[500..=500], less).size }}
+  if call == "shared" {{ return index.longest_shared_repeats(2).size }}
+  if call == "maximal" or call == "locate repeat" {{
+    commonest = index.maximal_repeats(1, 1).max_by(repeat => repeat.occurrence_count)
+    if call == "locate repeat" and commonest is some(repeat) {{
+      return index.locate_repeat(repeat).size
+    }}
+  }}
   if call == "count" {{
     for query in 0..{QUERIES} {{
       var fragment = joined[29 * query..][..length].list()
@@ -71,6 +83,7 @@ fn ask(sequences: [List<Int>], call: Str, length: Size) -> Int {{
 def work_for(sequences):
     """Returns the work and the result for each size, call and fragment length."""
     calls = [(call, 0) for call in ["input", "rank", "new", "repeats", "locate"]]
+    calls += [(call, 0) for call in ["maximal", "shared", "locate repeat"]]
     calls += [("count", length) for length in LENGTHS]
     keys = [(size, call, length) for size in SIZES for call, length in calls]
     lines = [f'ask(input({size}), "{call}", {length})' for size, call, length in keys]
@@ -87,6 +100,8 @@ def costs_at(size, work):
     """Returns a cost for each of LIMITS. Each call makes the input, and each query builds first."""
     made, built, halvings = work[size, "input", 0][0], work[size, "new", 0][0], math.log2(size)
     located, hits = work[size, "locate", 0]
+    listed = work[size, "maximal", 0][0]
+    repeat_located, repeat_hits = work[size, "locate repeat", 0]
 
     # Starting a search takes about as long as two more symbols would.
     counting = max((work[size, "count", length][0] - built) / (length + 2) for length in LENGTHS)
@@ -96,6 +111,9 @@ def costs_at(size, work):
         (work[size, "repeats", 0][0] - built) / size,
         (located - built) / (hits + halvings),
         counting / QUERIES / halvings,
+        (listed - built) / size / halvings,
+        (work[size, "shared", 0][0] - built) / size / halvings,
+        (repeat_located - listed) / repeat_hits,
     ]
 
 
