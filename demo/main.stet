@@ -1,5 +1,5 @@
-// A program that uses the package. It looks up a motif in some DNA, and then finds a run of tokens
-// that was copied from one file to another.
+// A program that uses the package. It looks up a motif in some DNA, finds the longest stretch that
+// several samples share, and then finds the runs of tokens that were copied between files.
 
 import suffixes { SuffixArray }
 
@@ -11,6 +11,13 @@ fn find_motif() {
   Console.print("TATA occurs {index.count("TATA", base_before)} times")
   for hit in index.locate("TAC", base_before) {
     Console.print("TAC is in read {hit.sequence} at offset {hit.offset}")
+  }
+}
+
+fn find_shared_stretch() {
+  samples = ["CCGATTACA", "GATTACAGG", "TTGATTC"].map(dna => dna.bytes.list())
+  for repeat in SuffixArray.new(samples, base_before).longest_shared_repeats(samples.size) {
+    Console.print("every sample has {repeat.fragment(samples).utf8_lossy()}")
   }
 }
 
@@ -33,7 +40,24 @@ fn find_copied_code() {
   }
 }
 
+fn list_every_copy() {
+  files = [
+    "n = 0 ; total += price * 2 ;",
+    "sum += cost * 2 ; print ( sum [ 1 ] )",
+    "1 + show ( row [ 1 ] )",
+  ].map(code => code.words().list())
+  index = SuffixArray.new(files, token_before)
+  for repeat in index.maximal_repeats(min_length: 5, min_sequences: 2) {
+    Console.print("in {repeat.sequence_count} files: {repeat.fragment(files).join(" ")}")
+    for at in index.locate_repeat(repeat) {
+      Console.print("  in file {at.sequence} at token {at.offset}")
+    }
+  }
+}
+
 fn main() {
   find_motif()
+  find_shared_stretch()
   find_copied_code()
+  list_every_copy()
 }

@@ -7,7 +7,14 @@ test "the demo finds the motifs and the copied code" {
     "TATA occurs 2 times",
     "TAC is in read 0 at offset 3",
     "TAC is in read 1 at offset 4",
+    "every sample has GATT",
     "copied: total += price * 2 ;",
+    "  in file 0 at token 4",
+    "  in file 1 at token 0",
+    "in 2 files: print ( sum [ 1 ] )",
+    "  in file 1 at token 6",
+    "  in file 2 at token 2",
+    "in 2 files: total += price * 2 ;",
     "  in file 0 at token 4",
     "  in file 1 at token 0",
   ]
