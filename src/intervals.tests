@@ -36,6 +36,7 @@ test "the pass finds what trying every range of slots does" (
 
   wanted = Wanted { min_length, min_sequences, only_longest }
   var pass = Pass<Size>.new(wanted, 4)
-  pass.add_all(suffixes)
-  expect pass.finish() == plain_intervals(suffixes, wanted)
+  all: ProofOnly<Rows> = proof_only(Rows { suffixes, sequence_count: 4 })
+  pass.add_all(suffixes, all, proof_only(wanted))
+  expect pass.finish(all, proof_only(wanted)) == plain_intervals(suffixes, wanted)
 }

@@ -50,6 +50,14 @@ pub spec fn Layout.position(self, at: Occurrence) -> Int {
   @starts[at.sequence] + at.offset
 }
 
+pub spec fn Layout.sequence_at(self, position: Int) -> Size {
+  opaque
+
+  claim if 0 <= position < @size { is_in_sequence(@starts, @size, result, position) }
+
+  max((@starts.find_where(start => start > position) else @starts.size) - 1, 0)
+}
+
 // Places compare as their positions do.
 pub proof fn places_compare(layout: Layout, a: Occurrence, b: Occurrence) {
   require layout.has(a), layout.has(b)
@@ -89,6 +97,7 @@ pub fn Layout.new(take sizes: List<Size>) -> Layout {
 pub fn Layout.occurrence_at(self, position: Size) -> Occurrence {
   require position < @size
   claim @has(result) and @position(result) == position
+  claim result.sequence == @sequence_at(position)
 
   block = position / block_size
   (first, last) = (@block_sequences[block], @block_sequences[block + 1])

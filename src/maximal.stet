@@ -9,6 +9,8 @@ import ./intervals { Interval, Pass, Suffix, Wanted }
 import ./layout { Layout, Occurrence }
 import ./packed_text { PackedText }
 import ./search { Slots }
+import ./suffix_order { is_sorted, length_in }
+import ./suffix_rows { Rows }
 
 pub type MaximalRepeat {
   pub readonly length: Size,
@@ -31,9 +33,6 @@ pub fn MaximalRepeat.fragment<Symbol>(self, sequences: [List<Symbol>]) -> [Symbo
   sequences[@first.sequence][@first.offset..@first.offset + @length]
 }
 
-// Suffixes are described on all cores, a batch at a time so that they take little memory.
-const batch_size = 1 << 16
-
 pub fn list<Position: Cell>(
   text: PackedText,
   order: [Position],
@@ -41,19 +40,72 @@ pub fn list<Position: Cell>(
   layout: Layout,
   wanted: Wanted,
 ) -> List<MaximalRepeat> {
+  var found = find_intervals(text, order, prefixes, layout, wanted)
+  parallel.sort_with(edit found, is_listed_before)
+  parallel.map(found, interval => repeat_of(interval, layout))
+}
+
+// Suffixes are described on all cores, a batch at a time so that they take little memory.
+const batch_size = 1 << 16
+
+fn find_intervals<Position: Cell>(
+  text: PackedText,
+  order: [Position],
+  prefixes: CommonPrefixes<Position>,
+  layout: Layout,
+  wanted: Wanted,
+) -> List<Interval<Position>> {
+  spec is_built = is_sorted(text, order) and prefixes.fits(text, order) and layout.size == text.size
+  spec rows = rows_of(text, order, layout)
+  claim if is_built { rows.are_wanted(result, wanted) }
+
   var pass = Pass<Position>.new(wanted, layout.starts.size)
   for batch in 0..order.size.ceil_div(batch_size) {
+    invariant if is_built {
+      pass.has_reached(min(batch * batch_size, order.size), rows, wanted)
+    }
+
     start = batch * batch_size
     suffixes = parallel.filled_by(min(batch_size, order.size - start), at => {
       describe(text, order, prefixes, layout, start + at)
     })
 
-    pass.add_all(suffixes)
+    pass.add_all(suffixes, proof_only(rows), proof_only(wanted))
   }
 
-  var found = pass.finish()
-  parallel.sort_with(edit found, is_listed_before)
-  parallel.map(found, interval => repeat_of(interval, layout))
+  pass.finish(proof_only(rows), proof_only(wanted))
+}
+
+// The code before a position, which is the separator at the start of a sequence.
+pub spec fn code_before(text: PackedText, position: Int) -> Int {
+  if position == 0 { separator } else { text.code_at(position - 1) }
+}
+
+spec fn suffix_in<Position: Cell>(
+  text: PackedText,
+  order: [Position],
+  layout: Layout,
+  slot: Int,
+) -> Suffix {
+  require 0 <= slot < order.size
+
+  position = order[slot].to_int()
+  Suffix {
+    position,
+    sequence: layout.sequence_at(position),
+    preceding: code_before(text, position),
+    shared_with_next: length_in(text, order, slot + 1),
+  }
+}
+
+spec fn rows_of<Position: Cell>(text: PackedText, order: [Position], layout: Layout) -> Rows {
+  opaque
+
+  claim result.sequence_count == layout.starts.size and result.suffixes.size == order.size
+  claim every slot, suffix in result.suffixes { suffix == suffix_in(text, order, layout, slot) }
+
+  suffixes = range_list(0, order.size).map(slot => suffix_in(text, order, layout, slot))
+  Rows { suffixes, sequence_count: layout.starts.size }
 }
 
 inline fn describe<Position: Cell>(
@@ -63,6 +115,10 @@ inline fn describe<Position: Cell>(
   layout: Layout,
   slot: Size,
 ) -> Suffix {
+  claim if is_sorted(text, order) and prefixes.fits(text, order) {
+    slot < order.size and result == suffix_in(text, order, layout, slot)
+  }
+
   if order.get(slot + prefetch_distance) is some(ahead) {
     text.prefetch(ahead.to_int())
     prefixes.prefetch(ahead.to_int())
