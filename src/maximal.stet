@@ -1,16 +1,25 @@
 // Lists the maximal repeats. It describes the sorted suffixes to the pass that finds their
 // intervals, and then puts those in order.
 
+part proofs/maximal
+
 import parallel
 import ./cell { Cell, prefetch_distance }
 import ./codes { separator }
 import ./common_prefixes { CommonPrefixes }
 import ./intervals { Interval, Pass, Suffix, Wanted }
-import ./layout { Layout, Occurrence }
+import ./layout { Layout, Occurrence, places_compare }
+import ./meaning { fragment_at, has_room, is_earlier }
 import ./packed_text { PackedText }
 import ./search { Slots }
-import ./suffix_order { is_sorted, length_in }
+import ./suffix_order {
+  is_sorted, length_in, neighbours_share_more, shared, shared_is_longest, shared_is_mutual,
+  slot_has_suffix, slot_of, slots_compare, suffix_has_slot,
+}
 import ./suffix_rows { Rows }
+import ./text_repeats {
+  branches, code_before, extends_left, is_shared_with, is_wanted, sequences_sharing,
+}
 
 pub type MaximalRepeat {
   pub readonly length: Size,
@@ -23,14 +32,105 @@ pub type MaximalRepeat {
 }
 
 internal fn MaximalRepeat.slots(self) -> Slots {
+  claim result == slots_of(self)
+
   Slots { start: @start, end: @start + @occurrence_count }
 }
 
 // Returns the repeat's symbols at its first occurrence. Pass the sequences that were indexed.
 pub fn MaximalRepeat.fragment<Symbol>(self, sequences: [List<Symbol>]) -> [Symbol] {
   from sequences
+  claim has_room(sequences, @first, @length)
+    and identical(result, fragment_at(sequences, @first, @length))
 
   sequences[@first.sequence][@first.offset..@first.offset + @length]
+}
+
+pub spec fn slots_of(repeat: MaximalRepeat) -> Slots {
+  Slots {
+    start: repeat.start,
+    end: Size.of(repeat.start + repeat.occurrence_count) else repeat.start,
+  }
+}
+
+pub spec fn first_position(repeat: MaximalRepeat, layout: Layout) -> Int {
+  (layout.starts.get(repeat.first.sequence) else 0) + repeat.first.offset
+}
+
+pub spec fn comes_before(repeat: MaximalRepeat, other: MaximalRepeat) -> Bool {
+  repeat.length > other.length
+    or (repeat.length == other.length and is_earlier(repeat.first, other.first))
+}
+
+// Whether it's wanted, and has its true first occurrence and number of sequences.
+pub spec fn is_right(
+  repeat: MaximalRepeat,
+  text: PackedText,
+  layout: Layout,
+  wanted: Wanted,
+) -> Bool {
+  opaque
+
+  position = first_position(repeat, layout)
+  layout.has(repeat.first)
+    and is_wanted(text, layout, position, repeat.length, wanted)
+    and repeat.sequence_count == sequences_sharing(text, layout, position, repeat.length)
+    and every other in 0..text.size {
+      if shared(text, position, other) >= repeat.length { position <= other }
+    }
+}
+
+// Whether its slots are those of just its occurrences.
+pub spec fn has_slots<Position: Cell>(
+  repeat: MaximalRepeat,
+  text: PackedText,
+  order: [Position],
+  layout: Layout,
+) -> Bool {
+  opaque
+
+  slots_of(repeat).end <= text.size and every other in 0..text.size {
+    slots_of(repeat).has(slot_of(order, other))
+      == (shared(text, first_position(repeat, layout), other) >= repeat.length)
+  }
+}
+
+// Whether a fragment is one of the repeats, or is rightly left out for a longer one.
+pub spec fn is_covered(
+  repeats: [MaximalRepeat],
+  text: PackedText,
+  layout: Layout,
+  position: Int,
+  length: Int,
+  wanted: Wanted,
+) -> Bool {
+  opaque
+
+  any repeat in repeats {
+    (repeat.length == length and shared(text, first_position(repeat, layout), position) >= length)
+      or (wanted.only_longest and repeat.length > length)
+  }
+}
+
+// Whether these are just the text's repeats that are wanted, in order.
+pub spec fn are_listed(
+  repeats: [MaximalRepeat],
+  text: PackedText,
+  layout: Layout,
+  wanted: Wanted,
+) -> Bool {
+  (every repeat in repeats {
+    is_right(repeat, text, layout, wanted)
+      and (not wanted.only_longest or repeat.length == repeats[0].length)
+  })
+    and (every at in 1..repeats.size { comes_before(repeats[at - 1], repeats[at]) })
+    and every position in 0..text.size {
+      every length: Size {
+        if is_wanted(text, layout, position, length, wanted) {
+          is_covered(repeats, text, layout, position, length, wanted)
+        }
+      }
+    }
 }
 
 pub fn list<Position: Cell>(
@@ -40,9 +140,22 @@ pub fn list<Position: Cell>(
   layout: Layout,
   wanted: Wanted,
 ) -> List<MaximalRepeat> {
+  spec is_built = is_sorted(text, order) and prefixes.fits(text, order) and layout.size == text.size
+  claim if is_built {
+    are_listed(result, text, layout, wanted)
+      and every repeat in result { has_slots(repeat, text, order, layout) }
+  }
+
   var found = find_intervals(text, order, prefixes, layout, wanted)
+  spec unsorted = found
   parallel.sort_with(edit found, is_listed_before)
-  parallel.map(found, interval => repeat_of(interval, layout))
+  repeats = parallel.map(found, interval => repeat_of(interval, layout))
+  proof if is_built {
+    sorting_keeps_wanted(rows_of(text, order, layout), wanted, unsorted, found)
+    intervals_make_list(text, order, layout, wanted, found, repeats)
+  }
+
+  repeats
 }
 
 // Suffixes are described on all cores, a batch at a time so that they take little memory.
@@ -74,38 +187,6 @@ fn find_intervals<Position: Cell>(
   }
 
   pass.finish(proof_only(rows), proof_only(wanted))
-}
-
-// The code before a position, which is the separator at the start of a sequence.
-pub spec fn code_before(text: PackedText, position: Int) -> Int {
-  if position == 0 { separator } else { text.code_at(position - 1) }
-}
-
-spec fn suffix_in<Position: Cell>(
-  text: PackedText,
-  order: [Position],
-  layout: Layout,
-  slot: Int,
-) -> Suffix {
-  require 0 <= slot < order.size
-
-  position = order[slot].to_int()
-  Suffix {
-    position,
-    sequence: layout.sequence_at(position),
-    preceding: code_before(text, position),
-    shared_with_next: length_in(text, order, slot + 1),
-  }
-}
-
-spec fn rows_of<Position: Cell>(text: PackedText, order: [Position], layout: Layout) -> Rows {
-  opaque
-
-  claim result.sequence_count == layout.starts.size and result.suffixes.size == order.size
-  claim every slot, suffix in result.suffixes { suffix == suffix_in(text, order, layout, slot) }
-
-  suffixes = range_list(0, order.size).map(slot => suffix_in(text, order, layout, slot))
-  Rows { suffixes, sequence_count: layout.starts.size }
 }
 
 inline fn describe<Position: Cell>(
@@ -143,6 +224,8 @@ fn is_listed_before<Position: Cell>(a: Interval<Position>, b: Interval<Position>
 }
 
 fn repeat_of<Position: Cell>(interval: Interval<Position>, layout: Layout) -> MaximalRepeat {
+  claim result.is_of(interval, layout)
+
   MaximalRepeat {
     length: interval.length.to_int(),
     occurrence_count: interval.end.to_int() - interval.start.to_int(),
