@@ -5,24 +5,29 @@
 
 pub module
 
-part src/proofs/suffixes
+part src/proofs/maximal_repeats, src/proofs/suffixes
 
 import ./src/alphabet { Alphabet, is_text_of }
 import ./src/codes { separator }
 import ./src/intervals { Wanted }
 import ./src/layout { Layout, places_compare }
-import ./src/maximal
+import ./src/maximal { are_listed, comes_before, first_position, is_covered, is_right, slots_of }
 import ./src/meaning {
-  are_occurrences, fragment_at, has_room, is_earlier, is_repeated, occurrence_count, occurs,
-  starts_at,
+  are_occurrences, can_extend, fragment_at, has_room, has_symbol, is_earlier, is_maximal_repeat,
+  is_repeated, occurrence_count, occurs, occurs_in, occurs_twice, sequence_count, starts_at,
 }
 import ./src/search { Slots }
-import ./src/suffix_order { shared, shared_is_longest, stays_inside }
+import ./src/suffix_order {
+  shared, shared_is_longest, shared_is_mutual, shared_splits, stays_inside,
+}
 import ./src/symbol_order {
-  is_code_of, is_consistent, is_ranked, spellings_agree, spells, start_of, third_fits_in,
-  tie_shares_code, ties,
+  floor_divides, is_code_of, is_consistent, is_ranked, spellings_agree, spells, start_of,
+  third_fits_in, tie_shares_code, ties,
 }
 import ./src/tables { Tables, are_ascending, slots_count_positions }
+import ./src/text_repeats {
+  branches, code_before, extends_left, is_shared_with, is_wanted, sequences_sharing,
+}
 
 // A place where a fragment starts. Its `sequence` is a position in the list that was indexed, and
 // its `offset` is a position in that sequence.
@@ -214,6 +219,10 @@ pub fn Repeat.fragment<Symbol>(self, sequences: [List<Symbol>]) -> [Symbol] {
 // that it occurs in, and its `first` occurrence. `repeat.fragment(sequences)` gives its symbols.
 pub type MaximalRepeat = maximal.MaximalRepeat
 
+spec fn SuffixArray.is_built(self) -> Bool {
+  @tables.has_sorted_suffixes() and @layout.size == @tables.text().size
+}
+
 // Returns each maximal repeat that has at least min_length symbols, and occurs in at least
 // min_sequences different sequences. A minimum below 1 acts as 1. The longest come first, and equal
 // lengths are ordered by first occurrence.
@@ -224,12 +233,20 @@ pub fn SuffixArray.maximal_repeats(
   min_length: Int,
   min_sequences: Int,
 ) -> List<MaximalRepeat> {
+  claim if @is_built() {
+    @tables.lists(result, @layout, Wanted { min_length, min_sequences, only_longest: false })
+  }
+
   @tables.maximal_repeats(@layout, Wanted { min_length, min_sequences, only_longest: false })
 }
 
 // Returns the repeats that tie for longest in `maximal_repeats(1, min_sequences)`, in the same
 // order. This takes at worst n log n time too, but doesn't hold the shorter ones in memory.
 pub fn SuffixArray.longest_shared_repeats(self, min_sequences: Int) -> List<MaximalRepeat> {
+  claim if @is_built() {
+    @tables.lists(result, @layout, Wanted { min_length: 1, min_sequences, only_longest: true })
+  }
+
   @tables.maximal_repeats(@layout, Wanted { min_length: 1, min_sequences, only_longest: true })
 }
 
@@ -238,5 +255,134 @@ pub fn SuffixArray.longest_shared_repeats(self, min_sequences: Int) -> List<Maxi
 // The repeat has to come from this index, which can't tell if it doesn't. One from another index
 // either panics, or gives places in this one that have nothing to do with it.
 pub fn SuffixArray.locate_repeat(self, repeat: MaximalRepeat) -> List<Occurrence> {
+  claim if @is_built() { @tables.are_places_of(slots_of(repeat), @layout, result) }
+
   @tables.locate_repeat(repeat, @layout)
+}
+
+// These two are the claims on the three functions above, in the user's terms.
+pub proof fn maximal_repeats_are_right<Symbol>(
+  index: SuffixArray<Symbol>,
+  sequences: [List<Symbol>],
+  min_length: Int,
+  min_sequences: Int,
+  before: fn(Symbol, Symbol) -> Bool,
+) {
+  spec wanted = Wanted { min_length, min_sequences, only_longest: false }
+
+  require is_consistent(before), index.is_index_of(sequences, before)
+
+  claim if index.maximal_repeats(min_length, min_sequences) returns repeats {
+    are_maximal_repeats(repeats, sequences, wanted, before) and every repeat in repeats {
+      if index.locate_repeat(repeat) returns hits { are_hits_of(hits, repeat, sequences, before) }
+    }
+  }
+
+  index_is_ready(index, sequences, before)
+  listed_are_maximal(index, sequences, wanted, before)
+}
+
+pub proof fn longest_shared_repeats_are_right<Symbol>(
+  index: SuffixArray<Symbol>,
+  sequences: [List<Symbol>],
+  min_sequences: Int,
+  before: fn(Symbol, Symbol) -> Bool,
+) {
+  spec wanted = Wanted { min_length: 1, min_sequences, only_longest: true }
+
+  require is_consistent(before), index.is_index_of(sequences, before)
+
+  claim if index.longest_shared_repeats(min_sequences) returns repeats {
+    are_maximal_repeats(repeats, sequences, wanted, before) and every repeat in repeats {
+      if index.locate_repeat(repeat) returns hits { are_hits_of(hits, repeat, sequences, before) }
+    }
+  }
+
+  index_is_ready(index, sequences, before)
+  listed_are_maximal(index, sequences, wanted, before)
+}
+
+spec fn are_maximal_repeats<Symbol>(
+  repeats: [MaximalRepeat],
+  sequences: [List<Symbol>],
+  wanted: Wanted,
+  before: fn(Symbol, Symbol) -> Bool,
+) -> Bool {
+  are_true = every repeat in repeats {
+    is_true_entry(repeat, sequences, wanted, before)
+      and (not wanted.only_longest or repeat.length == repeats[0].length)
+  }
+
+  // So none is given twice.
+  are_in_order = every at in 1..repeats.size { comes_before(repeats[at - 1], repeats[at]) }
+  are_all = every fragment: List<Symbol> {
+    if qualifies(sequences, fragment, wanted, before) {
+      accounts_for(repeats, sequences, fragment, wanted, before)
+    }
+  }
+
+  are_true and are_in_order and are_all
+}
+
+spec fn qualifies<Symbol>(
+  sequences: [List<Symbol>],
+  fragment: [Symbol],
+  wanted: Wanted,
+  before: fn(Symbol, Symbol) -> Bool,
+) -> Bool {
+  is_maximal_repeat(sequences, fragment, before)
+    and fragment.size >= wanted.min_length
+    and sequence_count(sequences, fragment, before) >= wanted.min_sequences
+}
+
+// Whether an entry's fragment qualifies, and has the counts and the first occurrence that it says.
+spec fn is_true_entry<Symbol>(
+  repeat: MaximalRepeat,
+  sequences: [List<Symbol>],
+  wanted: Wanted,
+  before: fn(Symbol, Symbol) -> Bool,
+) -> Bool {
+  opaque
+
+  if not has_room(sequences, repeat.first, repeat.length) { return false }
+  fragment = fragment_at(sequences, repeat.first, repeat.length)
+  qualifies(sequences, fragment, wanted, before)
+    and repeat.occurrence_count == occurrence_count(sequences, sequences.size, fragment, before)
+    and repeat.sequence_count == sequence_count(sequences, fragment, before)
+    and every place: Occurrence {
+      if occurs(sequences, place, fragment, before) { not is_earlier(place, repeat.first) }
+    }
+}
+
+// Whether a fragment is one of the repeats, or is shorter than they are if only the longest count.
+spec fn accounts_for<Symbol>(
+  repeats: [MaximalRepeat],
+  sequences: [List<Symbol>],
+  fragment: [Symbol],
+  wanted: Wanted,
+  before: fn(Symbol, Symbol) -> Bool,
+) -> Bool {
+  opaque
+
+  any repeat in repeats {
+    (repeat.length == fragment.size and occurs(sequences, repeat.first, fragment, before))
+      or (wanted.only_longest and repeat.length > fragment.size)
+  }
+}
+
+spec fn are_hits_of<Symbol>(
+  hits: [Occurrence],
+  repeat: MaximalRepeat,
+  sequences: [List<Symbol>],
+  before: fn(Symbol, Symbol) -> Bool,
+) -> Bool {
+  opaque
+
+  has_room(sequences, repeat.first, repeat.length)
+    and are_occurrences(
+      hits,
+      sequences,
+      fragment_at(sequences, repeat.first, repeat.length),
+      before,
+    )
 }

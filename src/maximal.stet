@@ -89,8 +89,9 @@ pub spec fn has_slots<Position: Cell>(
 ) -> Bool {
   opaque
 
-  slots_of(repeat).end <= text.size and every other in 0..text.size {
-    slots_of(repeat).has(slot_of(order, other))
+  slots = slots_of(repeat)
+  slots.start + repeat.occurrence_count == slots.end <= text.size and every other in 0..text.size {
+    slots.has(slot_of(order, other))
       == (shared(text, first_position(repeat, layout), other) >= repeat.length)
   }
 }

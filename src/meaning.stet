@@ -84,3 +84,84 @@ pub spec fn is_repeated<Symbol>(
     and has_room(sequences, a, length)
     and occurs(sequences, b, fragment_at(sequences, a, length), before)
 }
+
+// Whether a symbol is at some distance from a place, in the same sequence.
+pub spec fn has_symbol<Symbol>(
+  sequences: [List<Symbol>],
+  place: Occurrence,
+  distance: Int,
+  symbol: Symbol,
+  before: fn(Symbol, Symbol) -> Bool,
+) -> Bool {
+  place.sequence < sequences.size
+    and 0 <= place.offset + distance < sequences[place.sequence].size
+    and ties(sequences[place.sequence][place.offset + distance], symbol, before)
+}
+
+// Whether a fragment would keep all of its occurrences if some symbol were added, at a distance of
+// -1 for its start or of its size for its end.
+pub spec fn can_extend<Symbol>(
+  sequences: [List<Symbol>],
+  fragment: [Symbol],
+  distance: Int,
+  before: fn(Symbol, Symbol) -> Bool,
+) -> Bool {
+  opaque
+
+  any symbol: Symbol {
+    every place: Occurrence {
+      if occurs(sequences, place, fragment, before) {
+        has_symbol(sequences, place, distance, symbol, before)
+      }
+    }
+  }
+}
+
+pub spec fn occurs_twice<Symbol>(
+  sequences: [List<Symbol>],
+  fragment: [Symbol],
+  before: fn(Symbol, Symbol) -> Bool,
+) -> Bool {
+  opaque
+
+  any a: Occurrence {
+    any b: Occurrence {
+      a != b and occurs(sequences, a, fragment, before) and occurs(sequences, b, fragment, before)
+    }
+  }
+}
+
+pub spec fn is_maximal_repeat<Symbol>(
+  sequences: [List<Symbol>],
+  fragment: [Symbol],
+  before: fn(Symbol, Symbol) -> Bool,
+) -> Bool {
+  not fragment.is_empty()
+    and occurs_twice(sequences, fragment, before)
+    and not can_extend(sequences, fragment, -1, before)
+    and not can_extend(sequences, fragment, fragment.size, before)
+}
+
+pub spec fn occurs_in<Symbol>(
+  sequences: [List<Symbol>],
+  number: Int,
+  fragment: [Symbol],
+  before: fn(Symbol, Symbol) -> Bool,
+) -> Bool {
+  opaque
+
+  any place: Occurrence {
+    place.sequence == number and occurs(sequences, place, fragment, before)
+  }
+}
+
+// How many different sequences a fragment occurs in.
+pub spec fn sequence_count<Symbol>(
+  sequences: [List<Symbol>],
+  fragment: [Symbol],
+  before: fn(Symbol, Symbol) -> Bool,
+) -> Int {
+  opaque
+
+  range_list(0, sequences.size).count(number => occurs_in(sequences, number, fragment, before))
+}

@@ -8,7 +8,7 @@ import ./induced_sort { sort_suffixes }
 import ./intervals { Wanted }
 import ./layout { Layout, Occurrence, places_compare }
 import ./lookup
-import ./maximal { MaximalRepeat }
+import ./maximal { MaximalRepeat, are_listed, first_position, slots_of }
 import ./packed_text { PackedText }
 import ./ranking { check_strict }
 import ./search { Slots }
@@ -344,7 +344,24 @@ pub fn Tables.longest_repeats(self) -> (Size, List<Slots>) {
   }
 }
 
+// Whether a repeat's slots are those of just its occurrences.
+pub spec fn Tables.has_slots_of(self, repeat: MaximalRepeat, layout: Layout) -> Bool {
+  slots = slots_of(repeat)
+  slots.start + repeat.occurrence_count == slots.end <= @text().size
+    and every other in 0..@text().size {
+      slots.has(@slot_for(other))
+        == (shared(@text(), first_position(repeat, layout), other) >= repeat.length)
+    }
+}
+
+pub spec fn Tables.lists(self, repeats: [MaximalRepeat], layout: Layout, wanted: Wanted) -> Bool {
+  are_listed(repeats, @text(), layout, wanted)
+    and every repeat in repeats { @has_slots_of(repeat, layout) }
+}
+
 pub fn Tables.maximal_repeats(self, layout: Layout, wanted: Wanted) -> List<MaximalRepeat> {
+  claim if @has_sorted_suffixes() and layout.size == @text().size { @lists(result, layout, wanted) }
+
   match self {
     :short_text(columns) =>
       maximal.list(columns.text, columns.order, columns.common_prefixes, layout, wanted)
@@ -354,5 +371,9 @@ pub fn Tables.maximal_repeats(self, layout: Layout, wanted: Wanted) -> List<Maxi
 }
 
 pub fn Tables.locate_repeat(self, repeat: MaximalRepeat, layout: Layout) -> List<Occurrence> {
+  claim if @has_sorted_suffixes() and layout.size == @text().size {
+    @are_places_of(slots_of(repeat), layout, result)
+  }
+
   @occurrences(repeat.slots(), layout)
 }
