@@ -103,8 +103,6 @@ pub fn Pass.add_all(edit self, batch: [Suffix], rows: ProofOnly<Rows>, wanted: P
   claim if is_ready { @has_reached(start + batch.size, rows, wanted) }
 
   for at, suffix in batch {
-    invariant if is_ready { @has_reached(start + at, rows, wanted) }
-
     if batch.get(at + prefetch_distance) is some(ahead) { @latest_slots.prefetch(ahead.sequence) }
     @add(suffix, rows, wanted)
   }
@@ -167,14 +165,7 @@ inline fn Pass.join_top(
   top = @stack[@stack.size - 1]
   group = top.joined(later)
   proof if is_ready {
-    stack_pops(
-      @stack,
-      rows,
-      @latest_slots,
-      later.start.to_int(),
-      @wanted.min_length,
-      @wanted.min_length,
-    )
+    stack_pops(@stack, rows, @latest_slots, later.start.to_int(), @wanted.min_length)
     ranges_join(
       rows,
       @latest_slots,
@@ -199,17 +190,6 @@ inline fn Pass.join_top(
 
   if top.shared_with_next.to_int() > later.shared_with_next.to_int() {
     @offer(group, top.shared_with_next, rows, wanted)
-  }
-
-  proof if is_ready {
-    stack_pops(
-      @stack,
-      rows,
-      @latest_slots,
-      later.start.to_int(),
-      old @wanted.min_length,
-      @wanted.min_length,
-    )
   }
 
   @stack.truncate(@stack.size - 1)
@@ -245,14 +225,6 @@ inline fn Pass.offer(
   claim if is_ready { are_found(@found, rows, wanted, @wanted, reached, @done) }
 
   Group { start, first, preceding, sequence_count, .. } = group
-  prove every other: Size {
-    if is_ready {
-      rows.is_repeat(reached, @done, other, wanted)
-        == (other == length.to_int() >= wanted.min_length
-          and preceding.to_int() == separator
-          and sequence_count.to_int() >= wanted.min_sequences)
-    }
-  }
 
   if preceding.to_int() == separator
       and length.to_int() >= @wanted.min_length

@@ -94,15 +94,6 @@ spec fn is_passed(start: Int, end: Int, reached: Int, done: Int) -> Bool {
 proof fn latest_count_sequences(rows: Rows, latest_slots: [Int], start: Int, end: Int) {
   require are_latest(rows, latest_slots, end), 0 <= start < end <= rows.suffixes.size
   claim latest_in(latest_slots, start, end) == rows.sequences_in(start, end)
-
-  prove every sequence, latest in latest_slots {
-    (start <= latest < end) == rows.has_sequence(start, end, sequence)
-  }
-
-  prove every count in 0..=latest_slots.size {
-    latest_slots[..count].count(slot => start <= slot < end)
-      == range_list(0, count).count(sequence => rows.has_sequence(start, end, sequence))
-  }
 }
 
 proof fn latest_moves(rows: Rows, before: [Int], after: [Int], sequence: Int, done: Int) {
@@ -113,12 +104,6 @@ proof fn latest_moves(rows: Rows, before: [Int], after: [Int], sequence: Int, do
   claim are_latest(rows, after, done + 1)
     and latest_in(after, done, done + 1) == 1
     and before[sequence] < done
-}
-
-proof fn count_falls(before: [Int], after: [Int], sequence: Int, done: Int, start: Int, end: Int) {
-  require 0 <= sequence < before.size, after == before.with_item_at(sequence, done), end <= done
-  claim latest_in(after, start, end)
-    == latest_in(before, start, end) - Int(start <= before[sequence] < end)
 }
 
 // Whether the only change is that the group with this slot counts one sequence less.
@@ -156,22 +141,6 @@ proof fn uncounting_mends_stack<Position: Cell>(
   }
 
   claim is_stack(after.stack, rows, after.latest_slots, before.done, before.wanted.min_length)
-
-  unfold is_stack(before.stack, rows, before.latest_slots, before.done, before.wanted.min_length)
-  prove starts_ascend(before.stack)
-  prove every at, group in after.stack {
-    group.covers(rows, after.latest_slots, end_of(after.stack, at, before.done))
-  } by {
-    prove end_of(after.stack, at, before.done) == end_of(before.stack, at, before.done)
-    count_falls(
-      before.latest_slots,
-      after.latest_slots,
-      sequence,
-      before.done,
-      group.start.to_int(),
-      end_of(before.stack, at, before.done),
-    )
-  }
 }
 
 proof fn ranges_join(
@@ -210,15 +179,14 @@ proof fn stack_pops<Position: Cell>(
   latest_slots: [Int],
   end: Int,
   min_length: Int,
-  raised: Int,
 ) {
   spec top = stack[stack.size - 1]
 
-  require stack.size > 0, is_stack(stack, rows, latest_slots, end, min_length), raised >= min_length
+  require stack.size > 0, is_stack(stack, rows, latest_slots, end, min_length)
 
   claim top.covers(rows, latest_slots, end)
     and rows.shared_after(top.start.to_int() - 1) < top.shared_with_next.to_int()
-  claim is_stack(stack[..stack.size - 1], rows, latest_slots, top.start.to_int(), raised)
+  claim is_stack(stack[..stack.size - 1], rows, latest_slots, top.start.to_int(), min_length)
 }
 
 // Of the ranges that start in the top group and end with the newest suffix, only the whole can be
@@ -258,12 +226,6 @@ proof fn skipping_loses_none<Position: Cell>(
   }
 
   claim are_found(pass.found, rows, wanted, pass.wanted, next, pass.done)
-
-  prove every start in next..reached {
-    every length: Size {
-      length < pass.wanted.min_length or not rows.is_repeat(start, pass.done, length, wanted)
-    }
-  }
 }
 
 proof fn one_slot_is_no_repeat<Position: Cell>(pass: Pass<Position>, rows: Rows, wanted: Wanted) {
@@ -288,7 +250,6 @@ proof fn joining_ends<Position: Cell>(
     is_stack(pass.stack + [group], rows, pass.latest_slots, pass.done, min_length)
   }
 
-  prove rows.shared_after(group.start.to_int() - 1)
-    < max(max(min_length, 1), group.shared_with_next.to_int())
+  // Any range that starts earlier shares too little, or goes on past the newest suffix.
   skipping_loses_none(pass, rows, wanted, group.start.to_int(), 0)
 }

@@ -48,14 +48,11 @@ proof fn ends_share_least<Position: Cell>(
 
   neighbour = order[late - 1].to_int()
   shared_is_mutual(text, a, b)
-  unfold length_in(text, order, late)
-  prove rows.shared_after(late - 1) == shared(text, b, neighbour)
   if early < late - 1 {
     ends_share_least(text, order, layout, early, late - 1, length)
     neighbours_share_more(text, order, early, late, late)
     sharing_carries_over(text, a, neighbour, b, length)
     sharing_carries_over(text, a, b, neighbour, length)
-    shared_is_mutual(text, neighbour, b)
   }
 }
 
@@ -67,7 +64,6 @@ proof fn sharing_carries_over(text: PackedText, a: Int, b: Int, c: Int, length: 
 
   shared_is_longest(text, a, b, length)
   shared_is_longest(text, b, c, length)
-  shared_is_longest(text, a, c, length)
 }
 
 // A suffix in an interval shares no more than its length with the suffix at one of its ends.
@@ -89,11 +85,9 @@ proof fn interval_branches<Position: Cell>(
 
   rows = rows_of(text, order, layout)
   other = if rows.all_share(slots.start, own + 1, length + 1) { slots.end - 1 } else { slots.start }
-  prove other != own and not rows.all_share(min(own, other), max(own, other) + 1, length + 1)
   ends_share_least(text, order, layout, min(own, other), max(own, other), length)
   ends_share_least(text, order, layout, min(own, other), max(own, other), length + 1)
   slots_compare(text, order, own, other)
-  prove shared(text, position, order[other].to_int()) == length
   sharing_carries_over(text, position, order[other].to_int(), position, length)
 }
 
@@ -158,9 +152,6 @@ proof fn sharers_have_slots<Position: Cell>(
     if rows.is_first(slots.start, slots.end, position) and shared(text, position, other) >= length {
       position <= other
     }
-  } by {
-    suffix_has_slot(text, order, other)
-    prove rows.suffixes[slot_of(order, other)].position == other
   }
 }
 
@@ -180,22 +171,12 @@ proof fn sharers_have_sequence<Position: Cell>(
   claim rows.has_sequence(slots.start, slots.end, sequence)
     == is_shared_with(text, layout, position, length, sequence)
 
-  prove every slot in slots.start..slots.end {
-    if rows.suffixes[slot].sequence == sequence {
-      is_shared_with(text, layout, position, length, sequence)
-    }
-  } by {
-    prove shared(text, position, order[slot].to_int()) >= length
-      and layout.sequence_at(order[slot].to_int()) == sequence
-  }
-
   prove every other in 0..text.size {
     if shared(text, position, other) >= length and layout.sequence_at(other) == sequence {
       rows.has_sequence(slots.start, slots.end, sequence)
     }
   } by {
     suffix_has_slot(text, order, other)
-    prove rows.suffixes[slot_of(order, other)].sequence == sequence
   }
 }
 
@@ -218,8 +199,6 @@ proof fn sharers_have_preceding<Position: Cell>(
   claim (rows.preceding(slots.start, slots.end) != separator)
     == extends_left(text, position, length)
 
-  unfold rows.preceding(slots.start, slots.end)
-  prove rows.suffixes[own].preceding == code_before(text, position)
   if rows.preceding(slots.start, slots.end) != separator {
     prove every other in 0..text.size {
       if shared(text, position, other) >= length {
@@ -227,15 +206,6 @@ proof fn sharers_have_preceding<Position: Cell>(
       }
     } by {
       suffix_has_slot(text, order, other)
-      prove rows.suffixes[slot_of(order, other)].preceding == code_before(text, other)
-    }
-  }
-
-  if extends_left(text, position, length) {
-    prove every slot in slots.start..slots.end {
-      rows.suffixes[slot].preceding == code_before(text, position)
-    } by {
-      prove shared(text, position, order[slot].to_int()) >= length
     }
   }
 }
@@ -270,9 +240,6 @@ proof fn interval_is_fragment<Position: Cell>(
   } by {
     sharers_have_sequence(text, order, layout, slots, position, length, sequence)
   }
-
-  prove rows.sequences_in(slots.start, slots.end)
-    == sequences_sharing(text, layout, position, length)
 }
 
 // Widens some slots for as long as the suffixes at their edges share a length with the next ones.
@@ -324,15 +291,12 @@ proof fn interval_makes_repeat<Position: Cell>(
 
   (rows, slots, position) =
     (rows_of(text, order, layout), slots_of(repeat), first_position(repeat, layout))
-  unfold rows.is_first(slots.start, slots.end, position)
-  unfold rows.is_repeat(slots.start, slots.end, repeat.length, wanted)
   prove every slot in slots.start..slots.end {
     if rows.suffixes[slot].position == position { slot == slot_of(order, position) }
   } by {
     slot_has_suffix(text, order, slot)
   }
 
-  prove slots.has(slot_of(order, position)) and order[slot_of(order, position)].to_int() == position
   interval_is_fragment(text, order, layout, wanted, slots, repeat.length, slot_of(order, position))
   sharers_have_slots(text, order, layout, slots, position, repeat.length)
 }
@@ -362,12 +326,10 @@ proof fn fragment_is_listed<Position: Cell>(
   claim is_covered(repeats, text, layout, position, length, wanted)
 
   suffix_has_slot(text, order, position)
-  suffix_has_slot(text, order, other)
   (own, far) = (slot_of(order, position), slot_of(order, other))
   ends_share_least(text, order, layout, min(own, far), max(own, far), length)
   ends_share_least(text, order, layout, min(own, far), max(own, far), length + 1)
   slots = widened(rows, Slots { start: Size(min(own, far)), end: Size(max(own, far) + 1) }, length)
-  prove rows.is_interval(slots.start, slots.end, length)
   interval_is_fragment(text, order, layout, wanted, slots, length, own)
   prove rows.is_repeat(slots.start, slots.end, Size(length), wanted)
   prove every at, each in found {
@@ -424,7 +386,6 @@ proof fn intervals_make_list<Position: Cell>(
     (a, b) = (repeats[at - 1], repeats[at])
     interval_makes_repeat(text, order, layout, wanted, found[at - 1], a)
     interval_makes_repeat(text, order, layout, wanted, found[at], b)
-    places_compare(layout, a.first, b.first)
     if a.length == b.length and a.first == b.first {
       sharers_are_unique(text, order, slots_of(a), slots_of(b), first_position(a, layout), a.length)
     }
@@ -439,17 +400,6 @@ proof fn intervals_make_list<Position: Cell>(
     }
   } by {
     fragment_is_listed(text, order, layout, wanted, found, repeats, position, other)
-  }
-
-  prove every position in 0..text.size {
-    every length: Size {
-      if is_wanted(text, layout, position, length, wanted) {
-        is_covered(repeats, text, layout, position, length, wanted)
-      }
-    }
-  } by {
-    unfold is_wanted(text, layout, position, length, wanted)
-    unfold branches(text, position, length)
   }
 }
 

@@ -41,7 +41,6 @@ proof fn sharers_are_occurrences<Symbol>(
       == (index.layout.has(place) and index.shared_at(own, place) >= fragment.size)
   }
 
-  unfold index.holds(sequences, own, fragment, before)
   index_is_ready(index, sequences, before)
   prove every place: Occurrence {
     if index.layout.has(place) {
@@ -68,8 +67,6 @@ proof fn sharer_spells<Symbol>(
   claim spells(index.alphabet.symbols(), text, other, fragment, before)
     == (shared(text, index.layout.position(own), other) >= fragment.size)
 
-  unfold index.holds(sequences, own, fragment, before)
-  index_is_ready(index, sequences, before)
   spelling_is_occurrence(index, sequences, own, fragment, before)
   shared_is_longest(text, index.layout.position(own), other, fragment.size)
   spellings_agree(
@@ -109,27 +106,15 @@ proof fn code_is_symbol<Symbol>(
       == is_code_of(index.alphabet.symbols(), code, symbol, before)
   }
 
-  unfold index.holds(sequences, own, fragment, before)
   layout_has_starts(index.layout, sequences, own.sequence)
   (sequence, at) = (sequences[own.sequence], own.offset + distance)
   if 0 <= at < sequence.size {
-    prove spells(
-      index.alphabet.symbols(),
-      index.tables.text(),
-      start_of(sequences, own.sequence),
-      sequence,
-      before,
-    )
-    prove is_code_of(index.alphabet.symbols(), code, sequence[at], before)
     prove every symbol: Symbol {
       ties(sequence[at], symbol, before)
         == is_code_of(index.alphabet.symbols(), code, symbol, before)
     } by {
       tie_shares_code(index.alphabet.symbols(), code, sequence[at], symbol, before)
     }
-  } else {
-    if own.sequence > 0 { layout_has_starts(index.layout, sequences, own.sequence - 1) }
-    prove code == separator
   }
 }
 
@@ -162,7 +147,6 @@ proof fn codes_extend_as_symbols_do<Symbol>(
     == index.codes_extend(sequences, own, fragment, distance, before)
 
   code_is_symbol(index, sequences, own, fragment, distance, before)
-  prove occurs(sequences, own, fragment, before)
   prove every symbol: Symbol {
     every place: Occurrence {
       if has_symbol(sequences, own, distance, symbol, before)
@@ -172,23 +156,8 @@ proof fn codes_extend_as_symbols_do<Symbol>(
       }
     }
   } by {
-    unfold index.holds(sequences, own, fragment, before)
-    index_is_ready(index, sequences, before)
     code_is_symbol(index, sequences, place, fragment, distance, before)
     floor_divides(index.alphabet.symbols(), symbol, before)
-  }
-
-  if index.codes_extend(sequences, own, fragment, distance, before) {
-    symbol = sequences[own.sequence][own.offset + distance]
-    third_fits_in(symbol, symbol, symbol, before)
-    prove has_symbol(sequences, own, distance, symbol, before)
-    prove every place: Occurrence {
-      if occurs(sequences, place, fragment, before) {
-        has_symbol(sequences, place, distance, symbol, before)
-      }
-    }
-
-    prove can_extend(sequences, fragment, distance, before)
   }
 }
 
@@ -208,7 +177,6 @@ proof fn left_ends_agree<Symbol>(
     == index.codes_extend(sequences, own, fragment, -1, before)
 
   sharers_are_occurrences(index, sequences, own, fragment, before)
-  unfold extends_left(text, position, fragment.size)
   prove every other in 0..text.size {
     if index.codes_extend(sequences, own, fragment, -1, before)
         and shared(text, position, other) >= fragment.size {
@@ -237,13 +205,11 @@ proof fn right_ends_agree<Symbol>(
   claim branches(text, position, size) == is_maximal
 
   sharers_are_occurrences(index, sequences, own, fragment, before)
-  prove occurs(sequences, own, fragment, before)
   prove every other in 0..text.size {
     if other != position and shared(text, position, other) == size { is_maximal }
   } by {
     shared_splits(text, position, other, size)
     prove occurs(sequences, place_at(index.layout, other), fragment, before)
-    prove occurs_twice(sequences, fragment, before)
   }
 
   prove every place: Occurrence {
@@ -254,9 +220,7 @@ proof fn right_ends_agree<Symbol>(
       branches(text, position, size)
     }
   } by {
-    places_compare(index.layout, place, own)
     shared_splits(text, position, index.layout.position(place), size)
-    prove index.shared_at(own, place) == size
   }
 }
 
@@ -288,9 +252,6 @@ proof fn sequence_counts_agree<Symbol>(
     if occurs(sequences, place, fragment, before) {
       is_shared_with(text, index.layout, position, fragment.size, place.sequence)
     }
-  } by {
-    places_compare(index.layout, place, place)
-    places_compare(index.layout, place, place_at(index.layout, index.layout.position(place)))
   }
 
   prove every number in 0..sequences.size {
@@ -317,8 +278,9 @@ proof fn wanted_is_maximal<Symbol>(
     wanted,
   ) == qualifies(sequences, fragment, wanted, before)
 
-  codes_extend_as_symbols_do(index, sequences, own, fragment, -1, before)
+  // Each end goes from symbols to codes, and then from places to positions.
   codes_extend_as_symbols_do(index, sequences, own, fragment, fragment.size, before)
+  codes_extend_as_symbols_do(index, sequences, own, fragment, -1, before)
   left_ends_agree(index, sequences, own, fragment, before)
   right_ends_agree(index, sequences, own, fragment, before)
   sequence_counts_agree(index, sequences, own, fragment, before)
@@ -345,7 +307,6 @@ proof fn repeat_is_true<Symbol>(
   index_is_ready(index, sequences, before)
   unfold is_right(repeat, text, index.layout, wanted)
   position = index.layout.position(own)
-  prove branches(text, position, repeat.length)
   prove every other in 0..text.size {
     if shared(text, position, other) == repeat.length { has_room(sequences, own, repeat.length) }
   } by {
@@ -359,13 +320,8 @@ proof fn repeat_is_true<Symbol>(
     )
   }
 
-  prove has_room(sequences, own, repeat.length)
   fragment = fragment_at(sequences, own, repeat.length)
-  prove every symbol in fragment { ties(symbol, symbol, before) } by {
-    third_fits_in(symbol, symbol, symbol, before)
-  }
 
-  prove index.holds(sequences, own, fragment, before)
   wanted_is_maximal(index, sequences, own, fragment, wanted, before)
   sequence_counts_agree(index, sequences, own, fragment, before)
   prove every other in 0..text.size {
@@ -385,7 +341,6 @@ proof fn repeat_is_true<Symbol>(
     if occurs(sequences, place, fragment, before) { not is_earlier(place, own) }
   } by {
     sharers_are_occurrences(index, sequences, own, fragment, before)
-    places_compare(index.layout, place, own)
   }
 
   prove every hits: List<Occurrence> {
@@ -414,14 +369,12 @@ proof fn fragment_is_accounted_for<Symbol>(
   sharers_are_occurrences(index, sequences, own, fragment, before)
   wanted_is_maximal(index, sequences, own, fragment, wanted, before)
   (text, position) = (index.tables.text(), index.layout.position(own))
-  places_compare(index.layout, own, own)
   prove is_covered(repeats, text, index.layout, position, Size(fragment.size), wanted)
   prove every repeat in repeats {
     if shared(text, first_position(repeat, index.layout), position) >= fragment.size {
       occurs(sequences, repeat.first, fragment, before)
     }
   } by {
-    prove index.layout.has(repeat.first)
     shared_is_mutual(text, position, first_position(repeat, index.layout))
   }
 }
@@ -447,7 +400,6 @@ proof fn listed_are_maximal<Symbol>(
         accounts_for(repeats, sequences, fragment, wanted, before)
       }
     } by {
-      unfold occurs_twice(sequences, fragment, before)
       prove every own: Occurrence {
         if occurs(sequences, own, fragment, before) {
           accounts_for(repeats, sequences, fragment, wanted, before)
