@@ -1,5 +1,5 @@
 # suffixes
-An index over many sequences of any ordered symbol. Build it once, and then ask how often a fragment occurs, where it occurs, and which fragments are the longest to appear twice. Occurrences may overlap, none runs from one sequence into the next, and you don't have to reserve a separator.
+An index over many sequences of any ordered symbol. Build it once, and then ask how often a fragment occurs, where it occurs, which fragments are repeated, and which the sequences share. Occurrences may overlap, none runs from one sequence into the next, and you don't have to reserve a separator.
 
 Add it to your project with `stet add DIR local/suffixes`, where DIR is this folder.
 
@@ -23,7 +23,7 @@ fn main() {
 }
 ```
 
-demo/main.stet also finds copied code among tokens. Build it with `stet build demo/main.stet -o tmp/demo`.
+demo/main.stet also finds what some samples of DNA share, and copied code among tokens. Build it with `stet build demo/main.stet -o tmp/demo`.
 
 | Call | What it returns | Its cost, for n symbols and a fragment of m |
 |-|-|-|
@@ -31,13 +31,44 @@ demo/main.stet also finds copied code among tokens. Build it with `stet build de
 | `index.count(fragment, before)` | How often the fragment occurs | O(m log n) |
 | `index.locate(fragment, before)` | Each `Occurrence { sequence, offset }`, ordered by sequence and then by offset | O(m log n + hits) |
 | `index.longest_repeats()` | Each longest `Repeat { length, occurrences }`, ordered by first occurrence | O(n) |
-| `repeat.fragment(sequences)` | The repeat's symbols, as a slice of the sequences that you indexed | O(1) |
+| `index.maximal_repeats(min_length, min_sequences)` | Each `MaximalRepeat { length, occurrence_count, sequence_count, first }` that reaches both minimums, from the longest, and then by first occurrence | O(n log n) |
+| `index.longest_shared_repeats(min_sequences)` | Those that tie for longest in `maximal_repeats(1, min_sequences)` | O(n log n) |
+| `index.locate_repeat(repeat)` | What `locate` would for a `MaximalRepeat`'s fragment | O(hits) |
+| `repeat.fragment(sequences)` | The symbols of either kind of repeat, as a slice of the sequences that you indexed | O(1) |
 
 - **Symbols** can be of any type that can be copied, including records and borrows such as `Str`.
 - **`before(a, b)`** says whether a comes before b, as for `sort_with`. Two symbols are the same if neither comes before the other, so it can ignore case or a token's line number.
 - **Search with the comparison that you built with.** The index can't tell if you don't, and its answers are then meaningless. The same goes for a comparison that isn't a consistent order, such as `<` on floats that include NaN. Writing `<=` for `<` panics.
 - **An empty fragment** occurs at every offset of every sequence, including its end.
 - **Repeats that tie** are all returned. If no symbol occurs twice, there are none.
+
+## Finding every copy
+A *maximal repeat* is a fragment that isn't empty, occurs at least twice, and would lose an occurrence if any symbol were added at either end. So a copied stretch is listed whole, and a part of it is only listed if it also occurs somewhere else. This finds every run of at least five tokens that's in at least two files:
+
+```stet
+import local/suffixes { SuffixArray }
+
+fn main() {
+  files = [
+    "n = 0 ; total += price * 2 ;",
+    "total += price * 2 ; print ( a , b )",
+    "if ok then print ( a , b )",
+  ].map(code => code.words().list())
+  index = SuffixArray.new(files, (a, b) => a < b)
+  for repeat in index.maximal_repeats(min_length: 5, min_sequences: 2) {
+    Console.print(repeat.fragment(files).join(" "))  // total += price * 2 ; and print ( a , b )
+    for hit in index.locate_repeat(repeat) {
+      Console.print("  {hit.sequence}:{hit.offset}")  // 0:4 and 1:0, and then 1:6 and 2:3
+    }
+  }
+}
+```
+
+- **For the longest stretch that all of your samples share,** call `index.longest_shared_repeats(samples.size)`. With a minimum of 1, it gives the fragments that `longest_repeats` does.
+- **Equal sequences** count separately, and a sequence counts once however often it has the repeat.
+- **A minimum below 1** acts as 1. One that nothing reaches gives an empty list.
+- **Look at `occurrence_count` before you locate every repeat.** A million equal symbols have 999,999 maximal repeats, with half a trillion occurrences between them.
+- **Give `locate_repeat` a repeat from the same index.** The index can't tell if you don't. It then either panics, or returns places of its own that have nothing to do with the repeat.
 
 ## Size and speed
 There's no limit but memory. For each symbol, the index takes about 4.6 bytes, plus the bits that it takes to number the different ones. That makes 5 bytes for DNA, and 7 for tokens of 300,000 kinds. Each different symbol also costs a copy of itself and 4 to 8 bytes, and up to some 30,000 of them cost a second copy and 24 bytes more. Each sequence counts as one more symbol, plus 8 bytes. From 2^32 symbols on, the 4.6 bytes become 9.2.
@@ -54,6 +85,20 @@ These times are for four cores of a cloud server. The peak includes the caller's
 
 On one core, building takes 1.4 s for the bases and 2.2 s for the tokens.
 
+These are the listings of repeats for the same 50 million bases. Each time leaves out building, and each peak includes it. To measure one, run `stet build load/repeats.stet -o tmp/repeats && /usr/bin/time tmp/repeats genome 20 2`, or the same with `reads`, or with `longest` for the length.
+
+| Call | In 24 sequences: repeats | Time | Peak memory | In reads of 150: repeats | Time | Peak memory |
+|-|-:|-:|-:|-:|-:|-:|
+| `maximal_repeats(100, 1)` | 66,236 | 1.9 s | 307 MB | 21,088 | 2.5 s | 324 MB |
+| `maximal_repeats(20, 2)` | 487,543 | 2.0 s | 331 MB | 457,431 | 2.6 s | 347 MB |
+| `maximal_repeats(1, 1)` | 24,281,591 | 4.9 s | 1,910 MB | 22,585,242 | 6.5 s | 1,822 MB |
+| `longest_shared_repeats(2)` | 1 | 1.9 s | 304 MB | 264 | 2.3 s | 320 MB |
+| `longest_shared_repeats(24)` | 1 | 1.8 s | 305 MB | 1 | 2.4 s | 322 MB |
+
+On one core they take two to three times as long. For the 10 million tokens, `maximal_repeats(100, 2)` takes 0.4 s.
+
+Each repeat that's listed takes 48 bytes, and 20 more while the list is made. Either call also takes 8 bytes for each sequence, and up to 20 for each symbol of the longest repeat. So for a run of 50 million equal symbols, listing every repeat takes 8 s and 3.6 GB, and finding the longest shared one takes 8 s and 1.2 GB. From 2^32 symbols on, each 20 bytes become 40.
+
 bench/main.stet times some less usual inputs. Run `stet build bench/main.stet -o tmp/bench && tmp/bench 10000000`.
 
 | 10 million symbols | Building | Counting 20 symbols | Longest repeats |
@@ -69,16 +114,19 @@ bench/main.stet times some less usual inputs. Run `stet build bench/main.stet -o
 | Sort the valleys (LMS suffixes) by their first symbols, and any that still tie by recursion | induced_sort, valleys, valley_sort, copies |
 | Induce the order of all the other suffixes | induce, induce_few |
 | Find the common-prefix lengths of neighbouring suffixes, keeping one in 64 | common_prefixes, runs |
+| List the maximal repeats, in one pass over the sorted suffixes | maximal, intervals |
 | Search, starting from a table of roughly where each prefix is | lookup, guide, search |
 
 ## What's proved, and what's tested
 **Proved, provided that the suffixes were sorted correctly:**
 - `locate` returns exactly the places that a naive scan of your sequences finds, in order, and `count` returns how many there are.
 - `longest_repeats` returns each longest fragment that appears twice, once, with all of its occurrences, ordered by the first. `Repeat.fragment` returns the symbols at that one.
+- `maximal_repeats` returns exactly the maximal repeats that reach your minimums, each once and in order, with its true counts and first occurrence. `longest_shared_repeats` returns exactly the longest of them.
+- For a repeat from either list, `locate_repeat` returns exactly the places that a naive scan finds, in order, and `fragment` returns the symbols at the first.
 - No match or repeat runs into the next sequence. A search's matches don't even if it's given the wrong comparison.
 - Two symbols match just if neither comes before the other, so no value is reserved.
 
-That covers ranking the symbols, packing and reading the text, the table that a search starts from, both kinds of search, the common-prefix lengths, sorting the hits and turning them into occurrences, with 32-bit and 64-bit tables. The claims are in suffixes.stet, and src/meaning.stet defines the naive scan. The longer proofs are in src/proofs/.
+That covers ranking the symbols, packing and reading the text, the table that a search starts from, both kinds of search, the common-prefix lengths, finding and ordering the maximal repeats, sorting the hits and turning them into occurrences, with 32-bit and 64-bit tables. The claims are in suffixes.stet, and src/meaning.stet defines the naive scan and a maximal repeat. The longer proofs are in src/proofs/.
 
 It's also proved that `count`, `locate` and ranking come to an end, and so do the loops that measure a common prefix and that sort a group of valleys. `stet add` still lists 8 loops that may not, since it doesn't read those proofs.
 
@@ -86,9 +134,9 @@ It's also proved that `count`, `locate` and ranking come to an end, and so do th
 - **Sorting the suffixes is only tested.** Tests compare it with a plain sort, on every short text of a few letters and on generated ones. A script holds it to a check of the whole order, on six texts of at least 9 million codes, on real threads and at both widths. It's proved that only a correct order passes that check, but building doesn't run it.
 - They're for a comparison that's a consistent order and has no effects, and that you both build and search with. One that has effects is only tested.
 - They're for `Int` symbols with any such comparison. `count`, `locate` and building are also proved for bytes and `Text` with `<`. Other types run the same code.
-- They say nothing of a call that panics. That ordinary calls return is only tested, by comparing every answer with a naive scan, on every small collection of two letters and on generated ones. A script checks the answers for a tenth of the callers' load, on one core and on four.
+- They say nothing of a call that panics. That ordinary calls return is only tested, by comparing every answer with a naive scan, on every small collection of two letters and on generated ones. A script checks the answers for a tenth of the callers' load, on one core and on four. Another holds samples of that load's maximal repeats to what `locate` finds, and checks all million of those of two long runs.
 - They assume the claims of Stet's own libraries, such as its sorts, and that parallel work has a plain loop's result.
 
-**Also only tested:** the costs. Tests count the comparisons that ranking and searching make. One script counts the work that each call does, on ten kinds of input at two sizes, and another runs two million very repetitive symbols against a time limit. That an index doesn't change with your sequences is tested too. The largest runs were by hand: an index of three billion bases, and the sort alone on 2^32 - 1 codes, which is the most that 32-bit tables take. Nothing longer has been run.
+**Also only tested:** the costs. Tests count the comparisons that ranking and searching make. One script counts the work that each call does, on twelve kinds of input at two sizes, and another runs two million very repetitive symbols against a time limit. That an index doesn't change with your sequences is tested too. The largest runs were by hand: an index of three billion bases, and the sort alone on 2^32 - 1 codes, which is the most that 32-bit tables take. Nothing longer has been run.
 
-**Checked at run time:** some 240 indexes and conversions that the compiler couldn't prove safe, about half of them in the sort, so a bug there would panic and not read out of range. Each code is also checked against the alphabet's size before it's packed.
+**Checked at run time:** some 250 indexes and conversions that the compiler couldn't prove safe, about half of them in the sort, so a bug there would panic and not read out of range. Each code is also checked against the alphabet's size before it's packed.
