@@ -4,12 +4,12 @@
 None.
 
 ## Rules that must always hold
-1. Counting or locating a fragment finds what a naive scan finds, overlapping occurrences included.
+1. Counting or locating a fragment finds what a naive scan finds, overlapping occurrences included. If I ask for it at the start of a sequence, at the end or as the whole, I get just those that lie there.
 2. The longest repeats are exactly the longest fragments that appear twice, each with all of its occurrences.
 3. No match or repeat runs from one sequence into the next.
 4. Any value can be a symbol. None is reserved, and only my comparison decides which symbols are the same.
 5. Building costs a sort and then linear time, however repetitive my sequences are.
-6. Counting costs at worst the fragment's length times the logarithm of the total length, and locating adds constant time for each hit.
+6. Counting costs at worst the fragment's length times the logarithm of the total length, and locating adds constant time for each hit. That holds wherever the fragment has to lie, however often it occurs elsewhere.
 7. An index never changes once it's built, whatever I do to my sequences afterwards.
 8. The maximal repeats that are listed are exactly those that a naive scan finds for my minimums, each once, with its true counts and occurrences. The longest come first, and equal lengths go by first occurrence.
 9. The longest shared repeats are the ones that tie for longest in that list, at minimum length 1.
