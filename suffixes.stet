@@ -8,6 +8,7 @@ pub module
 part src/proofs/maximal_repeats, src/proofs/suffixes
 
 import ./src/alphabet { Alphabet, is_text_of }
+import ./src/anchors
 import ./src/codes { separator }
 import ./src/intervals { Wanted }
 import ./src/layout { Layout, places_compare }
@@ -32,6 +33,9 @@ import ./src/text_repeats {
 // A place where a fragment starts. Its `sequence` is a position in the list that was indexed, and
 // its `offset` is a position in that sequence.
 pub type Occurrence = layout.Occurrence
+
+// Where in a sequence a fragment has to lie: `:anywhere`, or at its `:end`.
+pub type Anchor = anchors.Anchor
 
 // It keeps its own copy of what it needs from the sequences, and never changes once it's built.
 pub type SuffixArray<Symbol> { alphabet: Alphabet<Symbol>, tables: Tables, layout: Layout }
@@ -70,22 +74,27 @@ pub fn SuffixArray.new<Symbol: Copy>(
   SuffixArray { alphabet, tables, layout: Layout.new(sequences.map(sequence => sequence.size)) }
 }
 
-// Returns how often the fragment occurs. An empty one occurs at every offset of every sequence,
-// including its end. Pass the comparison that the index was built with.
+// Returns how often the fragment occurs where the anchor says. An empty one occurs at every offset
+// of every sequence, including its end. Pass the comparison that the index was built with.
 //
 // At worst, this takes the fragment's length times the logarithm of the sequences' total length.
-pub fn SuffixArray.count(self, fragment: [Symbol], before: fn(Symbol, Symbol) -> Bool) -> Size {
+pub fn SuffixArray.count(
+  self,
+  fragment: [Symbol],
+  before: fn(Symbol, Symbol) -> Bool,
+  anchor: Anchor = :anywhere,
+) -> Size {
   claim terminates
   claim every sequences: List<List<Symbol>> {
     if is_consistent(before) and @is_index_of(sequences, before) {
-      result == occurrence_count(sequences, sequences.size, fragment, before)
+      result == occurrence_count(sequences, sequences.size, fragment, before, anchor)
     }
   }
 
-  slots = @tables.find(@alphabet, fragment, before)
+  slots = @tables.anchored(@tables.find(@alphabet, fragment, before), fragment.size, anchor)
   prove every sequences: List<List<Symbol>> {
     if is_consistent(before) and @is_index_of(sequences, before) {
-      slots.size() == occurrence_count(sequences, sequences.size, fragment, before)
+      slots.size() == occurrence_count(sequences, sequences.size, fragment, before, anchor)
     }
   } by {
     index_is_ready(self, sequences, before)
@@ -102,19 +111,20 @@ pub fn SuffixArray.locate(
   self,
   fragment: [Symbol],
   before: fn(Symbol, Symbol) -> Bool,
+  anchor: Anchor = :anywhere,
 ) -> List<Occurrence> {
   claim terminates
   claim every sequences: List<List<Symbol>> {
     if is_consistent(before) and @is_index_of(sequences, before) {
-      are_occurrences(result, sequences, fragment, before)
+      are_occurrences(result, sequences, fragment, before, anchor)
     }
   }
 
-  slots = @tables.find(@alphabet, fragment, before)
+  slots = @tables.anchored(@tables.find(@alphabet, fragment, before), fragment.size, anchor)
   hits = @tables.occurrences(slots, @layout)
   prove every sequences: List<List<Symbol>> {
     if is_consistent(before) and @is_index_of(sequences, before) {
-      are_occurrences(hits, sequences, fragment, before)
+      are_occurrences(hits, sequences, fragment, before, anchor)
     }
   } by {
     index_is_ready(self, sequences, before)
@@ -182,6 +192,7 @@ spec fn are_longest_repeats<Symbol>(
         sequences,
         fragment_at(sequences, first, length),
         before,
+        :anywhere,
       )
   }
 
@@ -347,7 +358,8 @@ spec fn is_true_entry<Symbol>(
   if not has_room(sequences, repeat.first, repeat.length) { return false }
   fragment = fragment_at(sequences, repeat.first, repeat.length)
   qualifies(sequences, fragment, wanted, before)
-    and repeat.occurrence_count == occurrence_count(sequences, sequences.size, fragment, before)
+    and repeat.occurrence_count
+      == occurrence_count(sequences, sequences.size, fragment, before, :anywhere)
     and repeat.sequence_count == sequence_count(sequences, fragment, before)
     and every place: Occurrence {
       if occurs(sequences, place, fragment, before) { not is_earlier(place, repeat.first) }
@@ -384,5 +396,6 @@ spec fn are_hits_of<Symbol>(
       sequences,
       fragment_at(sequences, repeat.first, repeat.length),
       before,
+      :anywhere,
     )
 }

@@ -53,6 +53,25 @@ test "an empty fragment occurs at every offset, including each end" {
 
 test "an index of no sequences has nothing" { expect index_of([]).count(each("", "a"), less) == 0 }
 
+// Describes a fragment's occurrences at the end.
+fn anchored_in(words: [Str], fragment: Str) -> Text {
+  index = index_of(words)
+  hits = index.locate(fragment, less, :end)
+  expect index.count(fragment, less, :end) == hits.size
+  hits.map(hit => "{hit.sequence}:{hit.offset}").join(" ")
+}
+
+test "an anchor keeps just the occurrences that lie there" {
+  words = ["banana", "anagram", "ana"]
+  expect anchored_in(words, "ana") == "0:3 2:0"
+  expect as_pairs(index_of(words).locate("ana", less, :anywhere))
+    == [(0, 1), (0, 3), (1, 0), (2, 0)]
+}
+
+test "an empty fragment is at each sequence's edges" {
+  expect anchored_in(["ab", "", "c"], "") == "0:2 1:0 2:1"
+}
+
 // Describes each longest repeat, as its text and its occurrences.
 fn repeats_in(words: [Str]) -> List<Text> {
   sequences = words.map(word => word.bytes.list())
@@ -233,6 +252,9 @@ fn expect_naive_answers(take sequences: List<List<Int>>, fragments: [List<Int>],
     expected = naive.scan(sequences, fragment)
     expect index.count(fragment, less) == expected.size
     expect as_pairs(index.locate(fragment, less)) == expected
+    ends = naive.scan_ends(sequences, fragment)
+    expect index.count(fragment, less, :end) == ends.size
+    expect as_pairs(index.locate(fragment, less, :end)) == ends
   }
 
   repeats = index.longest_repeats()

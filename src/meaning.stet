@@ -1,6 +1,7 @@
 // The spec's words for what an answer should be, for the claims in suffixes.stet. They only speak
 // of the user's sequences and comparison. None of this is compiled.
 
+import ./anchors { Anchor }
 import ./layout { Occurrence }
 import ./symbol_order { ties }
 
@@ -25,6 +26,14 @@ pub spec fn starts_at<Symbol>(
     and every at, symbol in fragment { ties(sequence[offset + at], symbol, before) }
 }
 
+// Whether a fragment of some length, at an offset in a sequence of some size, lies where it has to.
+pub spec fn lies_at(anchor: Anchor, offset: Int, length: Int, size: Int) -> Bool {
+  match anchor {
+    :anywhere => true
+    :end => offset + length == size
+  }
+}
+
 pub spec fn is_earlier(a: Occurrence, b: Occurrence) -> Bool {
   a.sequence < b.sequence or (a.sequence == b.sequence and a.offset < b.offset)
 }
@@ -35,9 +44,12 @@ pub spec fn are_occurrences<Symbol>(
   sequences: [List<Symbol>],
   fragment: [Symbol],
   before: fn(Symbol, Symbol) -> Bool,
+  anchor: Anchor,
 ) -> Bool {
   (every place: Occurrence {
-    places.has(place) == occurs(sequences, place, fragment, before)
+    places.has(place)
+      == (occurs(sequences, place, fragment, before)
+        and lies_at(anchor, place.offset, fragment.size, sequences[place.sequence].size))
   }) and every at in 1..places.size { is_earlier(places[at - 1], places[at]) }
 }
 
@@ -47,14 +59,18 @@ pub spec fn occurrence_count<Symbol>(
   count: Int,
   fragment: [Symbol],
   before: fn(Symbol, Symbol) -> Bool,
+  anchor: Anchor,
 ) -> Int {
   require 0 <= count <= sequences.size
   decreases count
 
   if count == 0 { return 0 }
   last = sequences[count - 1]
-  occurrence_count(sequences, count - 1, fragment, before)
-    + range_list(0, last.size + 1).count(offset => starts_at(last, offset, fragment, before))
+  occurrence_count(sequences, count - 1, fragment, before, anchor)
+    + range_list(0, last.size + 1).count(offset => {
+      starts_at(last, offset, fragment, before)
+        and lies_at(anchor, offset, fragment.size, last.size)
+    })
 }
 
 pub spec fn has_room<Symbol>(sequences: [List<Symbol>], place: Occurrence, length: Int) -> Bool {

@@ -1,6 +1,7 @@
 // The index's long lists of codes and positions, at whichever width they need.
 
 import ./alphabet { Alphabet, rank_symbols }
+import ./anchors { Anchor }
 import ./cell { Cell }
 import ./common_prefixes { CommonPrefixes, longest_are_repeats }
 import ./guide { Guide }
@@ -229,6 +230,15 @@ fn Columns.find<Position: Cell, Symbol>(
   match alphabet {
     :few(few) => lookup.with_few_symbols(few, @text, @order, @guide, fragment, before)
     :many(tree) => lookup.with_many_symbols(tree, @text, @order, @guide, fragment, before)
+  }
+}
+
+// Keeps the matches that lie where the anchor says, given the slots that `find` returned for a
+// fragment of this length.
+pub fn Tables.anchored(self, slots: Slots, length: Size, anchor: Anchor) -> Slots {
+  match self {
+    :short_text(columns) => anchors.keep(columns.text, columns.order, slots, length, anchor)
+    :long_text(columns) => anchors.keep(columns.text, columns.order, slots, length, anchor)
   }
 }
 

@@ -12,6 +12,16 @@ pub fn scan(sequences: [List<Int>], fragment: [Int]) -> List<(Int, Int)> {
   found
 }
 
+// The same, for those that end where their sequence does.
+pub fn scan_ends(sequences: [List<Int>], fragment: [Int]) -> List<(Int, Int)> {
+  var found = List<(Int, Int)>()
+  for number, sequence in sequences {
+    if sequence.ends_with(fragment) { found.push((number, sequence.size - fragment.size)) }
+  }
+
+  found
+}
+
 // Returns how often each fragment of this length occurs, in the order that they first appear.
 fn fragment_counts(sequences: [List<Int>], length: Int) -> Map<List<Int>, Int> {
   var counts = Map<List<Int>, Int>()

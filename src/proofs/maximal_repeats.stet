@@ -332,7 +332,7 @@ proof fn repeat_is_true<Symbol>(
   }
 
   prove repeat.occurrence_count
-      == occurrence_count(sequences, sequences.size, fragment, before) by {
+      == occurrence_count(sequences, sequences.size, fragment, before, :anywhere) by {
     slots_count_positions(index.tables, slots)
     positions_count_occurrences(index, sequences, sequences.size, slots, fragment, before)
   }

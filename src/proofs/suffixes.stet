@@ -46,7 +46,7 @@ proof fn hits_are_occurrences<Symbol>(
   require is_consistent(before), index.is_index_of(sequences, before)
   require index.tables.are_matches(index.alphabet, slots, fragment, before)
   require index.tables.are_places_of(slots, index.layout, hits)
-  claim are_occurrences(hits, sequences, fragment, before)
+  claim are_occurrences(hits, sequences, fragment, before, :anywhere)
 
   prove every place: Occurrence {
     hits.has(place) == occurs(sequences, place, fragment, before)
@@ -85,7 +85,7 @@ proof fn positions_count_occurrences<Symbol>(
   require index.tables.are_matches(index.alphabet, slots, fragment, before)
   decreases count
   claim index.tables.count_in(slots, start_of(sequences, count))
-    == occurrence_count(sequences, count, fragment, before)
+    == occurrence_count(sequences, count, fragment, before, :anywhere)
 
   if count > 0 {
     positions_count_occurrences(index, sequences, count - 1, slots, fragment, before)
@@ -266,6 +266,7 @@ proof fn repeat_is_whole<Symbol>(
       sequences,
       fragment_at(sequences, first, repeat.length),
       before,
+      :anywhere,
     )
 
   unfold index.has_repeat(repeat)
@@ -290,6 +291,7 @@ proof fn longest_in_text_are_longest<Symbol>(
         sequences,
         fragment_at(sequences, repeat.occurrences[0], repeat.length),
         before,
+        :anywhere,
       )
   } by {
     repeat_is_whole(index, sequences, repeat, before)
