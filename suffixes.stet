@@ -34,7 +34,8 @@ import ./src/text_repeats {
 // its `offset` is a position in that sequence.
 pub type Occurrence = layout.Occurrence
 
-// Where in a sequence a fragment has to lie: `:anywhere`, or at its `:end`.
+// Where in a sequence a fragment has to lie: `:anywhere`, at its `:start`, at its `:end`, or at
+// both at once as the `:whole` of it.
 pub type Anchor = anchors.Anchor
 
 // It keeps its own copy of what it needs from the sequences, and never changes once it's built.
@@ -91,10 +92,11 @@ pub fn SuffixArray.count(
     }
   }
 
-  slots = @tables.anchored(@tables.find(@alphabet, fragment, before), fragment.size, anchor)
+  slots = @tables.find(@alphabet, fragment, before)
+  matches = @tables.anchored(slots, fragment.size, anchor)
   prove every sequences: List<List<Symbol>> {
     if is_consistent(before) and @is_index_of(sequences, before) {
-      slots.size() == occurrence_count(sequences, sequences.size, fragment, before, anchor)
+      matches.size() == occurrence_count(sequences, sequences.size, fragment, before, anchor)
     }
   } by {
     index_is_ready(self, sequences, before)
@@ -102,11 +104,13 @@ pub fn SuffixArray.count(
     positions_count_occurrences(self, sequences, sequences.size, slots, fragment, before)
   }
 
-  slots.size()
+  matches.size()
 }
 
-// Returns each occurrence that `count` counts, ordered by sequence and then by offset. This takes
-// as long as counting, plus constant time for each.
+// Returns each occurrence that `count` counts, ordered by sequence and then by offset. An offset is
+// where the fragment begins, whatever the anchor.
+//
+// This takes as long as counting, plus constant time for each occurrence.
 pub fn SuffixArray.locate(
   self,
   fragment: [Symbol],
@@ -120,8 +124,9 @@ pub fn SuffixArray.locate(
     }
   }
 
-  slots = @tables.anchored(@tables.find(@alphabet, fragment, before), fragment.size, anchor)
-  hits = @tables.occurrences(slots, @layout)
+  slots = @tables.find(@alphabet, fragment, before)
+  matches = @tables.anchored(slots, fragment.size, anchor)
+  hits = @tables.locate(matches, @layout)
   prove every sequences: List<List<Symbol>> {
     if is_consistent(before) and @is_index_of(sequences, before) {
       are_occurrences(hits, sequences, fragment, before, anchor)

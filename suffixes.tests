@@ -53,23 +53,54 @@ test "an empty fragment occurs at every offset, including each end" {
 
 test "an index of no sequences has nothing" { expect index_of([]).count(each("", "a"), less) == 0 }
 
-// Describes a fragment's occurrences at the end.
-fn anchored_in(words: [Str], fragment: Str) -> Text {
-  index = index_of(words)
-  hits = index.locate(fragment, less, :end)
-  expect index.count(fragment, less, :end) == hits.size
-  hits.map(hit => "{hit.sequence}:{hit.offset}").join(" ")
+// Describes a fragment's occurrences at the start, at the end, and as the whole.
+fn anchored_by(words: [Str], fragment: Str, before: fn(u8, u8) -> Bool) -> List<Text> {
+  index = SuffixArray.new(words.map(word => word.bytes.list()), before)
+  [Anchor.start, Anchor.end, Anchor.whole].map(anchor => {
+    hits = index.locate(fragment, before, anchor)
+    expect index.count(fragment, before, anchor) == hits.size
+    hits.map(hit => "{hit.sequence}:{hit.offset}").join(" ")
+  })
 }
+
+fn anchored_in(words: [Str], fragment: Str) -> List<Text> { anchored_by(words, fragment, less) }
 
 test "an anchor keeps just the occurrences that lie there" {
   words = ["banana", "anagram", "ana"]
-  expect anchored_in(words, "ana") == "0:3 2:0"
+  expect anchored_in(words, "ana") == ["1:0 2:0", "0:3 2:0", "2:0"]
   expect as_pairs(index_of(words).locate("ana", less, :anywhere))
     == [(0, 1), (0, 3), (1, 0), (2, 0)]
 }
 
-test "an empty fragment is at each sequence's edges" {
-  expect anchored_in(["ab", "", "c"], "") == "0:2 1:0 2:1"
+test "equal sequences count separately at each anchor" {
+  words = ["abab", "ab", "bab", "abab"]
+  expect anchored_in(words, "ab") == ["0:0 1:0 3:0", "0:2 1:0 2:1 3:2", "1:0"]
+  expect anchored_in(words, "abab") == ["0:0 3:0", "0:0 3:0", "0:0 3:0"]
+}
+
+test "a run of one symbol has one occurrence at each edge, if it's long enough" {
+  expect anchored_in(["aaaa", "aa", "a"], "aa") == ["0:0 1:0", "0:2 1:0", "1:0"]
+  expect anchored_in(["aaaa", "aa", "a"], "aaaaa") == ["", "", ""]
+}
+
+test "a fragment that's only inside a sequence, or absent, is at no edge" {
+  expect anchored_in(["xcaty", "cart"], each("cat", "dog")) == ["", "", ""]
+}
+
+test "an empty fragment is at each sequence's edges, and is the whole of the empty ones" {
+  expect anchored_in(["ab", "", "c"], "") == ["0:0 1:0 2:0", "0:2 1:0 2:1", "1:0"]
+  expect anchored_in(["", "a", ""], "") == ["0:0 1:0 2:0", "0:0 1:1 2:0", "0:0 2:0"]
+}
+
+test "an index of no sequences has nothing at any anchor" {
+  expect anchored_in([], each("", "a")) == ["", "", ""]
+}
+
+test "the comparison decides which symbols are the same at each anchor" {
+  words = ["Read", "bread", "READ"]
+  expect anchored_by(words, "read", (a, b) => a.lower_ascii() < b.lower_ascii())
+    == ["0:0 2:0", "0:0 1:1 2:0", "0:0 2:0"]
+  expect anchored_in(words, "read") == ["", "1:1", ""]
 }
 
 // Describes each longest repeat, as its text and its occurrences.
@@ -252,9 +283,7 @@ fn expect_naive_answers(take sequences: List<List<Int>>, fragments: [List<Int>],
     expected = naive.scan(sequences, fragment)
     expect index.count(fragment, less) == expected.size
     expect as_pairs(index.locate(fragment, less)) == expected
-    ends = naive.scan_ends(sequences, fragment)
-    expect index.count(fragment, less, :end) == ends.size
-    expect as_pairs(index.locate(fragment, less, :end)) == ends
+    expect_naive_edges(index, sequences, fragment)
   }
 
   repeats = index.longest_repeats()
@@ -269,6 +298,17 @@ fn expect_naive_answers(take sequences: List<List<Int>>, fragments: [List<Int>],
   })
 
   expect_naive_maximal_repeats(index, sequences)
+}
+
+fn expect_naive_edges(index: SuffixArray<Int>, sequences: [List<Int>], fragment: [Int]) {
+  for (anchor, expected) in [
+    (Anchor.start, naive.scan_starts(sequences, fragment)),
+    (Anchor.end, naive.scan_ends(sequences, fragment)),
+    (Anchor.whole, naive.scan_wholes(sequences, fragment)),
+  ] {
+    expect index.count(fragment, less, anchor) == expected.size
+    expect as_pairs(index.locate(fragment, less, anchor)) == expected
+  }
 }
 
 fn expect_naive_maximal_repeats(index: SuffixArray<Int>, sequences: [List<Int>]) {
@@ -354,6 +394,26 @@ test "any size of alphabet has the naive answers, with rare symbols and ones tha
   }
 
   expect_naive_answers(sequences, fragments, :few_codes)
+}
+
+test "many sequences that are nearly equal have the naive answers at their edges" (seed: u32) {
+  // The phrase is longer than any window of codes, so a search for it takes several steps.
+  var rng = random.new(seed)
+  kind_count = [1, 3, 300][rng.below(3)]
+  phrase = List.filled_by(64, _ => rng.below(kind_count))
+  sequences = List.filled_by(40, _ => {
+    var sequence = phrase[rng.below(2)..phrase.size - rng.below(10)].list()
+    if rng.below(2) == 0 { sequence[rng.below(sequence.size)] = rng.below(kind_count) }
+    sequence
+  })
+
+  index = SuffixArray.new(sequences, less)
+  for sequence in sequences.first_items(2) + sequences.last_items(2) {
+    cut = rng.below(sequence.size)
+    for fragment in [sequence[..], sequence[..cut], sequence[cut..]] {
+      expect_naive_edges(index, sequences, fragment)
+    }
+  }
 }
 
 test "the comparison may edit what it captures, and wait" {

@@ -30,7 +30,9 @@ pub spec fn starts_at<Symbol>(
 pub spec fn lies_at(anchor: Anchor, offset: Int, length: Int, size: Int) -> Bool {
   match anchor {
     :anywhere => true
+    :start => offset == 0
     :end => offset + length == size
+    :whole => offset == 0 and length == size
   }
 }
 

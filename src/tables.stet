@@ -1,7 +1,7 @@
 // The index's long lists of codes and positions, at whichever width they need.
 
 import ./alphabet { Alphabet, rank_symbols }
-import ./anchors { Anchor }
+import ./anchors { Anchor, Matches }
 import ./cell { Cell }
 import ./common_prefixes { CommonPrefixes, longest_are_repeats }
 import ./guide { Guide }
@@ -235,10 +235,26 @@ fn Columns.find<Position: Cell, Symbol>(
 
 // Keeps the matches that lie where the anchor says, given the slots that `find` returned for a
 // fragment of this length.
-pub fn Tables.anchored(self, slots: Slots, length: Size, anchor: Anchor) -> Slots {
+pub fn Tables.anchored(self, slots: Slots, length: Size, anchor: Anchor) -> Matches {
   match self {
     :short_text(columns) => anchors.keep(columns.text, columns.order, slots, length, anchor)
     :long_text(columns) => anchors.keep(columns.text, columns.order, slots, length, anchor)
+  }
+}
+
+// Returns where the matches start, in the text's order.
+pub fn Tables.locate(self, matches: Matches, layout: Layout) -> List<Occurrence> {
+  match matches {
+    :suffixes(slots) => @occurrences(slots, layout)
+    :starts(starts) => {
+      var places = @occurrences(starts.separators, layout)
+      for edit place in places {
+        place = Occurrence { sequence: place.sequence + 1, offset: 0 }
+      }
+
+      if starts.has_first { places.insert(0, Occurrence { sequence: 0, offset: 0 }) }
+      places
+    }
   }
 }
 

@@ -12,11 +12,31 @@ pub fn scan(sequences: [List<Int>], fragment: [Int]) -> List<(Int, Int)> {
   found
 }
 
+// The same, for those that begin where their sequence does.
+pub fn scan_starts(sequences: [List<Int>], fragment: [Int]) -> List<(Int, Int)> {
+  var found = List<(Int, Int)>()
+  for number, sequence in sequences {
+    if sequence.starts_with(fragment) { found.push((number, 0)) }
+  }
+
+  found
+}
+
 // The same, for those that end where their sequence does.
 pub fn scan_ends(sequences: [List<Int>], fragment: [Int]) -> List<(Int, Int)> {
   var found = List<(Int, Int)>()
   for number, sequence in sequences {
     if sequence.ends_with(fragment) { found.push((number, sequence.size - fragment.size)) }
+  }
+
+  found
+}
+
+// The same, for those that are an entire sequence.
+pub fn scan_wholes(sequences: [List<Int>], fragment: [Int]) -> List<(Int, Int)> {
+  var found = List<(Int, Int)>()
+  for number, sequence in sequences {
+    if sequence == fragment { found.push((number, 0)) }
   }
 
   found
