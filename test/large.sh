@@ -4,3 +4,5 @@
 set -e
 stet build bench/main.stet -o tmp/large-test
 timeout 120 tmp/large-test 2000000
+stet build load/anchors.stet -o tmp/anchors-test
+timeout 120 tmp/anchors-test 10

@@ -13,6 +13,7 @@ import sys
 SIZES = [1 << 10, 1 << 17]
 LENGTHS = [1, 4, 40, 400]
 QUERIES = 20
+ANCHORS = [":start", ":end", ":whole"]
 
 # Ranking's real batches are as long as the large input, which would hide a cost for each of them.
 BATCH_SIZE = 256
@@ -42,6 +43,8 @@ LIMITS = {
     "maximal repeats, for each symbol and each halving of the text": 150,
     "longest shared repeats, for each symbol and each halving of the text": 100,
     "locating a repeat, for each hit": 400,
+    "locating at an anchor, for each hit": 600,
+    "counting at an anchor, for each of a fragment's symbols and each halving of the text": 500,
 }
 
 PROGRAM = f"""
@@ -51,6 +54,7 @@ fn noise(size: Size, kinds: Int) -> List<Int> {{
   var rng = random.new(1)
   List.filled_by(size, _ => rng.below(kinds))
 }}
+const edges: List<Anchor> = [{", ".join(ANCHORS)}]
 fn ask(sequences: [List<Int>], call: Str, length: Size) -> Int {{
   joined = sequences.flatten()
   if call == "input" {{ return 0 }}
@@ -75,6 +79,19 @@ fn ask(sequences: [List<Int>], call: Str, length: Size) -> Int {{
       _ = index.count(fragment, less)
     }}
   }}
+  if call == "locate anchored" {{
+    return edges.sum(anchor => index.locate(joined[..2], less, anchor).size)
+  }}
+  if call == "count anchored" {{
+    for query in 0..{QUERIES} {{
+      sequence = sequences[query % sequences.size]
+      for anchor in edges {{
+        fragment =
+          if anchor is :end {{ sequence.last_items(length) }} else {{ sequence.first_items(length) }}
+        _ = index.count(fragment, less, anchor)
+      }}
+    }}
+  }}
   0
 }}
 """
@@ -83,8 +100,8 @@ fn ask(sequences: [List<Int>], call: Str, length: Size) -> Int {{
 def work_for(sequences):
     """Returns the work and the result for each size, call and fragment length."""
     calls = [(call, 0) for call in ["input", "rank", "new", "repeats", "locate"]]
-    calls += [(call, 0) for call in ["maximal", "shared", "locate repeat"]]
-    calls += [("count", length) for length in LENGTHS]
+    calls += [(call, 0) for call in ["maximal", "shared", "locate repeat", "locate anchored"]]
+    calls += [(call, length) for call in ["count", "count anchored"] for length in LENGTHS]
     keys = [(size, call, length) for size in SIZES for call, length in calls]
     lines = [f'ask(input({size}), "{call}", {length})' for size, call, length in keys]
     source = [PROGRAM, f"fn input(size: Size) -> List<List<Int>> {{ {sequences} }}"] + lines
@@ -102,18 +119,23 @@ def costs_at(size, work):
     located, hits = work[size, "locate", 0]
     listed = work[size, "maximal", 0][0]
     repeat_located, repeat_hits = work[size, "locate repeat", 0]
+    anchor_located, anchor_hits = work[size, "locate anchored", 0]
 
     # Starting a search takes about as long as two more symbols would.
-    counting = max((work[size, "count", length][0] - built) / (length + 2) for length in LENGTHS)
+    def counting(call):
+        return max((work[size, call, length][0] - built) / (length + 2) for length in LENGTHS)
+
     return [
         (built - made) / size,
         (work[size, "rank", 0][0] - made) / size / halvings,
         (work[size, "repeats", 0][0] - built) / size,
         (located - built) / (hits + halvings),
-        counting / QUERIES / halvings,
+        counting("count") / QUERIES / halvings,
         (listed - built) / size / halvings,
         (work[size, "shared", 0][0] - built) / size / halvings,
         (repeat_located - listed) / repeat_hits,
+        (anchor_located - built) / (anchor_hits + len(ANCHORS) * halvings),
+        counting("count anchored") / len(ANCHORS) / QUERIES / halvings,
     ]
 
 
