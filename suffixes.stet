@@ -8,14 +8,15 @@ pub module
 part src/proofs/maximal_repeats, src/proofs/suffixes
 
 import ./src/alphabet { Alphabet, is_text_of }
-import ./src/anchors
+import ./src/anchors { Matches, is_anchored }
 import ./src/codes { separator }
 import ./src/intervals { Wanted }
 import ./src/layout { Layout, places_compare }
 import ./src/maximal { are_listed, comes_before, first_position, is_covered, is_right, slots_of }
 import ./src/meaning {
   are_occurrences, can_extend, fragment_at, has_room, has_symbol, is_earlier, is_maximal_repeat,
-  is_repeated, occurrence_count, occurs, occurs_in, occurs_twice, sequence_count, starts_at,
+  is_repeated, lies_at, occurrence_count, occurs, occurs_in, occurs_twice, sequence_count,
+  starts_at,
 }
 import ./src/search { Slots }
 import ./src/suffix_order {
@@ -25,7 +26,7 @@ import ./src/symbol_order {
   floor_divides, is_code_of, is_consistent, is_ranked, spellings_agree, spells, start_of,
   third_fits_in, tie_shares_code, ties,
 }
-import ./src/tables { Tables, are_ascending, slots_count_positions }
+import ./src/tables { Tables, are_ascending, matches_count_positions, slots_count_positions }
 import ./src/text_repeats {
   branches, code_before, extends_left, is_shared_with, is_wanted, sequences_sharing,
 }
@@ -92,16 +93,15 @@ pub fn SuffixArray.count(
     }
   }
 
-  slots = @tables.find(@alphabet, fragment, before)
-  matches = @tables.anchored(slots, fragment.size, anchor)
+  matches = @tables.find(@alphabet, fragment, before, anchor)
   prove every sequences: List<List<Symbol>> {
     if is_consistent(before) and @is_index_of(sequences, before) {
       matches.size() == occurrence_count(sequences, sequences.size, fragment, before, anchor)
     }
   } by {
     index_is_ready(self, sequences, before)
-    slots_count_positions(@tables, slots)
-    positions_count_occurrences(self, sequences, sequences.size, slots, fragment, before)
+    matches_count_positions(@tables, matches)
+    positions_count_occurrences(self, sequences, sequences.size, matches, fragment, before, anchor)
   }
 
   matches.size()
@@ -124,8 +124,7 @@ pub fn SuffixArray.locate(
     }
   }
 
-  slots = @tables.find(@alphabet, fragment, before)
-  matches = @tables.anchored(slots, fragment.size, anchor)
+  matches = @tables.find(@alphabet, fragment, before, anchor)
   hits = @tables.locate(matches, @layout)
   prove every sequences: List<List<Symbol>> {
     if is_consistent(before) and @is_index_of(sequences, before) {
@@ -133,7 +132,8 @@ pub fn SuffixArray.locate(
     }
   } by {
     index_is_ready(self, sequences, before)
-    hits_are_occurrences(self, sequences, slots, hits, fragment, before)
+    matches_can_be_located(self, sequences, matches, before)
+    hits_are_occurrences(self, sequences, matches, hits, fragment, before, anchor)
   }
 
   hits

@@ -44,6 +44,11 @@ pub spec fn Layout.has(self, at: Occurrence) -> Bool {
   at.sequence < @starts.size and at.offset <= @length(at.sequence)
 }
 
+// Whether this is the end of a sequence that isn't the last.
+pub spec fn Layout.is_inner_end(self, at: Occurrence) -> Bool {
+  at.sequence + 1 < @starts.size and at.offset == @length(at.sequence)
+}
+
 pub spec fn Layout.position(self, at: Occurrence) -> Int {
   require at.sequence < @starts.size
 

@@ -1,7 +1,7 @@
 // The index's long lists of codes and positions, at whichever width they need.
 
 import ./alphabet { Alphabet, rank_symbols }
-import ./anchors { Anchor, Matches }
+import ./anchors { Anchor, Matches, Starts, is_anchored, is_group }
 import ./cell { Cell }
 import ./common_prefixes { CommonPrefixes, longest_are_repeats }
 import ./guide { Guide }
@@ -14,9 +14,9 @@ import ./packed_text { PackedText }
 import ./ranking { check_strict }
 import ./search { Slots }
 import ./suffix_order {
-  is_sorted, shared, slot_has_suffix, slot_of, slots_compare, stays_inside, suffix_has_slot,
+  agree, is_sorted, shared, slot_has_suffix, slot_of, slots_compare, stays_inside, suffix_has_slot,
 }
-import ./symbol_order { is_ranked, spells }
+import ./symbol_order { is_ranked, spellings_agree, spells }
 
 type Columns<Position: Cell> {
   text: PackedText,
@@ -54,21 +54,55 @@ pub spec fn Tables.slot_for(self, position: Int) -> Int {
   }
 }
 
-// How many of the positions before `end` have their suffixes in these slots.
-pub spec fn Tables.count_in(self, slots: Slots, end: Int) -> Int {
+pub spec fn Tables.is_match(self, matches: Matches, position: Int) -> Bool {
+  match self {
+    :short_text(columns) => matches.has(columns.order, position)
+    :long_text(columns) => matches.has(columns.order, position)
+  }
+}
+
+pub spec fn Tables.can_have(self, matches: Matches) -> Bool {
+  match self {
+    :short_text(columns) => matches.fit(columns.text, columns.order)
+    :long_text(columns) => matches.fit(columns.text, columns.order)
+  }
+}
+
+// How many of the positions before `end` have one of these matches.
+pub spec fn Tables.count_in(self, matches: Matches, end: Int) -> Int {
   decreases max(end, 0)
 
   if end <= 0 {
     0
   } else {
-    @count_in(slots, end - 1) + Int(slots.has(@slot_for(end - 1)))
+    @count_in(matches, end - 1) + Int(@is_match(matches, end - 1))
   }
+}
+
+pub proof fn matches_count_positions(tables: Tables, matches: Matches) {
+  require tables.has_sorted_suffixes(), tables.can_have(matches)
+  claim tables.count_in(matches, tables.text().size) == matches.size()
+
+  if matches is :suffixes(slots) { slots_count_positions(tables, slots) }
+  if matches is :starts(starts) {
+    slots_count_positions(tables, starts.separators)
+    starts_count_separators(tables, starts, tables.text().size)
+  }
+}
+
+proof fn starts_count_separators(tables: Tables, starts: Starts, end: Int) {
+  require end >= 0
+  decreases end
+  claim tables.count_in(:starts(starts), end + 1)
+    == Int(starts.has_first) + tables.count_in(:suffixes(starts.separators), end)
+
+  if end > 0 { starts_count_separators(tables, starts, end - 1) }
 }
 
 pub proof fn slots_count_positions(tables: Tables, slots: Slots) {
   require tables.has_sorted_suffixes(), slots.end <= tables.text().size
   decreases slots.end - slots.start
-  claim tables.count_in(slots, tables.text().size) == slots.end - slots.start
+  claim tables.count_in(:suffixes(slots), tables.text().size) == slots.end - slots.start
 
   if slots.start < slots.end {
     fewer = Slots { ..slots, end: slots.end - 1 }
@@ -99,8 +133,8 @@ proof fn last_slot_counts_once(tables: Tables, slots: Slots, end: Int) {
     slots.end < tables.text().size,
     0 <= end <= tables.text().size
   decreases end
-  claim tables.count_in(Slots { ..slots, end: slots.end + 1 }, end)
-    == tables.count_in(slots, end) + Int(tables.suffix_in(slots.end) < end)
+  claim tables.count_in(:suffixes(Slots { ..slots, end: slots.end + 1 }), end)
+    == tables.count_in(:suffixes(slots), end) + Int(tables.suffix_in(slots.end) < end)
 
   if end > 0 {
     last_slot_counts_once(tables, slots, end - 1)
@@ -114,17 +148,19 @@ pub spec fn Tables.is_searchable<Symbol>(self, alphabet: Alphabet<Symbol>) -> Bo
     and @text().code_count == alphabet.symbols().size + 1
 }
 
-// Whether these are the slots of just the positions where the text spells a fragment.
+// Whether these are just the positions where the text spells a fragment, and the anchor allows it.
 pub spec fn Tables.are_matches<Symbol>(
   self,
   alphabet: Alphabet<Symbol>,
-  slots: Slots,
+  matches: Matches,
   fragment: [Symbol],
   before: fn(Symbol, Symbol) -> Bool,
+  anchor: Anchor,
 ) -> Bool {
   every position in 0..@text().size {
-    slots.has(@slot_for(position))
-      == spells(alphabet.symbols(), @text(), position, fragment, before)
+    @is_match(matches, position)
+      == (spells(alphabet.symbols(), @text(), position, fragment, before)
+        and is_anchored(@text(), position, fragment.size, anchor))
   }
 }
 
@@ -132,6 +168,18 @@ pub spec fn Tables.are_matches<Symbol>(
 pub spec fn Tables.are_places_of(self, slots: Slots, layout: Layout, places: [Occurrence]) -> Bool {
   are_ascending(layout, places) and every place: Occurrence {
     places.has(place) == (layout.has(place) and slots.has(@slot_for(layout.position(place))))
+  }
+}
+
+// The same, for the places of some matches.
+pub spec fn Tables.are_located(
+  self,
+  matches: Matches,
+  layout: Layout,
+  places: [Occurrence],
+) -> Bool {
+  are_ascending(layout, places) and every place: Occurrence {
+    places.has(place) == (layout.has(place) and @is_match(matches, layout.position(place)))
   }
 }
 
@@ -167,33 +215,34 @@ fn Columns.new(take text: PackedText) -> Columns<Position> {
   Columns { text, order, common_prefixes, guide }
 }
 
-// Returns the slots whose suffixes start with the fragment.
+// Finds the fragment wherever the anchor allows it.
 pub fn Tables.find<Symbol>(
   self,
   alphabet: Alphabet<Symbol>,
   fragment: [Symbol],
   before: fn(Symbol, Symbol) -> Bool,
-) -> Slots {
-  claim if @is_searchable(alphabet) { result.end <= @text().size }
+  anchor: Anchor,
+) -> Matches {
+  claim if @is_searchable(alphabet) { @can_have(result) }
 
   // Whatever the comparison does, no match runs into the next sequence.
   claim if @is_searchable(alphabet) {
     every position in 0..@text().size {
-      if result.has(@slot_for(position)) { stays_inside(@text(), position, fragment.size) }
+      if @is_match(result, position) { stays_inside(@text(), position, fragment.size) }
     }
   }
 
   claim if @is_searchable(alphabet) and is_ranked(alphabet.symbols(), before) {
-    @are_matches(alphabet, result, fragment, before)
+    @are_matches(alphabet, result, fragment, before, anchor)
   }
 
-  slots = match self {
-    :short_text(columns) => columns.find(alphabet, fragment, before)
-    :long_text(columns) => columns.find(alphabet, fragment, before)
+  matches = match self {
+    :short_text(columns) => columns.find(alphabet, fragment, before, anchor)
+    :long_text(columns) => columns.find(alphabet, fragment, before, anchor)
   }
 
-  if slots.size() == 0 and fragment.first() is some(symbol) { check_strict(symbol, before) }
-  slots
+  if matches.size() == 0 and fragment.first() is some(symbol) { check_strict(symbol, before) }
+  matches
 }
 
 fn Columns.find<Position: Cell, Symbol>(
@@ -201,21 +250,23 @@ fn Columns.find<Position: Cell, Symbol>(
   alphabet: Alphabet<Symbol>,
   fragment: [Symbol],
   before: fn(Symbol, Symbol) -> Bool,
-) -> Slots {
+  anchor: Anchor,
+) -> Matches {
   spec is_built = is_sorted(@text, @order)
     and @text.ends_with_separator()
     and @text.code_count == alphabet.symbols().size + 1
-  claim if is_built { result.end <= @text.size }
+  claim if is_built { result.fit(@text, @order) }
   claim if is_built {
     every position in 0..@text.size {
-      if result.has(slot_of(@order, position)) { stays_inside(@text, position, fragment.size) }
+      if result.has(@order, position) { stays_inside(@text, position, fragment.size) }
     }
   }
 
   claim if is_built and is_ranked(alphabet.symbols(), before) {
     every position in 0..@text.size {
-      result.has(slot_of(@order, position))
-        == spells(alphabet.symbols(), @text, position, fragment, before)
+      result.has(@order, position)
+        == (spells(alphabet.symbols(), @text, position, fragment, before)
+          and is_anchored(@text, position, fragment.size, anchor))
     }
   }
 
@@ -227,33 +278,116 @@ fn Columns.find<Position: Cell, Symbol>(
     suffix_has_slot(@text, @order, position)
   }
 
-  match alphabet {
+  slots = match alphabet {
     :few(few) => lookup.with_few_symbols(few, @text, @order, @guide, fragment, before)
     :many(tree) => lookup.with_many_symbols(tree, @text, @order, @guide, fragment, before)
   }
+
+  prove every own in slots.start..slots.end {
+    every slot, suffix in @order {
+      if is_built and is_ranked(alphabet.symbols(), before) {
+        slots.has(slot) == agree(@text, @order[own].to_int(), suffix.to_int(), fragment.size)
+      }
+    }
+  } by {
+    spellings_agree(
+      alphabet.symbols(),
+      @text,
+      @order[own].to_int(),
+      suffix.to_int(),
+      fragment,
+      before,
+    )
+  }
+
+  anchors.keep(@text, @order, slots, fragment.size, anchor)
 }
 
-// Keeps the matches that lie where the anchor says, given the slots that `find` returned for a
-// fragment of this length.
-pub fn Tables.anchored(self, slots: Slots, length: Size, anchor: Anchor) -> Matches {
-  match self {
-    :short_text(columns) => anchors.keep(columns.text, columns.order, slots, length, anchor)
-    :long_text(columns) => anchors.keep(columns.text, columns.order, slots, length, anchor)
+// Whether any separators among the matches are at the ends of sequences that another follows.
+pub spec fn Tables.can_locate(self, matches: Matches, layout: Layout) -> Bool {
+  every place: Occurrence {
+    if matches is :starts(starts)
+        and layout.has(place)
+        and starts.separators.has(@slot_for(layout.position(place))) {
+      layout.is_inner_end(place)
+    }
   }
 }
 
 // Returns where the matches start, in the text's order.
 pub fn Tables.locate(self, matches: Matches, layout: Layout) -> List<Occurrence> {
+  spec is_ready = @has_sorted_suffixes()
+    and layout.size == @text().size
+    and @can_have(matches)
+    and @can_locate(matches, layout)
+  claim if is_ready { @are_located(matches, layout, result) }
+
   match matches {
     :suffixes(slots) => @occurrences(slots, layout)
     :starts(starts) => {
       var places = @occurrences(starts.separators, layout)
-      for edit place in places {
-        place = Occurrence { sequence: place.sequence + 1, offset: 0 }
-      }
-
-      if starts.has_first { places.insert(0, Occurrence { sequence: 0, offset: 0 }) }
+      spec ends = places
+      move_to_starts(edit places, starts.has_first)
+      proof if is_ready { starts_are_located(self, starts, layout, ends, places) }
       places
+    }
+  }
+}
+
+// Moves each sequence's end to the next one's start, and adds the first sequence's if it's wanted.
+fn move_to_starts(edit places: List<Occurrence>, has_first: Bool) {
+  claim are_starts_after(places, old places, has_first)
+
+  for edit place in places {
+    place = Occurrence { sequence: place.sequence + 1, offset: 0 }
+  }
+
+  if has_first { places.insert(0, Occurrence { sequence: 0, offset: 0 }) }
+}
+
+spec fn are_starts_after(places: [Occurrence], ends: [Occurrence], has_first: Bool) -> Bool {
+  places.size == Int(has_first) + ends.size and every at, place in places {
+    place.offset == 0
+      and place.sequence
+        == if at < Int(has_first) { 0 } else { ends[at - Int(has_first)].sequence + 1 }
+  }
+}
+
+proof fn starts_are_located(
+  tables: Tables,
+  starts: Starts,
+  layout: Layout,
+  ends: [Occurrence],
+  places: [Occurrence],
+) {
+  require tables.has_sorted_suffixes(), layout.size == tables.text().size
+  require tables.can_have(:starts(starts)), tables.can_locate(:starts(starts), layout)
+  require tables.are_places_of(starts.separators, layout, ends),
+    are_starts_after(places, ends, starts.has_first)
+  claim tables.are_located(:starts(starts), layout, places)
+
+  prove every end in ends { ends.has(end) and layout.is_inner_end(end) }
+  prove every at, end in ends {
+    places[at + Int(starts.has_first)].sequence == end.sequence + 1
+  }
+
+  prove every place in places {
+    layout.has(place) and tables.is_match(:starts(starts), layout.position(place))
+  }
+
+  prove are_ascending(layout, places)
+  prove every place: Occurrence {
+    if layout.has(place) and tables.is_match(:starts(starts), layout.position(place)) {
+      places.has(place)
+    }
+  } by {
+    if place.offset > 0 {
+      prove ends.has(Occurrence { ..place, offset: place.offset - 1 })
+    } else if place.sequence > 0 {
+      prove ends.has(Occurrence {
+        sequence: place.sequence - 1,
+        offset: layout.length(place.sequence - 1),
+      })
     }
   }
 }

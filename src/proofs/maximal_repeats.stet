@@ -334,7 +334,15 @@ proof fn repeat_is_true<Symbol>(
   prove repeat.occurrence_count
       == occurrence_count(sequences, sequences.size, fragment, before, :anywhere) by {
     slots_count_positions(index.tables, slots)
-    positions_count_occurrences(index, sequences, sequences.size, slots, fragment, before)
+    positions_count_occurrences(
+      index,
+      sequences,
+      sequences.size,
+      :suffixes(slots),
+      fragment,
+      before,
+      :anywhere,
+    )
   }
 
   prove every place: Occurrence {
@@ -348,7 +356,7 @@ proof fn repeat_is_true<Symbol>(
       are_hits_of(hits, repeat, sequences, before)
     }
   } by {
-    hits_are_occurrences(index, sequences, slots, hits, fragment, before)
+    hits_are_occurrences(index, sequences, :suffixes(slots), hits, fragment, before, :anywhere)
   }
 }
 
