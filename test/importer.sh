@@ -12,7 +12,7 @@ cd user
 rm -f src/*.tests
 stet add "$package" local/suffixes
 cat > src/main.stet <<'END'
-import local/suffixes { MaximalRepeat, SuffixArray }
+import local/suffixes { Anchor, MaximalRepeat, SuffixArray }
 
 data Word { text: Str, line: Int }
 
@@ -30,6 +30,11 @@ fn main() {
   for repeat in index.maximal_repeats(1, 1) + index.longest_shared_repeats(1) {
     Console.print("{describe(repeat, sequences)} {index.locate_repeat(repeat)[1].offset}")
   }
+
+  for anchor in Anchor.all {
+    offsets = index.locate(words[..2], (a, b) => a.text < b.text, anchor).map(hit => hit.offset)
+    Console.print("{index.count(words[..2], (a, b) => a.text < b.text, anchor)} {offsets}")
+  }
 }
 
 fn describe(repeat: MaximalRepeat, sequences: [List<Word>]) -> Text {
@@ -39,4 +44,8 @@ END
 stet prove
 test "$(stet run src/main.stet)" = "2 2 true
 be 2 4
-be 2 4"
+be 2 4
+2 [0, 4]
+1 [0]
+1 [4]
+0 []"
