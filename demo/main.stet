@@ -1,5 +1,6 @@
-// A program that uses the package. It looks up a motif in some DNA, finds the longest stretch that
-// several samples share, and then finds the runs of tokens that were copied between files.
+// A program that uses the package. It looks up a motif in some DNA, tallies reads by barcode, finds
+// the longest stretch that several samples share, and then finds the runs of tokens that were
+// copied between files.
 
 import suffixes { SuffixArray }
 
@@ -11,6 +12,18 @@ fn find_motif() {
   Console.print("TATA occurs {index.count("TATA", base_before)} times")
   for hit in index.locate("TAC", base_before) {
     Console.print("TAC is in read {hit.sequence} at offset {hit.offset}")
+  }
+}
+
+fn tally_barcodes() {
+  reads = ["ACGTTGCA", "TGCAACGT", "ACGTGGAT"].map(dna => dna.bytes.list())
+  index = SuffixArray.new(reads, base_before)
+  for barcode in ["ACGT", "TGCA"] {
+    Console.print("reads with barcode {barcode}: {index.count(barcode, base_before, :start)}")
+  }
+
+  for hit in index.locate("GGAT", base_before, :end) {
+    Console.print("trim read {hit.sequence} to {hit.offset} bases")
   }
 }
 
@@ -57,6 +70,7 @@ fn list_every_copy() {
 
 fn main() {
   find_motif()
+  tally_barcodes()
   find_shared_stretch()
   find_copied_code()
   list_every_copy()

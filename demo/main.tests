@@ -7,6 +7,9 @@ test "the demo finds the motifs and the copied code" {
     "TATA occurs 2 times",
     "TAC is in read 0 at offset 3",
     "TAC is in read 1 at offset 4",
+    "reads with barcode ACGT: 2",
+    "reads with barcode TGCA: 1",
+    "trim read 2 to 4 bases",
     "every sample has GATT",
     "copied: total += price * 2 ;",
     "  in file 0 at token 4",
