@@ -12,8 +12,8 @@ import ./lookup { stay_inside }
 import ./packed_text { PackedText }
 import ./search { Slots, is_shared, narrow, no_slots, sorted_is_in_order }
 import ./suffix_order {
-  agree, agreements_join, is_before, is_sorted, same_keys_agree, slot_of, slots_compare,
-  stays_inside, suffix_has_slot,
+  agree, is_before, is_sorted, same_keys_agree, slot_of, slots_compare, stays_inside,
+  suffix_has_slot,
 }
 
 pub type Anchor = anywhere | start | end | whole
@@ -188,7 +188,6 @@ fn separators_before<Position: Cell>(
     size = min(text.window_size, length - matched)
     key = text.key(example + matched, size)
     proof if is_sorted(text, order) {
-      separators_share(text, order, slots, example, matched)
       sorted_is_in_order(text, order, slots, 1 + matched, size)
       keys_extend_agreement(text, order, example, matched, size)
     }

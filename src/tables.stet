@@ -1,7 +1,7 @@
 // The index's long lists of codes and positions, at whichever width they need.
 
 import ./alphabet { Alphabet, rank_symbols }
-import ./anchors { Anchor, Matches, Starts, is_anchored, is_group }
+import ./anchors { Anchor, Matches, Starts, is_anchored }
 import ./cell { Cell }
 import ./common_prefixes { CommonPrefixes, longest_are_repeats }
 import ./guide { Guide }
@@ -371,11 +371,6 @@ proof fn starts_are_located(
     places[at + Int(starts.has_first)].sequence == end.sequence + 1
   }
 
-  prove every place in places {
-    layout.has(place) and tables.is_match(:starts(starts), layout.position(place))
-  }
-
-  prove are_ascending(layout, places)
   prove every place: Occurrence {
     if layout.has(place) and tables.is_match(:starts(starts), layout.position(place)) {
       places.has(place)

@@ -17,6 +17,7 @@ proof fn last_separator_is_smallest<Position: Cell>(text: PackedText, order: [Po
 
   claim slot_of(order, last) == 0
 
+  // No code is smaller than a separator, and of two suffixes that tie, the shorter comes first.
   suffix_has_slot(text, order, last)
   slots_compare(text, order, 0, slot_of(order, last))
   unfold is_before(text, order[0].to_int(), last) 2
@@ -39,27 +40,6 @@ spec fn are_separators_before<Position: Cell>(
   }
 }
 
-proof fn separators_share<Position: Cell>(
-  text: PackedText,
-  order: [Position],
-  slots: Slots,
-  example: Int,
-  length: Int,
-) {
-  require slots.end <= order.size,
-    length >= 0,
-    are_separators_before(text, order, slots, example, length)
-  claim is_shared(text, order, slots, 1 + length)
-
-  prove every a in slots.start..slots.end {
-    every b in slots.start..slots.end {
-      agree(text, order[a].to_int(), order[b].to_int(), 1 + length)
-    }
-  } by {
-    agreements_join(text, order[a].to_int(), order[b].to_int(), 1, length)
-  }
-}
-
 proof fn keys_extend_agreement<Position: Cell>(
   text: PackedText,
   order: [Position],
@@ -74,7 +54,6 @@ proof fn keys_extend_agreement<Position: Cell>(
       == (agree(text, start, example, length)
         and text.key_at(start + length, size) == text.key_at(example + length, size))
   } by {
-    agreements_join(text, suffix.to_int() + 1, example, length, size)
     same_keys_agree(text, suffix.to_int() + 1 + length, example + length, size)
   }
 }

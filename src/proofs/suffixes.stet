@@ -74,14 +74,6 @@ proof fn separators_are_edges<Symbol>(
 
   if place.offset > 0 {
     separator_is_end(index, sequences, Occurrence { ..place, offset: place.offset - 1 }, before)
-  } else if place.sequence > 0 {
-    sequence = place.sequence - 1
-    separator_is_end(
-      index,
-      sequences,
-      Occurrence { sequence, offset: sequences[sequence].size },
-      before,
-    )
   }
 }
 
