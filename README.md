@@ -28,8 +28,8 @@ demo/main.stet also finds what some samples of DNA share, and copied code among 
 | Call | What it returns | Its cost, for n symbols and a fragment of m |
 |-|-|-|
 | `SuffixArray.new(sequences, before)` | An index, which never changes | A sort of the symbols, and then O(n) |
-| `index.count(fragment, before)` | How often the fragment occurs | O(m log n) |
-| `index.locate(fragment, before)` | Each `Occurrence { sequence, offset }`, ordered by sequence and then by offset | O(m log n + hits) |
+| `index.count(fragment, before, anchor = :anywhere)` | How often the fragment occurs there | O(m log n) |
+| `index.locate(fragment, before, anchor = :anywhere)` | Each `Occurrence { sequence, offset }`, ordered by sequence and then by offset | O(m log n + hits) |
 | `index.longest_repeats()` | Each longest `Repeat { length, occurrences }`, ordered by first occurrence | O(n) |
 | `index.maximal_repeats(min_length, min_sequences)` | Each `MaximalRepeat { length, occurrence_count, sequence_count, first }` that reaches both minimums, from the longest, and then by first occurrence | O(n log n) |
 | `index.longest_shared_repeats(min_sequences)` | Those that tie for longest in `maximal_repeats(1, min_sequences)` | O(n log n) |
@@ -41,6 +41,38 @@ demo/main.stet also finds what some samples of DNA share, and copied code among 
 - **Search with the comparison that you built with.** The index can't tell if you don't, and its answers are then meaningless. The same goes for a comparison that isn't a consistent order, such as `<` on floats that include NaN. Writing `<=` for `<` panics.
 - **An empty fragment** occurs at every offset of every sequence, including its end.
 - **Repeats that tie** are all returned. If no symbol occurs twice, there are none.
+
+## Searching at the start or the end
+`count` and `locate` take an `Anchor`, which says where the fragment has to lie.
+
+| Anchor | The fragment | An empty fragment is found |
+|-|-|-|
+| `:anywhere`, the default | Lies anywhere in a sequence | At every offset |
+| `:start` | Begins where its sequence begins | In every sequence, at offset 0 |
+| `:end` | Ends where its sequence ends | In every sequence, at the offset that equals its length |
+| `:whole` | Is the entire sequence | In just the empty sequences |
+
+An occurrence's offset is always where the fragment begins, and equal sequences count separately. This tallies reads by barcode, and finds those that end in an adapter:
+
+```stet
+import local/suffixes { SuffixArray }
+
+fn before(a: u8, b: u8) -> Bool { a < b }
+
+fn main() {
+  reads = ["ACGTTGCA", "TGCAACGT", "ACGTGGAT"].map(dna => dna.bytes.list())
+  index = SuffixArray.new(reads, before)
+  for barcode in ["ACGT", "TGCA"] {
+    Console.print("{barcode}: {index.count(barcode, before, :start)}")  // ACGT: 2 and TGCA: 1
+  }
+
+  for hit in index.locate("GGAT", before, :end) {
+    Console.print("trim read {hit.sequence} to {hit.offset} bases")  // trim read 2 to 4 bases
+  }
+}
+```
+
+The costs above hold for every anchor, however often the fragment occurs elsewhere.
 
 ## Finding every copy
 A *maximal repeat* is a fragment that isn't empty, occurs at least twice, and would lose an occurrence if any symbol were added at either end. So a copied stretch is listed whole, and a part of it is only listed if it also occurs somewhere else. This finds every run of at least five tokens that's in at least two files:
@@ -85,6 +117,13 @@ These times are for four cores of a cloud server. The peak includes the caller's
 
 On one core, building takes 1.4 s for the bases and 2.2 s for the tokens.
 
+These are the times for one count of a fragment that's there. To measure them, run `stet build load/anchors.stet -o tmp/anchors && tmp/anchors 100`.
+
+| Caller | 8 symbols, anywhere | At the start | At the end | A whole sequence |
+|-|-:|-:|-:|-:|
+| 50 million bases, in reads of 150 | 1.3 µs | 3.5 µs | 1.9 µs | 3.9 µs |
+| 10 million text tokens, in 6,000 files | 2.0 µs | 3.2 µs | 2.2 µs | 70 µs |
+
 These are the listings of repeats for the same 50 million bases. Each time leaves out building, and each peak includes it. To measure one, run `stet build load/repeats.stet -o tmp/repeats && /usr/bin/time tmp/repeats genome 20 2`, or the same with `reads`, or with `longest` for the length.
 
 | Call | In 24 sequences: repeats | Time | Peak memory | In reads of 150: repeats | Time | Peak memory |
@@ -116,17 +155,18 @@ bench/main.stet times some less usual inputs. Run `stet build bench/main.stet -o
 | Find the common-prefix lengths of neighbouring suffixes, keeping one in 64 | common_prefixes, runs |
 | List the maximal repeats, in one pass over the sorted suffixes | maximal, intervals |
 | Search, starting from a table of roughly where each prefix is | lookup, guide, search |
+| Keep the matches at a sequence's start or end, by searching for the separators beside them | anchors |
 
 ## What's proved, and what's tested
 **Proved, provided that the suffixes were sorted correctly:**
-- `locate` returns exactly the places that a naive scan of your sequences finds, in order, and `count` returns how many there are.
+- `locate` returns exactly the places that a naive scan of your sequences finds, in order, and `count` returns how many there are. That holds anywhere, at the start, at the end and for the whole.
 - `longest_repeats` returns each longest fragment that appears twice, once, with all of its occurrences, ordered by the first. `Repeat.fragment` returns the symbols at that one.
 - `maximal_repeats` returns exactly the maximal repeats that reach your minimums, each once and in order, with its true counts and first occurrence. `longest_shared_repeats` returns exactly the longest of them.
 - For a repeat from either list, `locate_repeat` returns exactly the places that a naive scan finds, in order, and `fragment` returns the symbols at the first.
 - No match or repeat runs into the next sequence. A search's matches don't even if it's given the wrong comparison.
 - Two symbols match just if neither comes before the other, so no value is reserved.
 
-That covers ranking the symbols, packing and reading the text, the table that a search starts from, both kinds of search, the common-prefix lengths, finding and ordering the maximal repeats, sorting the hits and turning them into occurrences, with 32-bit and 64-bit tables. The claims are in suffixes.stet, and src/meaning.stet defines the naive scan and a maximal repeat. The longer proofs are in src/proofs/.
+That covers ranking the symbols, packing and reading the text, the table that a search starts from, both kinds of search, the anchors, the common-prefix lengths, finding and ordering the maximal repeats, sorting the hits and turning them into occurrences, with 32-bit and 64-bit tables. The claims are in suffixes.stet, and src/meaning.stet defines the naive scan, the anchors and a maximal repeat. The longer proofs are in src/proofs/.
 
 It's also proved that `count`, `locate` and ranking come to an end, and so do the loops that measure a common prefix and that sort a group of valleys. `stet add` still lists 8 loops that may not, since it doesn't read those proofs.
 
@@ -134,7 +174,7 @@ It's also proved that `count`, `locate` and ranking come to an end, and so do th
 - **Sorting the suffixes is only tested.** Tests compare it with a plain sort, on every short text of a few letters and on generated ones. A script holds it to a check of the whole order, on six texts of at least 9 million codes, on real threads and at both widths. It's proved that only a correct order passes that check, but building doesn't run it.
 - They're for a comparison that's a consistent order and has no effects, and that you both build and search with. One that has effects is only tested.
 - They're for `Int` symbols with any such comparison. `count`, `locate` and building are also proved for bytes and `Text` with `<`. Other types run the same code.
-- They say nothing of a call that panics. That ordinary calls return is only tested, by comparing every answer with a naive scan, on every small collection of two letters and on generated ones. A script checks the answers for a tenth of the callers' load, on one core and on four. Another holds samples of that load's maximal repeats to what `locate` finds, and checks all million of those of two long runs.
+- They say nothing of a call that panics. That ordinary calls return is only tested, by comparing every answer with a naive scan, on every small collection of two letters and on generated ones. A script checks the answers for a tenth of the callers' load, on one core and on four, and a second compares samples of its anchored searches with a scan. Another holds samples of that load's maximal repeats to what `locate` finds, and checks all million of those of two long runs.
 - They assume the claims of Stet's own libraries, such as its sorts, and that parallel work has a plain loop's result.
 
 **Also only tested:** the costs. Tests count the comparisons that ranking and searching make. One script counts the work that each call does, on twelve kinds of input at two sizes, and another runs two million very repetitive symbols against a time limit. That an index doesn't change with your sequences is tested too. The largest runs were by hand: an index of three billion bases, and the sort alone on 2^32 - 1 codes, which is the most that 32-bit tables take. Nothing longer has been run.
