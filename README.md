@@ -159,24 +159,25 @@ bench/main.stet times some less usual inputs. Run `stet build bench/main.stet -o
 
 ## What's proved, and what's tested
 **Proved, provided that the suffixes were sorted correctly:**
-- `locate` returns exactly the places that a naive scan of your sequences finds, in order, and `count` returns how many there are. That holds anywhere, at the start, at the end and for the whole.
-- `longest_repeats` returns each longest fragment that appears twice, once, with all of its occurrences, ordered by the first. `Repeat.fragment` returns the symbols at that one.
+- `locate` returns exactly the places that a naive scan of your sequences finds, in order, and `count` returns how many there are. That holds for all four anchors.
+- `longest_repeats` returns each longest fragment that appears twice, once and in order, with all of its occurrences.
 - `maximal_repeats` returns exactly the maximal repeats that reach your minimums, each once and in order, with its true counts and first occurrence. `longest_shared_repeats` returns exactly the longest of them.
-- For a repeat from either list, `locate_repeat` returns exactly the places that a naive scan finds, in order, and `fragment` returns the symbols at the first.
-- No match or repeat runs into the next sequence. A search's matches don't even if it's given the wrong comparison.
-- Two symbols match just if neither comes before the other, so no value is reserved.
+- For a repeat from either of those two lists, `locate_repeat` returns exactly the places that a naive scan finds, in order.
+- A repeat's `fragment` returns the symbols at its first occurrence.
+- No match or repeat runs into the next sequence.
+- Two symbols match exactly when neither comes before the other, so no value is reserved.
 
-That covers ranking the symbols, packing and reading the text, the table that a search starts from, both kinds of search, the anchors, the common-prefix lengths, finding and ordering the maximal repeats, sorting the hits and turning them into occurrences, with 32-bit and 64-bit tables. The claims are in suffixes.stet, and src/meaning.stet defines the naive scan, the anchors and a maximal repeat. The longer proofs are in src/proofs/.
+Those proofs cover every step from your sequences to the answer except the sort, for an index of any size. The claims are in suffixes.stet, and src/meaning.stet defines the naive scan, the anchors and a maximal repeat. The longer proofs are in src/proofs/.
 
-It's also proved that `count`, `locate` and ranking come to an end, and so do the loops that measure a common prefix and that sort a group of valleys. `stet add` still lists 8 loops that may not, since it doesn't read those proofs.
+It's also proved that `count`, `locate` and ranking the symbols never loop forever. That the rest of building and the queries for repeats finish is only tested. `stet add` warns of 8 loops that may not end, since it doesn't read the proofs.
 
 **Where the proofs stop:**
-- **Sorting the suffixes is only tested.** Tests compare it with a plain sort, on every short text of a few letters and on generated ones. A script holds it to a check of the whole order, on six texts of at least 9 million codes, on real threads and at both widths. It's proved that only a correct order passes that check, but building doesn't run it.
-- They're for a comparison that's a consistent order and has no effects, and that you both build and search with. One that has effects is only tested.
-- They're for `Int` symbols with any such comparison. `count`, `locate` and building are also proved for bytes and `Text` with `<`. Other types run the same code.
-- They say nothing of a call that panics. That ordinary calls return is only tested, by comparing every answer with a naive scan, on every small collection of two letters and on generated ones. A script checks the answers for a tenth of the callers' load, on one core and on four, and a second compares samples of its anchored searches with a scan. Another holds samples of that load's maximal repeats to what `locate` finds, and checks all million of those of two long runs.
-- They assume the claims of Stet's own libraries, such as its sorts, and that parallel work has a plain loop's result.
+- **Sorting the suffixes is only tested.** Tests compare it with a plain sort, on every short text of a few letters and on generated ones. A script checks the whole order for six texts of at least 9 million symbols, on real threads, with 32-bit and 64-bit positions. It's proved that only a correct order passes that check, but building doesn't run it.
+- **Your comparison has to be a consistent order, with no effects, and the same for building and searching.** One that has effects is only tested. For a wrong one, nothing is proved of the answers, except that the search inside `count` and `locate` finds no match that runs into the next sequence.
+- **The proofs are for `Int` symbols,** with any such comparison. For bytes and `Text` compared with `<`, the rule above for `count` and `locate` is proved too, but the rules for repeats aren't. All types of symbol run the same code.
+- **The proofs don't rule out a panic.** That ordinary calls return is only tested, by comparing every answer with a naive scan, on every small collection of two letters and on generated ones. Scripts also check searches and repeats on 5 million bases and a million tokens, and all million maximal repeats of two long runs.
+- **The proofs trust Stet's own libraries,** such as its sorts, and assume that parallel work has a plain loop's result.
 
-**Also only tested:** the costs. Tests count the comparisons that ranking and searching make. One script counts the work that each call does, on twelve kinds of input at two sizes, and another runs two million very repetitive symbols against a time limit. That an index doesn't change with your sequences is tested too. The largest runs were by hand: an index of three billion bases, and the sort alone on 2^32 - 1 codes, which is the most that 32-bit tables take. Nothing longer has been run.
+**Also only tested:** the costs. Tests count the comparisons that ranking and searching make. One script counts the work that each call does, on twelve kinds of input at two sizes, and another runs two million very repetitive symbols against a time limit. That an index doesn't change with your sequences is tested too. The largest runs were by hand: an index of three billion bases, and the sort alone on 2^32 - 1 symbols, which is the most that 32-bit positions allow. Nothing longer has been run.
 
-**Checked at run time:** some 250 indexes and conversions that the compiler couldn't prove safe, about half of them in the sort, so a bug there would panic and not read out of range. Each code is also checked against the alphabet's size before it's packed.
+**Checked at run time:** some 250 indexes and conversions that the compiler couldn't prove safe, about half of them in the sort, so a bug there would panic and not read out of range. Each symbol's rank is also checked to be in range before it's stored.
