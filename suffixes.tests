@@ -1,4 +1,5 @@
 import random
+import runtime
 import sim
 import tasks
 import ./src/samples
@@ -190,14 +191,6 @@ test "the comparison that built the index decides whether a repeat can be extend
   expect maximal_in(words, 1, 1) == ["ab, in 2 (0:1 1:1)"]
 }
 
-test "a repeat from another index gives unrelated places, or panics" {
-  sim.allow_panics(1)
-  repeat = index_of(["banana"]).maximal_repeats(1, 1)[0]
-  expect as_pairs(index_of(["uvwxyz"]).locate_repeat(repeat)) == [(0, 1), (0, 2)]
-  smaller = index_of(["a"])
-  expect tasks.isolated(() => smaller.locate_repeat(repeat)) fails tasks.StopReport { .. }
-}
-
 test "there's no maximal repeat if no symbol occurs twice" {
   expect maximal_in([], 0, 0).is_empty()
   expect maximal_in(["", ""], 0, 0).is_empty()
@@ -223,6 +216,61 @@ test "the longest shared repeats are the longest that enough sequences have" {
 
 test "an index of no sequences has no longest shared repeats" {
   expect longest_shared_in([], each(0, 1)).is_empty()
+}
+
+// Returns a repeat's occurrences, or the message of the panic that refused it.
+fn answer_for<Symbol>(repeat: MaximalRepeat, index: SuffixArray<Symbol>) -> Text {
+  hits = tasks.isolated(() => index.locate_repeat(repeat)) catch _ {
+    return runtime.last_stop()?.message else panic("the call was stopped")
+  }
+
+  hits.map(hit => "{hit.sequence}:{hit.offset}").join(" ")
+}
+
+const refusal = "this repeat was listed by another index"
+
+test "a repeat from another index is refused, whatever this one's size" {
+  sim.allow_panics(1)
+  banana = index_of(["banana"])
+  repeats = banana.maximal_repeats(3, 1)
+  expect describe(repeats, banana, ["banana"]) == ["ana, in 1 (0:1 0:3)"]
+  other = each(index_of(["uvwxyz"]), index_of(["a"]), index_of([]))
+  expect answer_for(repeats[0], other) == refusal
+}
+
+test "a repeat from another index is refused, even if this one has the same fragment" {
+  sim.allow_panics(2)
+  expect maximal_in(["abcab"], 1, 1) == ["ab, in 1 (0:0 0:3)"]
+  expect maximal_in(["ababc"], 1, 1) == ["ab, in 1 (0:0 0:2)"]
+  (one, other) = (index_of(["abcab"]), index_of(["ababc"]))
+  expect answer_for(one.maximal_repeats(1, 1)[0], other) == refusal
+  expect answer_for(other.maximal_repeats(1, 1)[0], one) == refusal
+}
+
+test "a longest shared repeat is refused by an index whose sequences are cut elsewhere" {
+  sim.allow_panics(2)
+  expect longest_shared_in(["ab", "ab", "c"], 2) == ["ab, in 2 (0:0 1:0)"]
+  expect longest_shared_in(["ab", "abc"], 2) == ["ab, in 2 (0:0 1:0)"]
+  (one, other) = (index_of(["ab", "ab", "c"]), index_of(["ab", "abc"]))
+  expect answer_for(one.longest_shared_repeats(2)[0], other) == refusal
+  expect answer_for(other.longest_shared_repeats(2)[0], one) == refusal
+}
+
+test "a repeat is refused by an index of the same sequences whose comparison ranks them otherwise" {
+  sim.allow_panics(2)
+  sequences = ["Xab1", "xab2"].map(word => word.bytes.list())
+  caseless = SuffixArray.new(sequences, (a, b) => a.lower_ascii() < b.lower_ascii())
+  plain = SuffixArray.new(sequences, less)
+  expect answer_for(caseless.maximal_repeats(1, 1)[0], plain) == refusal
+  expect answer_for(plain.maximal_repeats(1, 1)[0], caseless) == refusal
+}
+
+test "a copy of an index, or one that's built again, locates its repeats" {
+  index = index_of(["mississippi"])
+  repeat = index.maximal_repeats(4, 1)[0]
+  expect answer_for(repeat, index) == "0:1 0:4"
+  expect answer_for(repeat, copy index) == "0:1 0:4"
+  expect answer_for(repeat, index_of(["mississippi"])) == "0:1 0:4"
 }
 
 data Token { kind: Text, line: Int }

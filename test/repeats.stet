@@ -2,7 +2,9 @@
 // batches of suffixes, and the runs of one symbol nest a million deep.
 
 import random
+import runtime
 import suffixes { Occurrence, SuffixArray }
+import tasks
 import /load/inputs
 
 data WrongAnswer { input: Text, question: Text }
@@ -29,6 +31,35 @@ fn check_two_runs() {
   check(index.locate_repeat(repeats[0]) == starts, input, "the longest's occurrences")
   check(index.locate_repeat(repeats[size - 1]) == index.locate("a", less), input, "occurrences")
   check(index.longest_shared_repeats(2) == repeats[..1], input, "longest shared")
+}
+
+fn check_one_swap() {
+  input = "one swap"
+  var sequence = "ab".repeat(500_000).bytes.list()
+  index = SuffixArray.new([sequence], less)
+  repeat = index.longest_shared_repeats(1)[0]
+  places = [0, 2].map(offset => Occurrence { sequence: 0, offset })
+  check(repeat.length == 999_998 and index.locate_repeat(repeat) == places, input, "own repeat")
+
+  sequence.swap(500_000, 500_001)
+  swapped = SuffixArray.new([sequence], less)
+  _ = tasks.isolated(() => swapped.locate_repeat(repeat)) catch _ {}
+  message = runtime.last_stop()?.message else ""
+  check(message == "this repeat was listed by another index", input, "refusal")
+}
+
+// If a call's time grew with the repeat's length, or the index's, these would take far longer.
+fn check_long_repeat() {
+  input = "a long repeat"
+  index = SuffixArray.new(List.filled(2, List.filled_by(1_000_000, at => 1 + at)), less)
+  repeats = index.maximal_repeats(1, 1)
+  check(repeats.size == 1, input, "how many repeats")
+  starts = List.filled_by(2, sequence => Occurrence { sequence, offset: 0 })
+  started = Clock.monotonic()
+  for _ in 0..1_000_000 {
+    check(index.locate_repeat(repeats[0]) == starts, input, "occurrences")
+    check(Clock.monotonic() - started < 10s, input, "time")
+  }
 }
 
 // Whether all the hits have the same symbol at this distance from them.
@@ -80,6 +111,8 @@ fn check_by_locating<T: Ordered + Copy + Owned>(input: Str, sequences: [List<T>]
 
 fn main() {
   check_two_runs()
+  check_one_swap()
+  check_long_repeat()
   check_by_locating("genome", inputs.chromosomes(10))
   check_by_locating("reads", inputs.reads(10))
   check_by_locating("code", inputs.code(10))
