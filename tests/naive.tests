@@ -85,3 +85,9 @@ pub fn maximal_repeats(sequences: [List<Int>]) -> List<List<Int>> {
 
   maximal
 }
+
+// Replaces each symbol with the number of different symbols that come before it.
+pub fn ranks(sequences: [List<Int>]) -> List<List<Int>> {
+  kinds = Set.of(sequences.flatten()).keys().sorted()
+  sequences.map(sequence => sequence.map(symbol => kinds.partition_point(kind => kind < symbol)))
+}
