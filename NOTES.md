@@ -14,6 +14,8 @@ None.
 8. The maximal repeats that are listed are exactly those that a naive scan finds for my minimums, each once, with its true counts and occurrences. The longest come first, and equal lengths go by first occurrence.
 9. The longest shared repeats are the ones that tie for longest in that list, at minimum length 1.
 10. Either list costs at worst n log n for n symbols, however many occurrences the repeats have between them. One entry's occurrences take constant time each.
+11. An index never gives me places for a repeat that another index listed, within the limit and the odds that README.md gives. It panics, and says why.
+12. An index never refuses its own repeats. Nor does a copy of it, or one that's built again from equal sequences with the same comparison.
 
 ## Other rules that a user would notice
 - `Repeat.fragment` and `MaximalRepeat.fragment` give the symbols at the repeat's first occurrence. Other occurrences may differ from it in ways that the comparison ignores.

@@ -268,8 +268,8 @@ pub fn SuffixArray.longest_shared_repeats(self, min_sequences: Int) -> List<Maxi
 
 // Returns what `locate` would for the repeat's fragment, in constant time for each occurrence.
 //
-// The repeat has to come from this index, which can't tell if it doesn't. One from another index
-// either panics, or gives places in this one that have nothing to do with it.
+// It panics if another index listed the repeat. Indexes whose symbols rank alike at every position
+// of every sequence count as the same, as a copy does. Others are told apart by a 64-bit hash.
 pub fn SuffixArray.locate_repeat(self, repeat: MaximalRepeat) -> List<Occurrence> {
   claim if @is_built() { @tables.are_places_of(slots_of(repeat), @layout, result) }
 

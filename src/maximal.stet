@@ -27,13 +27,17 @@ pub type MaximalRepeat {
   pub readonly sequence_count: Size,
   pub readonly first: Occurrence,
 
-  // Where its suffixes start in the order.
+  // Where its suffixes start in the order, and the fingerprint of the text whose order that is.
   start: Size,
+  fingerprint: u64,
 }
 
-internal fn MaximalRepeat.slots(self) -> Slots {
+// Returns its slots in the order of the text with this fingerprint. In any other text's order, they
+// would hold suffixes that have nothing to do with it.
+internal fn MaximalRepeat.slots_in(self, fingerprint: u64) -> Slots {
   claim result == slots_of(self)
 
+  if @fingerprint != fingerprint { panic("this repeat was listed by another index") }
   Slots { start: @start, end: @start + @occurrence_count }
 }
 
@@ -140,6 +144,7 @@ pub fn list<Position: Cell>(
   prefixes: CommonPrefixes<Position>,
   layout: Layout,
   wanted: Wanted,
+  fingerprint: u64,
 ) -> List<MaximalRepeat> {
   spec is_built = is_sorted(text, order) and prefixes.fits(text, order) and layout.size == text.size
   claim if is_built {
@@ -150,7 +155,7 @@ pub fn list<Position: Cell>(
   var found = find_intervals(text, order, prefixes, layout, wanted)
   spec unsorted = found
   parallel.sort_with(edit found, is_listed_before)
-  repeats = parallel.map(found, interval => repeat_of(interval, layout))
+  repeats = parallel.map(found, interval => repeat_of(interval, layout, fingerprint))
   proof if is_built {
     sorting_keeps_wanted(rows_of(text, order, layout), wanted, unsorted, found)
     intervals_make_list(text, order, layout, wanted, found, repeats)
@@ -224,7 +229,11 @@ fn is_listed_before<Position: Cell>(a: Interval<Position>, b: Interval<Position>
     or (a.length.to_int() == b.length.to_int() and a.first.to_int() < b.first.to_int())
 }
 
-fn repeat_of<Position: Cell>(interval: Interval<Position>, layout: Layout) -> MaximalRepeat {
+fn repeat_of<Position: Cell>(
+  interval: Interval<Position>,
+  layout: Layout,
+  fingerprint: u64,
+) -> MaximalRepeat {
   claim result.is_of(interval, layout)
 
   MaximalRepeat {
@@ -233,5 +242,6 @@ fn repeat_of<Position: Cell>(interval: Interval<Position>, layout: Layout) -> Ma
     sequence_count: interval.sequence_count.to_int(),
     first: layout.occurrence_at(interval.first.to_int()),
     start: interval.start.to_int(),
+    fingerprint,
   }
 }

@@ -3,6 +3,7 @@
 
 part proofs/packed_text
 
+import siphash { siphash13 }
 import cursor/bits { bit_at, number_at, shift_matches, top_bits_are_number, word_matches }
 import ./cell { Cell }
 import ./codes { all_fit, digits_compare, key_fits, key_of, separator }
@@ -296,6 +297,13 @@ pub fn PackedText.is_same(self, a: Int, b: Int, count: Size) -> Bool {
   }
 
   true
+}
+
+// A hash that's the same for equal texts. The bytes alone wouldn't say how wide the codes are, or
+// how many separators are at the end.
+pub fn PackedText.fingerprint(self) -> u64 {
+  shape = u64(@size * 64 + @code_bits)
+  siphash13([0; 16], shape, @bytes[..(@size * @code_bits).ceil_div(8)])
 }
 
 // Joins eight codes that each have a byte into one number, in which each has `bits` bits.

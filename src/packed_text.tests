@@ -1,6 +1,7 @@
 import random
 import sim
 import tasks
+import ./samples
 
 fn expect_codes_back(size: Size, code_count: Size) {
   var rng = random.new(size)
@@ -36,6 +37,28 @@ test "two places are the same up to their first difference" {
   text = PackedText.of("one, two, three! one, two, three?".bytes, 128)
   expect text.is_same(0, 17, each(0..=15))
   expect not text.is_same(0, 17, 16)
+}
+
+test "short texts all have different fingerprints, even those that pack into the same bytes" {
+  var seen = Set<u64>()
+  samples.each_text(5, 5, codes => {
+    fingerprint = PackedText.of(codes, 1 + (codes.max() else 0)).fingerprint()
+    expect not seen.has(fingerprint)
+    seen.add(fingerprint)
+  })
+}
+
+test "a fingerprint depends on each bit of each code" {
+  (bits, size) = (each(1, 3, 8, 19, 56), each(1, 8, 21))
+  var seen = Set.of([PackedText.of_cells(List.filled(size, Size(0)), 1 << bits).fingerprint()])
+  for at in 0..size {
+    for bit in 0..bits {
+      codes = List.filled_by(size, each => Size(Int(each == at) << bit))
+      seen.add(PackedText.of_cells(codes, 1 << bits).fingerprint())
+    }
+  }
+
+  expect seen.size == 1 + size * bits
 }
 
 test "a code that's out of range is refused, even if it would fit in the bits" {

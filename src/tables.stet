@@ -25,6 +25,9 @@ type Columns<Position: Cell> {
   order: List<Position>,
   common_prefixes: CommonPrefixes<Position>,
   guide: Guide<Position>,
+
+  // The text's fingerprint, which marks the repeats that are listed from it.
+  fingerprint: u64,
 }
   claim @guide.fits(@text, @order)
   claim if is_sorted(@text, @order) { @common_prefixes.fits(@text, @order) }
@@ -212,7 +215,15 @@ fn Columns.new(take text: PackedText) -> Columns<Position> {
   order = sort_suffixes<Position>(text)
   common_prefixes = CommonPrefixes.new(text, order)
   guide = Guide.new(text, order)
-  Columns { text, order, common_prefixes, guide }
+  fingerprint = text.fingerprint()
+  Columns { text, order, common_prefixes, guide, fingerprint }
+}
+
+fn Tables.fingerprint(self) -> u64 {
+  match self {
+    :short_text(columns) => columns.fingerprint
+    :long_text(columns) => columns.fingerprint
+  }
 }
 
 // Finds the fragment wherever the anchor allows it.
@@ -518,11 +529,13 @@ pub fn Tables.maximal_repeats(self, layout: Layout, wanted: Wanted) -> List<Maxi
   claim if @has_sorted_suffixes() and layout.size == @text().size { @lists(result, layout, wanted) }
 
   match self {
-    :short_text(columns) =>
-      maximal.list(columns.text, columns.order, columns.common_prefixes, layout, wanted)
-    :long_text(columns) =>
-      maximal.list(columns.text, columns.order, columns.common_prefixes, layout, wanted)
+    :short_text(columns) => columns.maximal_repeats(layout, wanted)
+    :long_text(columns) => columns.maximal_repeats(layout, wanted)
   }
+}
+
+fn Columns.maximal_repeats(self, layout: Layout, wanted: Wanted) -> List<MaximalRepeat> {
+  maximal.list(@text, @order, @common_prefixes, layout, wanted, @fingerprint)
 }
 
 pub fn Tables.locate_repeat(self, repeat: MaximalRepeat, layout: Layout) -> List<Occurrence> {
@@ -530,5 +543,5 @@ pub fn Tables.locate_repeat(self, repeat: MaximalRepeat, layout: Layout) -> List
     @are_places_of(slots_of(repeat), layout, result)
   }
 
-  @occurrences(repeat.slots(), layout)
+  @occurrences(repeat.slots_in(@fingerprint()), layout)
 }
