@@ -249,6 +249,7 @@ pub fn SuffixArray.maximal_repeats(
   min_length: Int,
   min_sequences: Int,
 ) -> List<MaximalRepeat> {
+  claim every repeat in result { @tables.owns(repeat) }
   claim if @is_built() {
     @tables.lists(result, @layout, Wanted { min_length, min_sequences, only_longest: false })
   }
@@ -259,6 +260,7 @@ pub fn SuffixArray.maximal_repeats(
 // Returns the repeats that tie for longest in `maximal_repeats(1, min_sequences)`, in the same
 // order. This takes at worst n log n time too, but doesn't hold the shorter ones in memory.
 pub fn SuffixArray.longest_shared_repeats(self, min_sequences: Int) -> List<MaximalRepeat> {
+  claim every repeat in result { @tables.owns(repeat) }
   claim if @is_built() {
     @tables.lists(result, @layout, Wanted { min_length: 1, min_sequences, only_longest: true })
   }
@@ -271,6 +273,8 @@ pub fn SuffixArray.longest_shared_repeats(self, min_sequences: Int) -> List<Maxi
 // It panics if another index listed the repeat. Indexes whose symbols rank alike at every position
 // of every sequence count as the same, as a copy does. Others are told apart by a 64-bit hash.
 pub fn SuffixArray.locate_repeat(self, repeat: MaximalRepeat) -> List<Occurrence> {
+  // It never returns for a repeat with another fingerprint.
+  claim @tables.owns(repeat)
   claim if @is_built() { @tables.are_places_of(slots_of(repeat), @layout, result) }
 
   @tables.locate_repeat(repeat, @layout)

@@ -35,7 +35,7 @@ pub type MaximalRepeat {
 // Returns its slots in the order of the text with this fingerprint. In any other text's order, they
 // would hold suffixes that have nothing to do with it.
 internal fn MaximalRepeat.slots_in(self, fingerprint: u64) -> Slots {
-  claim result == slots_of(self)
+  claim is_from(self, fingerprint) and result == slots_of(self)
 
   if @fingerprint != fingerprint { panic("this repeat was listed by another index") }
   Slots { start: @start, end: @start + @occurrence_count }
@@ -48,6 +48,10 @@ pub fn MaximalRepeat.fragment<Symbol>(self, sequences: [List<Symbol>]) -> [Symbo
     and identical(result, fragment_at(sequences, @first, @length))
 
   sequences[@first.sequence][@first.offset..@first.offset + @length]
+}
+
+pub spec fn is_from(repeat: MaximalRepeat, fingerprint: u64) -> Bool {
+  repeat.fingerprint == fingerprint
 }
 
 pub spec fn slots_of(repeat: MaximalRepeat) -> Slots {
@@ -147,6 +151,7 @@ pub fn list<Position: Cell>(
   fingerprint: u64,
 ) -> List<MaximalRepeat> {
   spec is_built = is_sorted(text, order) and prefixes.fits(text, order) and layout.size == text.size
+  claim every repeat in result { is_from(repeat, fingerprint) }
   claim if is_built {
     are_listed(result, text, layout, wanted)
       and every repeat in result { has_slots(repeat, text, order, layout) }
@@ -234,7 +239,7 @@ fn repeat_of<Position: Cell>(
   layout: Layout,
   fingerprint: u64,
 ) -> MaximalRepeat {
-  claim result.is_of(interval, layout)
+  claim result.is_of(interval, layout) and is_from(result, fingerprint)
 
   MaximalRepeat {
     length: interval.length.to_int(),

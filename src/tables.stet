@@ -9,7 +9,7 @@ import ./induced_sort { sort_suffixes }
 import ./intervals { Wanted }
 import ./layout { Layout, Occurrence, places_compare }
 import ./lookup
-import ./maximal { MaximalRepeat, are_listed, first_position, slots_of }
+import ./maximal { MaximalRepeat, are_listed, first_position, is_from, slots_of }
 import ./packed_text { PackedText }
 import ./ranking { check_strict }
 import ./search { Slots }
@@ -525,7 +525,11 @@ pub spec fn Tables.lists(self, repeats: [MaximalRepeat], layout: Layout, wanted:
     and every repeat in repeats { @has_slots_of(repeat, layout) }
 }
 
+// Whether a repeat has this text's fingerprint.
+pub spec fn Tables.owns(self, repeat: MaximalRepeat) -> Bool { is_from(repeat, @fingerprint()) }
+
 pub fn Tables.maximal_repeats(self, layout: Layout, wanted: Wanted) -> List<MaximalRepeat> {
+  claim every repeat in result { @owns(repeat) }
   claim if @has_sorted_suffixes() and layout.size == @text().size { @lists(result, layout, wanted) }
 
   match self {
@@ -539,6 +543,7 @@ fn Columns.maximal_repeats(self, layout: Layout, wanted: Wanted) -> List<Maximal
 }
 
 pub fn Tables.locate_repeat(self, repeat: MaximalRepeat, layout: Layout) -> List<Occurrence> {
+  claim @owns(repeat)
   claim if @has_sorted_suffixes() and layout.size == @text().size {
     @are_places_of(slots_of(repeat), layout, result)
   }
