@@ -38,9 +38,25 @@ demo/main.stet also finds what some samples of DNA share, and copied code among 
 
 - **Symbols** can be of any type that can be copied, including records and borrows such as `Str`.
 - **`before(a, b)`** says whether a comes before b, as for `sort_with`. Two symbols are the same if neither comes before the other, so it can ignore case or a token's line number.
-- **Search with the comparison that you built with.** The index can't tell if you don't, and its answers are then meaningless. The same goes for a comparison that isn't a consistent order, such as `<` on floats that include NaN. Writing `<=` for `<` panics.
+- **Search with the comparison that you built with.** The index can't tell if you don't, and its answers are then meaningless. The same goes for a comparison that isn't a consistent order, such as `<` on floats that include NaN (see below). Writing `<=` for `<` panics.
 - **An empty fragment** occurs at every offset of every sequence, including its end.
 - **Repeats that tie** are all returned. If no symbol occurs twice, there are none.
+
+## Floats that include NaN
+**With plain `<`, one NaN can spoil the whole index,** with no warning. NaN is neither before nor after any number, so it counts as the same as all of them: an index of NaN, 1, 2, 3 counts 7 four times. Build and search with this comparison instead. It makes all NaNs one symbol, which comes after every number. As with `<`, 0.0 and -0.0 are the same.
+
+```stet
+import local/suffixes { SuffixArray }
+
+fn float_before(a: F64, b: F64) -> Bool { a < b or (b.is_nan() and not a.is_nan()) }
+
+fn main() {
+  readings: List<F64> = [F64.nan(), 1.0, 2.0, 3.0]
+  index = SuffixArray.new([readings], float_before)
+  Console.print("{index.count([7.0], float_before)}")  // 0
+  Console.print("{index.count([F64.nan()], float_before)}")  // 1
+}
+```
 
 ## Searching at the start or the end
 `count` and `locate` take an `Anchor`, which says where the fragment has to lie.

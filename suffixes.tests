@@ -286,6 +286,40 @@ test "only the comparison decides which symbols are the same" {
   expect index.count([Token { kind: "name", line: 9 }], (a, b) => a.kind > b.kind) == 2
 }
 
+// This is README.md's comparison for floats.
+fn float_before(a: F64, b: F64) -> Bool { a < b or (b.is_nan() and not a.is_nan()) }
+
+test "one NaN spoils an index that's built with the plain order, as README.md warns" {
+  sequences: List<List<F64>> = [[F64.nan(), 1.0, 2.0, 3.0]]
+  expect SuffixArray.new(sequences, (a, b) => a < b).count([7.0], (a, b) => a < b) == 4
+}
+
+test "with the comparison for floats, NaN is a symbol like any other" {
+  sequences: List<List<F64>> = [[F64.nan(), 1.0, 2.0, 3.0]]
+  index = SuffixArray.new(sequences, float_before)
+  expect index.count([7.0], float_before) == 0
+  expect as_pairs(index.locate([2.0], float_before)) == [(0, 2)]
+  expect as_pairs(index.locate([F64.nan()], float_before)) == [(0, 0)]
+  expect index.longest_repeats().is_empty()
+}
+
+test "the comparison for floats puts all NaNs together at the end, and both zeros together" {
+  ranked = [
+    (0, -F64.infinity()),
+    (1, -1.0),
+    (2, -0.0),
+    (2, 0.0),
+    (3, F64.max_value()),
+    (4, F64.infinity()),
+    (5, F64.nan()),
+    (5, F64.from_bits(0xfff8_0000_0000_0001)),
+  ]
+
+  for (rank, number) in ranked {
+    for (other_rank, other) in ranked { expect float_before(number, other) == (rank < other_rank) }
+  }
+}
+
 test "symbols can borrow" {
   line = "to be or not to {"be"}"
   index = SuffixArray.new([line.words().list()], less)
