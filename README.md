@@ -33,7 +33,7 @@ demo/main.stet also finds what some samples of DNA share, and copied code among 
 | `index.longest_repeats()` | Each longest `Repeat { length, occurrences }`, ordered by first occurrence | O(n) |
 | `index.maximal_repeats(min_length, min_sequences)` | Each `MaximalRepeat { length, occurrence_count, sequence_count, first }` that reaches both minimums, from the longest, and then by first occurrence | O(n log n) |
 | `index.longest_shared_repeats(min_sequences)` | Those that tie for longest in `maximal_repeats(1, min_sequences)` | O(n log n) |
-| `index.locate_repeat(repeat)` | What `locate` would for a `MaximalRepeat`'s fragment | O(hits) |
+| `index.locate_repeat(repeat)` | What `locate` would for a `MaximalRepeat`'s fragment. It panics if another index listed the repeat | O(hits) |
 | `repeat.fragment(sequences)` | The symbols of either kind of repeat, as a slice of the sequences that you indexed | O(1) |
 
 - **Symbols** can be of any type that can be copied, including records and borrows such as `Str`.
@@ -116,7 +116,8 @@ fn main() {
 - **Equal sequences** count separately, and a sequence counts once however often it has the repeat.
 - **A minimum below 1** acts as 1. One that nothing reaches gives an empty list.
 - **Look at `occurrence_count` before you locate every repeat.** A million equal symbols have 999,999 maximal repeats, with half a trillion occurrences between them.
-- **Give `locate_repeat` a repeat from the same index.** The index can't tell if you don't. It then either panics, or returns places of its own that have nothing to do with the repeat.
+- **`locate_repeat` refuses a repeat from another index,** even if this one has the same fragment. It panics with "this repeat was listed by another index", so list the repeats again whenever you index changed sequences. A copy of an index counts as the same index, and so does one that's built again from equal sequences with the same comparison.
+- **That check only sees how the symbols rank.** Indexes whose symbols rank alike at every position of every sequence, such as those of "banana" and "cbobob", count as the same, and give the same places. Any others are told apart by a 64-bit fingerprint of their ranks, which two indexes share by chance about once in 2^64 (1.8 × 10^19) pairs. It has no secret key, so it doesn't stop someone who searches for such a pair on purpose.
 
 ## Size and speed
 There's no limit but memory. For each symbol, the index takes about 4.6 bytes, plus the bits that it takes to number the different ones. That makes 5 bytes for DNA, and 7 for tokens of 300,000 kinds. Each different symbol also costs a copy of itself and 4 to 8 bytes, and up to some 30,000 of them cost a second copy and 24 bytes more. Each sequence counts as one more symbol, plus 8 bytes. From 2^32 symbols on, the 4.6 bytes become 9.2.
@@ -145,14 +146,14 @@ These are the listings of repeats for the same 50 million bases. Each time leave
 | Call | In 24 sequences: repeats | Time | Peak memory | In reads of 150: repeats | Time | Peak memory |
 |-|-:|-:|-:|-:|-:|-:|
 | `maximal_repeats(100, 1)` | 66,236 | 1.9 s | 307 MB | 21,088 | 2.5 s | 324 MB |
-| `maximal_repeats(20, 2)` | 487,543 | 2.0 s | 331 MB | 457,431 | 2.6 s | 347 MB |
-| `maximal_repeats(1, 1)` | 24,281,591 | 4.9 s | 1,910 MB | 22,585,242 | 6.5 s | 1,822 MB |
+| `maximal_repeats(20, 2)` | 487,543 | 2.0 s | 335 MB | 457,431 | 2.6 s | 351 MB |
+| `maximal_repeats(1, 1)` | 24,281,591 | 4.9 s | 2,100 MB | 22,585,242 | 6.5 s | 2,000 MB |
 | `longest_shared_repeats(2)` | 1 | 1.9 s | 304 MB | 264 | 2.3 s | 320 MB |
 | `longest_shared_repeats(24)` | 1 | 1.8 s | 305 MB | 1 | 2.4 s | 322 MB |
 
 On one core they take two to three times as long. For the 10 million tokens, `maximal_repeats(100, 2)` takes 0.4 s.
 
-Each repeat that's listed takes 48 bytes, and 20 more while the list is made. Either call also takes 8 bytes for each sequence, and up to 20 for each symbol of the longest repeat. So for a run of 50 million equal symbols, listing every repeat takes 8 s and 3.6 GB, and finding the longest shared one takes 8 s and 1.2 GB. From 2^32 symbols on, each 20 bytes become 40.
+Each repeat that's listed takes 56 bytes, and 20 more while the list is made. Either call also takes 8 bytes for each sequence, and up to 20 for each symbol of the longest repeat. So for a run of 50 million equal symbols, listing every repeat takes 8 s and 4.0 GB, and finding the longest shared one takes 8 s and 1.2 GB. From 2^32 symbols on, each 20 bytes become 40.
 
 bench/main.stet times some less usual inputs. Run `stet build bench/main.stet -o tmp/bench && tmp/bench 10000000`.
 
@@ -170,6 +171,7 @@ bench/main.stet times some less usual inputs. Run `stet build bench/main.stet -o
 | Induce the order of all the other suffixes | induce, induce_few |
 | Find the common-prefix lengths of neighbouring suffixes, keeping one in 64 | common_prefixes, runs |
 | List the maximal repeats, in one pass over the sorted suffixes | maximal, intervals |
+| Fingerprint the text with SipHash, and mark each repeat with that | packed_text, maximal |
 | Search, starting from a table of roughly where each prefix is | lookup, guide, search |
 | Keep the matches at a sequence's start or end, by searching for the separators beside them | anchors |
 
@@ -179,6 +181,7 @@ bench/main.stet times some less usual inputs. Run `stet build bench/main.stet -o
 - `longest_repeats` returns each longest fragment that appears twice, once and in order, with all of its occurrences.
 - `maximal_repeats` returns exactly the maximal repeats that reach your minimums, each once and in order, with its true counts and first occurrence. `longest_shared_repeats` returns exactly the longest of them.
 - For a repeat from either of those two lists, `locate_repeat` returns exactly the places that a naive scan finds, in order.
+- Each repeat in those lists has its index's fingerprint. `locate_repeat` checks that on every call, and never returns places for a repeat that has another.
 - A repeat's `fragment` returns the symbols at its first occurrence.
 - No match or repeat runs into the next sequence.
 - Two symbols match exactly when neither comes before the other, so no value is reserved.
@@ -191,6 +194,7 @@ It's also proved that `count`, `locate` and ranking the symbols never loop forev
 - **Sorting the suffixes is only tested.** Tests compare it with a plain sort, on every short text of a few letters and on generated ones. A script checks the whole order for six texts of at least 9 million symbols, on real threads, with 32-bit and 64-bit positions. It's proved that only a correct order passes that check, but building doesn't run it.
 - **Your comparison has to be a consistent order, with no effects, and the same for building and searching.** One that has effects is only tested. For a wrong one, nothing is proved of the answers, except that the search inside `count` and `locate` finds no match that runs into the next sequence.
 - **The proofs are for `Int` symbols,** with any such comparison. For bytes and `Text` compared with `<`, the rule above for `count` and `locate` is proved too, but the rules for repeats aren't. All types of symbol run the same code.
+- **That fingerprints tell indexes apart is only tested,** and so is that an index, its copy and a rebuilt one accept its repeats. Tests try every pair of small collections, and generated ones before and after a change. The odds assume that SipHash-1-3 acts as a random function.
 - **The proofs don't rule out a panic.** That ordinary calls return is only tested, by comparing every answer with a naive scan, on every small collection of two letters and on generated ones. Scripts also check searches and repeats on 5 million bases and a million tokens, and all million maximal repeats of two long runs.
 - **The proofs trust Stet's own libraries,** such as its sorts, and assume that parallel work has a plain loop's result.
 
