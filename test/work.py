@@ -1,5 +1,5 @@
 #!/usr/bin/env python3
-"""Checks the costs in rules 5, 6 and 10 of NOTES.md by counting work, the same on any machine.
+"""Checks the costs in rules 5, 6 and 9 of NOTES.md by counting work, the same on any machine.
 
 Each input is tried at a small size and a large one. Work that should grow with the input, or with
 its logarithm, is divided by that, and what's left has to be under a limit at both sizes.
