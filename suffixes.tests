@@ -2,8 +2,8 @@ import random
 import runtime
 import sim
 import tasks
-import ./src/samples
-import ./tests/naive
+import ./test/samples
+import ./test/naive
 
 fn less<T: Ordered>(a: T, b: T) -> Bool { a < b }
 

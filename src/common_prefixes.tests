@@ -1,4 +1,4 @@
-import ./samples
+import /test/samples
 
 fn plainly_sorted(text: [u8]) -> List<u32> {
   List.filled_by(text.size, at => u32(at)).sorted_by(at => text[at..])

@@ -1,5 +1,5 @@
 import random
-import ./samples
+import /test/samples
 
 test "remembered stretches give the answers that comparing slices does" (seed: u32) {
   var rng = random.new(seed), codes = samples.repetitive_text(seed, 300, 3).repeat(3)

@@ -1,4 +1,4 @@
-import ./samples
+import /test/samples
 
 test "the slots for a key include every suffix that starts with it" (seed: u32, size: u8) {
   code_count = each(1, 2, 6, 200)

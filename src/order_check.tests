@@ -1,4 +1,4 @@
-import ./samples
+import /test/samples
 
 test "of all the lists of positions in a short text, only its suffix array passes" {
   samples.each_text(2, 4, codes => {

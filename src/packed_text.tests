@@ -1,7 +1,7 @@
 import random
 import sim
 import tasks
-import ./samples
+import /test/samples
 
 fn expect_codes_back(size: Size, code_count: Size) {
   var rng = random.new(size)

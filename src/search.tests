@@ -1,4 +1,4 @@
-import ./samples
+import /test/samples
 
 test "narrowing keeps exactly the slots whose keys are in range" (seed: u32, size: u8) {
   codes = samples.repetitive_text(seed, 3 * Int(size), 4)

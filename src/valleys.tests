@@ -1,4 +1,4 @@
-import ./samples
+import /test/samples
 
 test "the valleys are those that comparing whole suffixes gives" (seed: u32, start: u8, size: u8) {
   codes = samples.repetitive_text(seed, 1 + Int(size), each(2, 5)) + List.filled(each(0, 70), u8(0))
