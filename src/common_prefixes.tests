@@ -1,12 +1,9 @@
+import /test/naive
 import /test/samples
-
-fn plainly_sorted(text: [u8]) -> List<u32> {
-  List.filled_by(text.size, at => u32(at)).sorted_by(at => text[at..])
-}
 
 // Returns the length for each position.
 fn lengths_of(codes: [u8], code_count: Size) -> List<u32> {
-  (text, order) = (PackedText.of(codes, code_count), plainly_sorted(codes))
+  (text, order) = (PackedText.of(codes, code_count), naive.sorted_suffixes(codes))
   prefixes = CommonPrefixes.new(text, order)
   var lengths = List.filled(codes.size, u32(0))
   for slot, suffix in order { lengths[suffix] = u32(prefixes.length(text, order, slot)) }
@@ -16,7 +13,7 @@ fn lengths_of(codes: [u8], code_count: Size) -> List<u32> {
 
 fn expect_plain_lengths(codes: [u8]) {
   text = codes.list() + [0]
-  order = plainly_sorted(text)
+  order = naive.sorted_suffixes(text)
   var expected = List.filled(text.size, u32(0))
   for slot in 1..order.size {
     shared = text[order[slot]..].common_prefix(text[order[slot - 1]..])

@@ -1,10 +1,11 @@
+import /test/naive
 import /test/samples
 
 test "the slots for a key include every suffix that starts with it" (seed: u32, size: u8) {
   code_count = each(1, 2, 6, 200)
   codes = samples.repetitive_text(seed, Int(size), code_count)
   text = PackedText.of(codes, code_count)
-  order = List.filled_by(codes.size, at => u32(at)).sorted_by(at => codes[at..])
+  order = naive.sorted_suffixes(codes)
   guide = Guide.new(text, order, cells_per_chunk: 1 + seed % 40)
   for slot, suffix in order {
     for key_size in 1..=text.window_size {

@@ -1,9 +1,6 @@
 import random
+import /test/naive
 import /test/samples
-
-fn plainly_sorted(text: [u8]) -> List<u32> {
-  List.filled_by(text.size, at => u32(at)).sorted_by(at => text[at..])
-}
 
 // With codes this wide a window has only a few, so that valleys tie even in a short text.
 const wide = 1 << 12
@@ -26,17 +23,17 @@ test "every short text is sorted as a plain sort does it" {
   (code_count, max_size) = each((1, 20), (2, 13), (3, 8), (4, 6))
   is_wide = each(false, true)
   samples.each_text(code_count, max_size, text => {
-    expect sorted<u32>(text, if is_wide { 257 } else { code_count }) == plainly_sorted(text)
+    expect sorted<u32>(text, if is_wide { 257 } else { code_count }) == naive.sorted_suffixes(text)
   })
 }
 
 test "any bytes are sorted as a plain sort does it" (text: List<u8>) {
-  expect sorted<u32>(text, 256) == plainly_sorted(text)
+  expect sorted<u32>(text, 256) == naive.sorted_suffixes(text)
 }
 
 test "a repetitive text is sorted as a plain sort does it, at each width" (seed: u32, size: u8) {
   text = samples.repetitive_text(seed, 4 * Int(size), 3)
-  expected = plainly_sorted(text)
+  expected = naive.sorted_suffixes(text)
   expect sorted<u32>(text, 3) == expected
   expect sorted<u32>(text, wide) == expected
   expect sorted<Size>(text, 3) == expected.map(at => Size(at))
@@ -44,12 +41,12 @@ test "a repetitive text is sorted as a plain sort does it, at each width" (seed:
 
 test "a text that needs many levels of recursion" {
   text = samples.fibonacci_word(each(2583, 2584, 3000))
-  expect sorted<u32>(text, 3) == plainly_sorted(text)
+  expect sorted<u32>(text, 3) == naive.sorted_suffixes(text)
 }
 
 test "positions only have to be wide enough for the text's size" (seed: u32) {
   text = samples.repetitive_text(seed, 255, 2)
-  expect sorted<u8>(text, 2) == plainly_sorted(text).map(at => u8(at))
+  expect sorted<u8>(text, 2) == naive.sorted_suffixes(text).map(at => u8(at))
 }
 
 test "long runs and long copies, which may go on to the text's end" (seed: u32) {
@@ -62,5 +59,5 @@ test "long runs and long copies, which may go on to the text's end" (seed: u32) 
     }
   }
 
-  expect sorted<u32>(text, each(3, wide)) == plainly_sorted(text)
+  expect sorted<u32>(text, each(3, wide)) == naive.sorted_suffixes(text)
 }

@@ -91,3 +91,8 @@ pub fn ranks(sequences: [List<Int>]) -> List<List<Int>> {
   kinds = Set.of(sequences.flatten()).keys().sorted()
   sequences.map(sequence => sequence.map(symbol => kinds.partition_point(kind => kind < symbol)))
 }
+
+// Returns where each suffix of a text starts, from the smallest suffix to the largest.
+pub fn sorted_suffixes(text: [u8]) -> List<u32> {
+  List.filled_by(text.size, at => u32(at)).sorted_by(at => text[at..])
+}
