@@ -1,19 +1,11 @@
 import random
-import runtime
 import sim
 import tasks
-import ./test/samples
+import ./test/helpers { answer_for, as_ints, as_sequences, less, refusal, show }
 import ./test/naive
+import ./test/samples
 
-fn less<T: Ordered>(a: T, b: T) -> Bool { a < b }
-
-fn index_of(words: [Str]) -> SuffixArray<u8> {
-  SuffixArray.new(words.map(word => word.bytes.list()), less)
-}
-
-fn as_pairs(occurrences: [Occurrence]) -> List<(Int, Int)> {
-  occurrences.map(at => (Int(at.sequence), Int(at.offset)))
-}
+fn index_of(words: [Str]) -> SuffixArray<u8> { SuffixArray.new(as_sequences(words), less) }
 
 test "overlapping occurrences are counted" {
   index = index_of(["banana", "aaaa"])
@@ -24,7 +16,7 @@ test "overlapping occurrences are counted" {
 
 test "occurrences are listed by sequence, and then by offset" {
   index = index_of(["banana", "", "anagram"])
-  expect as_pairs(index.locate("ana", less)) == [(0, 1), (0, 3), (2, 0)]
+  expect show(index.locate("ana", less)) == "0:1 0:3 2:0"
   expect index.locate(each("nab", "x"), less).is_empty()
 }
 
@@ -49,18 +41,18 @@ test "no byte is reserved, even when all of them are in use" {
 
 test "an empty fragment occurs at every offset, including each end" {
   expect index_of(["ab", ""]).count("", less) == 4
-  expect as_pairs(index_of(["ab", ""]).locate("", less)) == [(0, 0), (0, 1), (0, 2), (1, 0)]
+  expect show(index_of(["ab", ""]).locate("", less)) == "0:0 0:1 0:2 1:0"
 }
 
 test "an index of no sequences has nothing" { expect index_of([]).count(each("", "a"), less) == 0 }
 
 // Describes a fragment's occurrences at the start, at the end, and as the whole.
 fn anchored_by(words: [Str], fragment: Str, before: fn(u8, u8) -> Bool) -> List<Text> {
-  index = SuffixArray.new(words.map(word => word.bytes.list()), before)
+  index = SuffixArray.new(as_sequences(words), before)
   [Anchor.start, Anchor.end, Anchor.whole].map(anchor => {
     hits = index.locate(fragment, before, anchor)
     expect index.count(fragment, before, anchor) == hits.size
-    hits.map(hit => "{hit.sequence}:{hit.offset}").join(" ")
+    show(hits)
   })
 }
 
@@ -69,8 +61,7 @@ fn anchored_in(words: [Str], fragment: Str) -> List<Text> { anchored_by(words, f
 test "an anchor keeps just the occurrences that lie there" {
   words = ["banana", "anagram", "ana"]
   expect anchored_in(words, "ana") == ["1:0 2:0", "0:3 2:0", "2:0"]
-  expect as_pairs(index_of(words).locate("ana", less, :anywhere))
-    == [(0, 1), (0, 3), (1, 0), (2, 0)]
+  expect show(index_of(words).locate("ana", less, :anywhere)) == "0:1 0:3 1:0 2:0"
 }
 
 test "equal sequences count separately at each anchor" {
@@ -106,24 +97,24 @@ test "the comparison decides which symbols are the same at each anchor" {
 
 // Describes each longest repeat, as its text and its occurrences.
 fn repeats_in(words: [Str]) -> List<Text> {
-  sequences = words.map(word => word.bytes.list())
+  sequences = as_sequences(words)
   SuffixArray.new(sequences, less).longest_repeats().map(repeat => {
-    "{repeat.fragment(sequences).utf8_lossy()} {as_pairs(repeat.occurrences)}"
+    "{repeat.fragment(sequences).utf8_lossy()} ({show(repeat.occurrences)})"
   })
 }
 
 test "a repeat may overlap itself" {
-  expect repeats_in(["banana"]) == ["ana [(0, 1), (0, 3)]"]
-  expect repeats_in(["aaaa"]) == ["aaa [(0, 0), (0, 1)]"]
+  expect repeats_in(["banana"]) == ["ana (0:1 0:3)"]
+  expect repeats_in(["aaaa"]) == ["aaa (0:0 0:1)"]
 }
 
 test "no repeat runs into the next sequence" {
-  expect repeats_in(["ab", "ab", "ab"]) == ["ab [(0, 0), (1, 0), (2, 0)]"]
-  expect repeats_in(["a", "b", "ab"]) == ["a [(0, 0), (2, 0)]", "b [(1, 0), (2, 1)]"]
+  expect repeats_in(["ab", "ab", "ab"]) == ["ab (0:0 1:0 2:0)"]
+  expect repeats_in(["a", "b", "ab"]) == ["a (0:0 2:0)", "b (1:0 2:1)"]
 }
 
 test "repeats that tie are all returned, in the order that they first appear" {
-  expect repeats_in(["yz-ab", "ab+yz"]) == ["yz [(0, 0), (1, 3)]", "ab [(0, 3), (1, 0)]"]
+  expect repeats_in(["yz-ab", "ab+yz"]) == ["yz (0:0 1:3)", "ab (0:3 1:0)"]
 }
 
 test "there's no repeat if no symbol occurs twice" {
@@ -134,10 +125,10 @@ test "there's no repeat if no symbol occurs twice" {
 
 // Describes each repeat, as its text, its number of sequences and its occurrences.
 fn describe(repeats: [MaximalRepeat], index: SuffixArray<u8>, words: [Str]) -> List<Text> {
-  sequences = words.map(word => word.bytes.list())
+  sequences = as_sequences(words)
   repeats.map(repeat => {
-    hits = index.locate_repeat(repeat).map(hit => "{hit.sequence}:{hit.offset}")
-    "{repeat.fragment(sequences).utf8_lossy()}, in {repeat.sequence_count} ({hits.join(" ")})"
+    hits = index.locate_repeat(repeat)
+    "{repeat.fragment(sequences).utf8_lossy()}, in {repeat.sequence_count} ({show(hits)})"
   })
 }
 
@@ -183,10 +174,7 @@ test "no maximal repeat runs into the next sequence" {
 
 test "the comparison that built the index decides whether a repeat can be extended" {
   words = ["Xab1", "xab2"]
-  index = SuffixArray.new(
-    words.map(word => word.bytes.list()),
-    (a, b) => a.lower_ascii() < b.lower_ascii(),
-  )
+  index = SuffixArray.new(as_sequences(words), (a, b) => a.lower_ascii() < b.lower_ascii())
   expect describe(index.maximal_repeats(1, 1), index, words) == ["Xab, in 2 (0:0 1:0)"]
   expect maximal_in(words, 1, 1) == ["ab, in 2 (0:1 1:1)"]
 }
@@ -218,17 +206,6 @@ test "an index of no sequences has no longest shared repeats" {
   expect longest_shared_in([], each(0, 1)).is_empty()
 }
 
-// Returns a repeat's occurrences, or the message of the panic that refused it.
-fn answer_for<Symbol>(repeat: MaximalRepeat, index: SuffixArray<Symbol>) -> Text {
-  hits = tasks.isolated(() => index.locate_repeat(repeat)) catch _ {
-    return runtime.last_stop()?.message else panic("the call was stopped")
-  }
-
-  hits.map(hit => "{hit.sequence}:{hit.offset}").join(" ")
-}
-
-const refusal = "this repeat was listed by another index"
-
 test "a repeat from another index is refused, whatever this one's size" {
   sim.allow_panics(1)
   banana = index_of(["banana"])
@@ -258,7 +235,7 @@ test "a longest shared repeat is refused by an index whose sequences are cut els
 
 test "a repeat is refused by an index of the same sequences whose comparison ranks them otherwise" {
   sim.allow_panics(2)
-  sequences = ["Xab1", "xab2"].map(word => word.bytes.list())
+  sequences = as_sequences(["Xab1", "xab2"])
   caseless = SuffixArray.new(sequences, (a, b) => a.lower_ascii() < b.lower_ascii())
   plain = SuffixArray.new(sequences, less)
   expect answer_for(caseless.maximal_repeats(1, 1)[0], plain) == refusal
@@ -298,8 +275,8 @@ test "with the comparison for floats, NaN is a symbol like any other" {
   sequences: List<List<F64>> = [[F64.nan(), 1.0, 2.0, 3.0]]
   index = SuffixArray.new(sequences, float_before)
   expect index.count([7.0], float_before) == 0
-  expect as_pairs(index.locate([2.0], float_before)) == [(0, 2)]
-  expect as_pairs(index.locate([F64.nan()], float_before)) == [(0, 0)]
+  expect show(index.locate([2.0], float_before)) == "0:2"
+  expect show(index.locate([F64.nan()], float_before)) == "0:0"
   expect index.longest_repeats().is_empty()
 }
 
@@ -364,7 +341,7 @@ fn expect_naive_answers(take sequences: List<List<Int>>, fragments: [List<Int>],
   for fragment in fragments {
     expected = naive.scan(sequences, fragment)
     expect index.count(fragment, less) == expected.size
-    expect as_pairs(index.locate(fragment, less)) == expected
+    expect index.locate(fragment, less) == expected
     expect_naive_edges(index, sequences, fragment)
   }
 
@@ -372,7 +349,7 @@ fn expect_naive_answers(take sequences: List<List<Int>>, fragments: [List<Int>],
   expect repeats.map(repeat => repeat.fragment(sequences).list())
     == naive.longest_repeats(sequences)
   for repeat in repeats {
-    expect as_pairs(repeat.occurrences) == naive.scan(sequences, repeat.fragment(sequences))
+    expect repeat.occurrences == naive.scan(sequences, repeat.fragment(sequences))
   }
 
   expect repeats == index.longest_shared_repeats(1).map(repeat => {
@@ -389,7 +366,7 @@ fn expect_naive_edges(index: SuffixArray<Int>, sequences: [List<Int>], fragment:
     (Anchor.whole, naive.scan_wholes(sequences, fragment)),
   ] {
     expect index.count(fragment, less, anchor) == expected.size
-    expect as_pairs(index.locate(fragment, less, anchor)) == expected
+    expect index.locate(fragment, less, anchor) == expected
   }
 }
 
@@ -399,9 +376,9 @@ fn expect_naive_maximal_repeats(index: SuffixArray<Int>, sequences: [List<Int>])
   for repeat in all {
     fragment = repeat.fragment(sequences)
     hits = naive.scan(sequences, fragment)
-    expect as_pairs(index.locate_repeat(repeat)) == hits
-    expect repeat.occurrence_count == hits.size and as_pairs([repeat.first]) == hits[..1]
-    expect repeat.sequence_count == Set.of(hits.map(hit => hit.0)).size
+    expect index.locate_repeat(repeat) == hits
+    expect repeat.occurrence_count == hits.size and repeat.first == hits[0]
+    expect repeat.sequence_count == Set.of(hits.map(hit => hit.sequence)).size
   }
 
   for min_sequences in 1..=4 {
@@ -414,8 +391,6 @@ fn expect_naive_maximal_repeats(index: SuffixArray<Int>, sequences: [List<Int>])
     }
   }
 }
-
-fn as_ints(codes: [u8]) -> List<Int> { codes.map(code => Int(code)) }
 
 // Cuts a text into sequences at each 0.
 fn split(text: [u8]) -> List<List<Int>> { text.split(0).map(as_ints) }
@@ -504,7 +479,7 @@ fn expect_places_or_refusal(listed: [List<Int>], asked: [List<Int>]) {
   (lister, index) = (SuffixArray.new(listed, less), SuffixArray.new(asked, less))
   are_alike = naive.ranks(listed) == naive.ranks(asked)
   for repeat in lister.maximal_repeats(1, 1).last_items(2) + lister.longest_shared_repeats(2) {
-    places = naive.scan(listed, repeat.fragment(listed)).map(hit => "{hit.0}:{hit.1}").join(" ")
+    places = show(naive.scan(listed, repeat.fragment(listed)))
     expect answer_for(repeat, index) == if are_alike { places[..] } else { refusal }
   }
 }

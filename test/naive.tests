@@ -1,11 +1,16 @@
-// The slow and obvious answers, written from the spec. They use none of the package's code.
+// The slow and obvious answers, written from the spec. They use none of the package's code, apart
+// from the record that it gives places in.
 
-// Returns the sequence and offset of each occurrence.
-pub fn scan(sequences: [List<Int>], fragment: [Int]) -> List<(Int, Int)> {
-  var found = List<(Int, Int)>()
+import /src/layout { Occurrence }
+
+// Returns each occurrence, by sequence and then by offset.
+pub fn scan(sequences: [List<Int>], fragment: [Int]) -> List<Occurrence> {
+  var found = List<Occurrence>()
   for number, sequence in sequences {
     for offset in 0..=sequence.size {
-      if sequence[offset..].starts_with(fragment) { found.push((number, offset)) }
+      if sequence[offset..].starts_with(fragment) {
+        found.push(Occurrence { sequence: number, offset })
+      }
     }
   }
 
@@ -13,30 +18,32 @@ pub fn scan(sequences: [List<Int>], fragment: [Int]) -> List<(Int, Int)> {
 }
 
 // The same, for those that begin where their sequence does.
-pub fn scan_starts(sequences: [List<Int>], fragment: [Int]) -> List<(Int, Int)> {
-  var found = List<(Int, Int)>()
+pub fn scan_starts(sequences: [List<Int>], fragment: [Int]) -> List<Occurrence> {
+  var found = List<Occurrence>()
   for number, sequence in sequences {
-    if sequence.starts_with(fragment) { found.push((number, 0)) }
+    if sequence.starts_with(fragment) { found.push(Occurrence { sequence: number, offset: 0 }) }
   }
 
   found
 }
 
 // The same, for those that end where their sequence does.
-pub fn scan_ends(sequences: [List<Int>], fragment: [Int]) -> List<(Int, Int)> {
-  var found = List<(Int, Int)>()
+pub fn scan_ends(sequences: [List<Int>], fragment: [Int]) -> List<Occurrence> {
+  var found = List<Occurrence>()
   for number, sequence in sequences {
-    if sequence.ends_with(fragment) { found.push((number, sequence.size - fragment.size)) }
+    if sequence.ends_with(fragment) {
+      found.push(Occurrence { sequence: number, offset: sequence.size - fragment.size })
+    }
   }
 
   found
 }
 
 // The same, for those that are an entire sequence.
-pub fn scan_wholes(sequences: [List<Int>], fragment: [Int]) -> List<(Int, Int)> {
-  var found = List<(Int, Int)>()
+pub fn scan_wholes(sequences: [List<Int>], fragment: [Int]) -> List<Occurrence> {
+  var found = List<Occurrence>()
   for number, sequence in sequences {
-    if sequence == fragment { found.push((number, 0)) }
+    if sequence == fragment { found.push(Occurrence { sequence: number, offset: 0 }) }
   }
 
   found
