@@ -1,11 +1,65 @@
-import random
+// Worked examples of each public call. The comparisons with a naive scan, and the tests of costs,
+// are in test/.
+
 import sim
 import tasks
-import ./test/helpers { answer_for, as_ints, as_sequences, less, refusal, show }
-import ./test/naive
-import ./test/samples
+import ./test/helpers { answer_for, as_sequences, less, refusal, show }
+
+data Token { kind: Text, line: Int }
 
 fn index_of(words: [Str]) -> SuffixArray<u8> { SuffixArray.new(as_sequences(words), less) }
+
+// Describes a fragment's occurrences at the start, at the end, and as the whole.
+fn anchored_by(words: [Str], fragment: Str, before: fn(u8, u8) -> Bool) -> List<Text> {
+  index = SuffixArray.new(as_sequences(words), before)
+  [Anchor.start, Anchor.end, Anchor.whole].map(anchor => {
+    hits = index.locate(fragment, before, anchor)
+    expect index.count(fragment, before, anchor) == hits.size
+    show(hits)
+  })
+}
+
+fn anchored_in(words: [Str], fragment: Str) -> List<Text> { anchored_by(words, fragment, less) }
+
+// Describes each longest repeat, as its text and its occurrences.
+fn repeats_in(words: [Str]) -> List<Text> {
+  sequences = as_sequences(words)
+  SuffixArray.new(sequences, less).longest_repeats().map(repeat => {
+    "{repeat.fragment(sequences).utf8_lossy()} ({show(repeat.occurrences)})"
+  })
+}
+
+// Describes each repeat, as its text, its number of sequences and its occurrences.
+fn describe(repeats: [MaximalRepeat], index: SuffixArray<u8>, words: [Str]) -> List<Text> {
+  sequences = as_sequences(words)
+  repeats.map(repeat => {
+    hits = index.locate_repeat(repeat)
+    "{repeat.fragment(sequences).utf8_lossy()}, in {repeat.sequence_count} ({show(hits)})"
+  })
+}
+
+fn maximal_in(words: [Str], min_length: Int, min_sequences: Int) -> List<Text> {
+  index = index_of(words)
+  describe(index.maximal_repeats(min_length, min_sequences), index, words)
+}
+
+fn longest_shared_in(words: [Str], min_sequences: Int) -> List<Text> {
+  index = index_of(words)
+  describe(index.longest_shared_repeats(min_sequences), index, words)
+}
+
+// This is README.md's comparison for floats.
+fn float_before(a: F64, b: F64) -> Bool { a < b or (b.is_nan() and not a.is_nan()) }
+
+// Lets test/naive_answers.tests try 64-bit positions without billions of symbols. It's here because
+// no other test file can see an index's fields.
+pub fn index_at_width(sequences: [List<Int>], is_long: Bool) -> SuffixArray<Int> {
+  (alphabet, built) = tables.build(sequences, less, if is_long { 0 } else { u32.max_value() })
+  expect (built is :long_text(_)) == (is_long and not sequences.is_empty())
+  SuffixArray { ..SuffixArray.new(sequences, less), alphabet, tables: built }
+}
+
+// Counting and locating.
 
 test "overlapping occurrences are counted" {
   index = index_of(["banana", "aaaa"])
@@ -46,17 +100,7 @@ test "an empty fragment occurs at every offset, including each end" {
 
 test "an index of no sequences has nothing" { expect index_of([]).count(each("", "a"), less) == 0 }
 
-// Describes a fragment's occurrences at the start, at the end, and as the whole.
-fn anchored_by(words: [Str], fragment: Str, before: fn(u8, u8) -> Bool) -> List<Text> {
-  index = SuffixArray.new(as_sequences(words), before)
-  [Anchor.start, Anchor.end, Anchor.whole].map(anchor => {
-    hits = index.locate(fragment, before, anchor)
-    expect index.count(fragment, before, anchor) == hits.size
-    show(hits)
-  })
-}
-
-fn anchored_in(words: [Str], fragment: Str) -> List<Text> { anchored_by(words, fragment, less) }
+// Anchors.
 
 test "an anchor keeps just the occurrences that lie there" {
   words = ["banana", "anagram", "ana"]
@@ -95,13 +139,7 @@ test "the comparison decides which symbols are the same at each anchor" {
   expect anchored_in(words, "read") == ["", "1:1", ""]
 }
 
-// Describes each longest repeat, as its text and its occurrences.
-fn repeats_in(words: [Str]) -> List<Text> {
-  sequences = as_sequences(words)
-  SuffixArray.new(sequences, less).longest_repeats().map(repeat => {
-    "{repeat.fragment(sequences).utf8_lossy()} ({show(repeat.occurrences)})"
-  })
-}
+// The longest repeats.
 
 test "a repeat may overlap itself" {
   expect repeats_in(["banana"]) == ["ana (0:1 0:3)"]
@@ -123,19 +161,7 @@ test "there's no repeat if no symbol occurs twice" {
   expect repeats_in(["abc", "d"]).is_empty()
 }
 
-// Describes each repeat, as its text, its number of sequences and its occurrences.
-fn describe(repeats: [MaximalRepeat], index: SuffixArray<u8>, words: [Str]) -> List<Text> {
-  sequences = as_sequences(words)
-  repeats.map(repeat => {
-    hits = index.locate_repeat(repeat)
-    "{repeat.fragment(sequences).utf8_lossy()}, in {repeat.sequence_count} ({show(hits)})"
-  })
-}
-
-fn maximal_in(words: [Str], min_length: Int, min_sequences: Int) -> List<Text> {
-  index = index_of(words)
-  describe(index.maximal_repeats(min_length, min_sequences), index, words)
-}
+// Maximal repeats, and the longest shared ones.
 
 test "maximal repeats are listed from the longest, and then by first occurrence" {
   expect maximal_in(["mississippi"], 1, 1) == [
@@ -190,11 +216,6 @@ test "a minimum that nothing reaches gives no maximal repeats" {
   expect maximal_in(["mississippi"], 1, each(2, 1 << 32, Int.max_value())).is_empty()
 }
 
-fn longest_shared_in(words: [Str], min_sequences: Int) -> List<Text> {
-  index = index_of(words)
-  describe(index.longest_shared_repeats(min_sequences), index, words)
-}
-
 test "the longest shared repeats are the longest that enough sequences have" {
   words = ["xyzab", "abxyz", "xyqab"]
   expect longest_shared_in(words, each(-1, 0, 1, 2)) == ["xyz, in 2 (0:0 1:2)"]
@@ -205,6 +226,8 @@ test "the longest shared repeats are the longest that enough sequences have" {
 test "an index of no sequences has no longest shared repeats" {
   expect longest_shared_in([], each(0, 1)).is_empty()
 }
+
+// Repeats from another index.
 
 test "a repeat from another index is refused, whatever this one's size" {
   sim.allow_panics(1)
@@ -250,7 +273,7 @@ test "a copy of an index, or one that's built again, locates its repeats" {
   expect answer_for(repeat, index_of(["mississippi"])) == "0:1 0:4"
 }
 
-data Token { kind: Text, line: Int }
+// Symbols and comparisons.
 
 test "only the comparison decides which symbols are the same" {
   tokens: List<Token> = [
@@ -262,9 +285,6 @@ test "only the comparison decides which symbols are the same" {
   index = SuffixArray.new([tokens], (a, b) => a.kind > b.kind)
   expect index.count([Token { kind: "name", line: 9 }], (a, b) => a.kind > b.kind) == 2
 }
-
-// This is README.md's comparison for floats.
-fn float_before(a: F64, b: F64) -> Bool { a < b or (b.is_nan() and not a.is_nan()) }
 
 test "one NaN spoils an index that's built with the plain order, as README.md warns" {
   sequences: List<List<F64>> = [[F64.nan(), 1.0, 2.0, 3.0]]
@@ -322,224 +342,6 @@ test "a comparison that uses <= is refused" {
   expect tasks.isolated(() => index.count([1], (a, b) => a <= b)) fails tasks.StopReport { .. }
 }
 
-// The tests below compare the index with a naive scan, at each width that its tables can have.
-type Width = few_codes | many_codes | long_text | long_text_of_many_codes
-
-fn expect_naive_answers(take sequences: List<List<Int>>, fragments: [List<Int>], width: Width) {
-  if width is :many_codes | :long_text_of_many_codes {
-    sequences.push(List.filled_by(256, at => 1000 + at))
-  }
-
-  max_short_size = if width is :long_text | :long_text_of_many_codes { 0 } else { u32.max_value() }
-  (alphabet, built) = tables.build(sequences, less, max_short_size)
-  expect match width {
-    :few_codes | :many_codes => built is :short_text(_)
-    :long_text | :long_text_of_many_codes => built is :long_text(_) or sequences.is_empty()
-  }
-
-  index = SuffixArray { ..SuffixArray.new(sequences, less), alphabet, tables: built }
-  for fragment in fragments {
-    expected = naive.scan(sequences, fragment)
-    expect index.count(fragment, less) == expected.size
-    expect index.locate(fragment, less) == expected
-    expect_naive_edges(index, sequences, fragment)
-  }
-
-  repeats = index.longest_repeats()
-  expect repeats.map(repeat => repeat.fragment(sequences).list())
-    == naive.longest_repeats(sequences)
-  for repeat in repeats {
-    expect repeat.occurrences == naive.scan(sequences, repeat.fragment(sequences))
-  }
-
-  expect repeats == index.longest_shared_repeats(1).map(repeat => {
-    Repeat { length: repeat.length, occurrences: index.locate_repeat(repeat) }
-  })
-
-  expect_naive_maximal_repeats(index, sequences)
-}
-
-fn expect_naive_edges(index: SuffixArray<Int>, sequences: [List<Int>], fragment: [Int]) {
-  for (anchor, expected) in [
-    (Anchor.start, naive.scan_starts(sequences, fragment)),
-    (Anchor.end, naive.scan_ends(sequences, fragment)),
-    (Anchor.whole, naive.scan_wholes(sequences, fragment)),
-  ] {
-    expect index.count(fragment, less, anchor) == expected.size
-    expect index.locate(fragment, less, anchor) == expected
-  }
-}
-
-fn expect_naive_maximal_repeats(index: SuffixArray<Int>, sequences: [List<Int>]) {
-  all = index.maximal_repeats(1, 1)
-  expect all.map(repeat => repeat.fragment(sequences).list()) == naive.maximal_repeats(sequences)
-  for repeat in all {
-    fragment = repeat.fragment(sequences)
-    hits = naive.scan(sequences, fragment)
-    expect index.locate_repeat(repeat) == hits
-    expect repeat.occurrence_count == hits.size and repeat.first == hits[0]
-    expect repeat.sequence_count == Set.of(hits.map(hit => hit.sequence)).size
-  }
-
-  for min_sequences in 1..=4 {
-    shared = all.filter(repeat => repeat.sequence_count >= min_sequences)
-    expect index.longest_shared_repeats(min_sequences)
-      == shared.filter(repeat => repeat.length == shared[0].length)
-    for min_length in [1, 2, 5] {
-      expect index.maximal_repeats(min_length, min_sequences)
-        == shared.filter(repeat => repeat.length >= min_length)
-    }
-  }
-}
-
-// Cuts a text into sequences at each 0.
-fn split(text: [u8]) -> List<List<Int>> { text.split(0).map(as_ints) }
-
-test "every small collection has the naive answers for every short fragment" {
-  var fragments = List<List<Int>>()
-  samples.each_text(3, 3, fragment => fragments.push(as_ints(fragment)))
-  samples.each_text(3, 7, text => expect_naive_answers(split(text), fragments, :few_codes))
-}
-
-type Letter = Int where -1 <= it <= 1
-
-test "any collection has the naive answers" (
-  sequences: List<List<Letter>>,
-  fragment: List<Letter>,
-  width: Width,
-) {
-  widened = sequences.map(sequence => sequence.map(letter => Int(letter)))
-  expect_naive_answers(widened, widened + [fragment.map(letter => Int(letter))], width)
-}
-
-test "a repetitive collection has the naive answers for long fragments and near misses" (
-  seed: u32,
-  width: Width,
-) {
-  text =
-    samples.repetitive_text(seed, 400, 12).map(code => if code == 0 { 0 } else { 1 + code % 3 })
-  joined = as_ints(text.filter(code => code != 0))
-  var fragments = List<List<Int>>()
-  for start in 0..joined.size by 7 {
-    fragment = joined[start..].first_items(1 + start % 23).list()
-    fragments.push(fragment + [2])
-    fragments.push(fragment)
-  }
-
-  expect_naive_answers(split(text), fragments, width)
-}
-
-test "any size of alphabet has the naive answers, with rare symbols and ones that it lacks" (
-  seed: u32,
-) {
-  // The symbols are even, so each odd number is absent, and falls just after one that isn't.
-  var rng = random.new(seed)
-  kind_count = [1, 2, 7, 8, 15, 16, 127, 128, 300][rng.below(9)]
-  kinds = List.filled_by(kind_count, kind => 2 * kind)
-  phrase = List.filled_by(40, _ => kinds[rng.below(kind_count)])
-  var sequences: List<List<Int>> = [kinds], fragments = List<List<Int>>()
-  for _ in 0..30 {
-    sequences.push(phrase[rng.below(5)..30 + rng.below(11)].list())
-  }
-
-  for _ in 0..20 {
-    var fragment = (phrase + phrase)[rng.below(40)..][..1 + rng.below(40)].list()
-    fragments.push(fragment)
-    at = rng.below(fragment.size)
-    fragment[at] += [-1, 1, 2][rng.below(3)]
-    fragments.push(fragment)
-  }
-
-  expect_naive_answers(sequences, fragments, :few_codes)
-}
-
-test "many sequences that are nearly equal have the naive answers at their edges" (seed: u32) {
-  // The phrase is longer than any window of codes, so a search for it takes several steps.
-  var rng = random.new(seed)
-  kind_count = [1, 3, 300][rng.below(3)]
-  phrase = List.filled_by(64, _ => rng.below(kind_count))
-  sequences = List.filled_by(40, _ => {
-    var sequence = phrase[rng.below(2)..phrase.size - rng.below(10)].list()
-    if rng.below(2) == 0 { sequence[rng.below(sequence.size)] = rng.below(kind_count) }
-    sequence
-  })
-
-  index = SuffixArray.new(sequences, less)
-  for sequence in sequences.first_items(2) + sequences.last_items(2) {
-    cut = rng.below(sequence.size)
-    for fragment in [sequence[..], sequence[..cut], sequence[cut..]] {
-      expect_naive_edges(index, sequences, fragment)
-    }
-  }
-}
-
-// An index gives a repeat's true places if its symbols rank as the lister's do, and else refuses
-// it.
-fn expect_places_or_refusal(listed: [List<Int>], asked: [List<Int>]) {
-  (lister, index) = (SuffixArray.new(listed, less), SuffixArray.new(asked, less))
-  are_alike = naive.ranks(listed) == naive.ranks(asked)
-  for repeat in lister.maximal_repeats(1, 1).last_items(2) + lister.longest_shared_repeats(2) {
-    places = show(naive.scan(listed, repeat.fragment(listed)))
-    expect answer_for(repeat, index) == if are_alike { places[..] } else { refusal }
-  }
-}
-
-fn small_collections() -> List<List<List<Int>>> {
-  var collections = List<List<List<Int>>>()
-  samples.each_text(3, 4, text => collections.push(split(text)))
-  collections
-}
-
-test "of any two small collections, one locates the other's repeats only if they rank alike" {
-  sim.allow_panics(1000)
-  listed = each(small_collections())
-  for asked in small_collections() { expect_places_or_refusal(listed, asked) }
-}
-
-// Each of these is made at one place in one sequence.
-type Change =
-  | nothing
-  | shift_every_symbol
-  | replace_symbol
-  | insert_symbol
-  | remove_symbol
-  | swap_with_last_symbol
-  | cut_sequence
-  | swap_with_last_sequence
-  | add_empty_sequence
-
-test "after any change to a collection, its old repeats are located only if it ranks as it did" (
-  seed: u32,
-  change: Change,
-) {
-  sim.allow_panics(1000)
-  var rng = random.new(seed)
-  kind_count = [1, 2, 4, 15, 16, 300][rng.below(6)]
-  phrase = List.filled_by(1 + rng.below(200), _ => rng.below(kind_count))
-  listed = List.filled_by(2 + rng.below(3), _ => phrase[rng.below(phrase.size)..].list())
-
-  var asked = copy listed
-  number = rng.below(asked.size)
-  (at, last) = (rng.below(asked[number].size), asked[number].size - 1)
-  match change {
-    :nothing => {}
-    :shift_every_symbol => asked = asked.map(sequence => sequence.map(symbol => 2 * symbol + 1))
-    :replace_symbol => asked[number][at] = rng.below(kind_count + 1)
-    :insert_symbol => asked[number].insert(at, rng.below(kind_count + 1))
-    :remove_symbol => _ = asked[number].remove(at)
-    :swap_with_last_symbol => asked[number].swap(at, last)
-    :cut_sequence => {
-      rest = asked[number].split_off(at)
-      asked.insert(number + 1, rest)
-    }
-    :swap_with_last_sequence => asked.swap(number, asked.size - 1)
-    :add_empty_sequence => asked.push([])
-  }
-
-  expect_places_or_refusal(listed, asked)
-  expect_places_or_refusal(asked, listed)
-}
-
 test "the comparison may edit what it captures, and wait" {
   var calls = 0
   index = SuffixArray.new([List.filled_by(each(3, 30), at => at)], (a, b) => {
@@ -549,28 +351,4 @@ test "the comparison may edit what it captures, and wait" {
   })
 
   expect calls > 0 and index.count([1, 2], less) == 1
-}
-
-test "a search makes a few comparisons for each symbol and each halving of the text" {
-  (size, halvings) = each((1 << 8, 8), (1 << 12, 12))
-  kind_count = each(2, 15, 16, 250)
-  var rng = random.new(size)
-  run_size = each(0, size / 2)
-  sequence = List.filled_by(size, at => if at < run_size { 0 } else { 2 * rng.below(kind_count) })
-  index = SuffixArray.new([sequence], less)
-  for start in 0..size - 100 by size / 16 {
-    for length in [1, 2, 10, 100] {
-      // The last symbol is kept, or changed to one that's absent, or to the next kind.
-      for change in 0..3 {
-        var fragment = sequence[start..start + length].list(), comparisons = 0
-        fragment[length - 1] += change
-        _ = index.locate(fragment, (a, b) => {
-          comparisons += 1
-          a < b
-        })
-
-        expect comparisons <= 3 * length * halvings
-      }
-    }
-  }
 }

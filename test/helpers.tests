@@ -23,3 +23,6 @@ pub fn answer_for<Symbol>(repeat: MaximalRepeat, index: SuffixArray<Symbol>) -> 
 
   show(hits)
 }
+
+// Cuts a text into sequences at each 0.
+pub fn split(text: [u8]) -> List<List<Int>> { text.split(0).map(as_ints) }

@@ -48,8 +48,11 @@ LIMITS = {
 }
 
 PROGRAM = f"""
+import random
 import ./src/ids {{ Ids }}
 import ./src/ranking
+import ./test/helpers {{ as_ints, less }}
+import ./test/samples
 fn noise(size: Size, kinds: Int) -> List<Int> {{
   var rng = random.new(1)
   List.filled_by(size, _ => rng.below(kinds))
