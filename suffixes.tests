@@ -7,6 +7,8 @@ import ./test/helpers { answer_for, as_sequences, less, refusal, show }
 
 data Token { kind: Text, line: Int }
 
+fn greater<T: Ordered>(a: T, b: T) -> Bool { a > b }
+
 fn index_of(words: [Str]) -> SuffixArray<u8> { SuffixArray.new(as_sequences(words), less) }
 
 // Describes a fragment's occurrences at the start, at the end, and as the whole.
@@ -22,12 +24,14 @@ fn anchored_by(words: [Str], fragment: Str, before: fn(u8, u8) -> Bool) -> List<
 fn anchored_in(words: [Str], fragment: Str) -> List<Text> { anchored_by(words, fragment, less) }
 
 // Describes each longest repeat, as its text and its occurrences.
-fn repeats_in(words: [Str]) -> List<Text> {
+fn repeats_by(words: [Str], before: fn(u8, u8) -> Bool) -> List<Text> {
   sequences = as_sequences(words)
-  SuffixArray.new(sequences, less).longest_repeats().map(repeat => {
+  SuffixArray.new(sequences, before).longest_repeats().map(repeat => {
     "{repeat.fragment(sequences).utf8_lossy()} ({show(repeat.occurrences)})"
   })
 }
+
+fn repeats_in(words: [Str]) -> List<Text> { repeats_by(words, less) }
 
 // Describes each repeat, as its text, its number of sequences and its occurrences.
 fn describe(repeats: [MaximalRepeat], index: SuffixArray<u8>, words: [Str]) -> List<Text> {
@@ -155,6 +159,11 @@ test "repeats that tie are all returned, in the order that they first appear" {
   expect repeats_in(["yz-ab", "ab+yz"]) == ["yz (0:0 1:3)", "ab (0:3 1:0)"]
 }
 
+test "single symbols can be the longest repeats" {
+  expect repeats_in(["abcd", "dcba"])
+    == ["a (0:0 1:3)", "b (0:1 1:2)", "c (0:2 1:1)", "d (0:3 1:0)"]
+}
+
 test "there's no repeat if no symbol occurs twice" {
   expect repeats_in([]).is_empty()
   expect repeats_in(["", ""]).is_empty()
@@ -227,6 +236,24 @@ test "an index of no sequences has no longest shared repeats" {
   expect longest_shared_in([], each(0, 1)).is_empty()
 }
 
+// A repeat's fragment.
+
+test "a repeat's fragment only needs its first occurrence" {
+  (index, sequences) = (index_of(["banana"]), as_sequences(["bana"]))
+  expect index.longest_repeats().map(repeat => repeat.fragment(sequences).utf8_lossy()) == ["ana"]
+  expect index.maximal_repeats(3, 1).map(repeat => repeat.fragment(sequences).utf8_lossy())
+    == ["ana"]
+}
+
+test "asking for a fragment panics if the sequences can't hold its first occurrence" {
+  sim.allow_panics(2)
+  index = index_of(["banana"])
+  (repeat, entry) = (index.longest_repeats()[0], index.maximal_repeats(3, 1)[0])
+  sequences = each(as_sequences(["ban"]), as_sequences([]))
+  expect tasks.isolated(() => repeat.fragment(sequences).size) fails tasks.StopReport { .. }
+  expect tasks.isolated(() => entry.fragment(sequences).size) fails tasks.StopReport { .. }
+}
+
 // Repeats from another index.
 
 test "a repeat from another index is refused, whatever this one's size" {
@@ -273,6 +300,14 @@ test "a copy of an index, or one that's built again, locates its repeats" {
   expect answer_for(repeat, index_of(["mississippi"])) == "0:1 0:4"
 }
 
+test "an index of another type of symbol locates a repeat only if it ranks alike" {
+  sim.allow_panics(1)
+  repeat = index_of(["banana"]).maximal_repeats(3, 1)[0]
+  numbers: List<List<Int>> = [[20, 10, 30, 10, 30, 10]]
+  expect answer_for(repeat, SuffixArray.new(numbers, less)) == "0:1 0:3"
+  expect answer_for(repeat, SuffixArray.new(numbers, greater)) == refusal
+}
+
 // Symbols and comparisons.
 
 test "only the comparison decides which symbols are the same" {
@@ -284,6 +319,26 @@ test "only the comparison decides which symbols are the same" {
 
   index = SuffixArray.new([tokens], (a, b) => a.kind > b.kind)
   expect index.count([Token { kind: "name", line: 9 }], (a, b) => a.kind > b.kind) == 2
+}
+
+test "a descending comparison gives the same answers, in the same order" {
+  words = ["yz-ab", "ab+yz"]
+  index = SuffixArray.new(as_sequences(words), greater)
+  expect repeats_by(words, greater) == ["yz (0:0 1:3)", "ab (0:3 1:0)"]
+  expect describe(index.maximal_repeats(1, 1), index, words)
+    == ["yz, in 2 (0:0 1:3)", "ab, in 2 (0:3 1:0)"]
+  expect show(index.locate("ab", greater)) == "0:3 1:0"
+  expect anchored_by(words, "ab", greater) == ["1:0", "0:3", ""]
+}
+
+test "the least and the greatest Int are symbols like any other" {
+  (high, low) = (Int.max_value(), Int.min_value())
+  sequences: List<List<Int>> = [[high, low, high, low, 0], [low, 0]]
+  index = SuffixArray.new(sequences, less)
+  expect show(index.locate([high, low], less)) == "0:0 0:2"
+  expect show(index.locate([low, 0], less, :end)) == "0:3 1:0"
+  expect show(index.locate([low, 0], less, :whole)) == "1:0"
+  expect index.locate([0, low], less).is_empty()
 }
 
 test "one NaN spoils an index that's built with the plain order, as README.md warns" {
@@ -298,6 +353,15 @@ test "with the comparison for floats, NaN is a symbol like any other" {
   expect show(index.locate([2.0], float_before)) == "0:2"
   expect show(index.locate([F64.nan()], float_before)) == "0:0"
   expect index.longest_repeats().is_empty()
+}
+
+test "with the comparison for floats, a repeat can have a NaN and either zero" {
+  sequences: List<List<F64>> = [[0.0, F64.nan(), -0.0, F64.nan(), 1.0]]
+  index = SuffixArray.new(sequences, float_before)
+  expect show(index.locate([-0.0], float_before)) == "0:0 0:2"
+  repeats = index.longest_repeats()
+  expect repeats.size == 1 and repeats[0].length == 2
+  expect show(repeats[0].occurrences) == "0:0 0:2"
 }
 
 test "the comparison for floats puts all NaNs together at the end, and both zeros together" {
