@@ -124,7 +124,7 @@ There's no limit but memory. For each symbol, the index takes about 4.6 bytes, p
 
 Building sorts the suffixes on all cores, except inside a server's request or a `tasks.isolated` call, where Stet gives it one. Your comparison is only ever called on your own thread, so it can have effects. With many kinds of symbol, those calls are most of the time that building takes.
 
-These times are for four cores of a cloud server. The peak includes the caller's own sequences. To measure your own, run `stet build load/main.stet -o tmp/load && tmp/load genome 100`, or the same with `reads` or `code`.
+These times are for four cores of a cloud server. The peak includes the caller's own sequences. To measure your own, run `stet build bench/main.stet -o tmp/bench && tmp/bench callers genome 100`, or the same with `reads` or `code`.
 
 | Caller | Building | A million counts | 100,000 locates | Longest repeats | Peak memory |
 |-|-:|-:|-:|-:|-:|
@@ -134,14 +134,14 @@ These times are for four cores of a cloud server. The peak includes the caller's
 
 On one core, building takes 1.4 s for the bases and 2.2 s for the tokens.
 
-These are the times for one count of a fragment that's there. To measure them, run `stet build load/anchors.stet -o tmp/anchors && tmp/anchors 100`.
+These are the times for one count of a fragment that's there. To measure them, run `tmp/bench anchors 100`.
 
 | Caller | 8 symbols, anywhere | At the start | At the end | A whole sequence |
 |-|-:|-:|-:|-:|
 | 50 million bases, in reads of 150 | 1.3 µs | 3.5 µs | 1.9 µs | 3.9 µs |
 | 10 million text tokens, in 6,000 files | 2.0 µs | 3.2 µs | 2.2 µs | 70 µs |
 
-These are the listings of repeats for the same 50 million bases. Each time leaves out building, and each peak includes it. To measure one, run `stet build load/repeats.stet -o tmp/repeats && /usr/bin/time tmp/repeats genome 20 2`, or the same with `reads`, or with `longest` for the length.
+These are the listings of repeats for the same 50 million bases. Each time leaves out building, and each peak includes it. To measure one, run `/usr/bin/time tmp/bench maximal genome 20 2`, or the same with `reads`, or with `shared genome 2`.
 
 | Call | In 24 sequences: repeats | Time | Peak memory | In reads of 150: repeats | Time | Peak memory |
 |-|-:|-:|-:|-:|-:|-:|
@@ -155,7 +155,7 @@ On one core they take two to three times as long. For the 10 million tokens, `ma
 
 Each repeat that's listed takes 56 bytes, and 20 more while the list is made. Either call also takes 8 bytes for each sequence, and up to 20 for each symbol of the longest repeat. So for a run of 50 million equal symbols, listing every repeat takes 8 s and 4.0 GB, and finding the longest shared one takes 8 s and 1.2 GB. From 2^32 symbols on, each 20 bytes become 40.
 
-bench/main.stet times some less usual inputs. Run `stet build bench/main.stet -o tmp/bench && tmp/bench 10000000`.
+For some less usual inputs, run `tmp/bench hostile 10000000`.
 
 | 10 million symbols | Building | Counting 20 symbols | Longest repeats |
 |-|-:|-:|-:|

@@ -1,101 +1,33 @@
-// Times the index on large inputs, both ordinary and hostile, and checks some of its answers
-// against a scan. Its argument is how many symbols each input has.
+// Times the index on large inputs. Build it with `stet build bench/main.stet -o tmp/bench`, and
+// then run `tmp/bench --help`.
 
-import random
-import suffixes { SuffixArray }
+import cli
+import ./anchors
+import ./callers
+import ./hostile
+import ./inputs { Caller, Percent }
+import ./repeats
 
-data WrongAnswer { input: Text, question: Text }
-data Usage {}
+// Times the index on large inputs. A percent is of the callers' full load.
+type Job =
+  | callers(caller: Caller, percent: Percent)  // build, count, locate and find the longest repeats
+  | anchors(percent: Percent)  // count at each anchor
+  | maximal(caller: Caller, min_length: Int, min_sequences: Int)  // list the maximal repeats
+  | shared(caller: Caller, min_sequences: Int)  // list the longest shared repeats
+  | hostile(symbols: hostile.SymbolCount)  // try very repetitive inputs beside ordinary ones
 
-Usage is Shown {
-  fn text(self) -> Text { "give the number of symbols, which has to be at least 1000" }
-}
+Job is cli.Cli
 
-fn less<T: Ordered>(a: T, b: T) -> Bool { a < b }
-
-fn scan_count<T: Equal>(sequences: [List<T>], fragment: [T]) -> Int {
-  var count = 0
-  for sequence in sequences {
-    for at in 0..sequence.size { count += Int(sequence[at..].starts_with(fragment)) }
+fn main() -> u8 {
+  job = cli.read<Job>("bench") catch e { return cli.report(e) }
+  match job {
+    :callers(caller, percent) => callers.run(caller, percent)
+    :anchors(percent) => anchors.run(percent)
+    :maximal(caller, min_length, min_sequences) =>
+      repeats.run(caller, :maximal(min_length), min_sequences)
+    :shared(caller, min_sequences) => repeats.run(caller, :longest_shared, min_sequences)
+    :hostile(symbol_count) => hostile.run(symbol_count)
   }
 
-  count
-}
-
-// Each sequence has to have at least one symbol.
-fn measure<T: Ordered + Copy>(input: Str, sequences: [List<T>]) {
-  var rng = random.new(7), fragments = List<[T]>()
-  for _ in 0..100_000 {
-    sequence = sequences[rng.below(sequences.size)]
-    fragments.push(sequence[rng.below(sequence.size)..].first_items(20))
-  }
-
-  started = Clock.monotonic()
-  index = SuffixArray.new(sequences, less)
-  built = Clock.monotonic()
-  counts = fragments.map(fragment => index.count(fragment, less))
-  counted = Clock.monotonic()
-  hits = index.locate(fragments[0][..1], less)
-  located = Clock.monotonic()
-  repeats = index.longest_repeats()
-  finished = Clock.monotonic()
-
-  if counts.has(0) or any at in 0..3 { counts[at] != scan_count(sequences, fragments[at]) } {
-    fail WrongAnswer { input, question: "count" }
-  }
-
-  is_at_each_hit = hits.all(hit => sequences[hit.sequence][hit.offset] == fragments[0][0])
-  if not is_at_each_hit or hits.size != scan_count(sequences, fragments[0][..1]) {
-    fail WrongAnswer { input, question: "locate" }
-  }
-
-  for repeat in repeats.first_items(3) {
-    fragment = repeat.fragment(sequences)
-    if not repeat.occurrences.all(at => sequences[at.sequence][at.offset..].starts_with(fragment)) {
-      fail WrongAnswer { input, question: "longest_repeats" }
-    }
-  }
-
-  Console.print(
-    "{input.pad_end(16)} build {(built - started).ms()} ms, "
-      + "count {(counted - built).micros() * 1000 / fragments.size} ns, "
-      + "locate {hits.size} hits {(located - counted).ms()} ms, "
-      + "repeats {(finished - located).ms()} ms"
-  )
-}
-
-fn random_bases(edit rng: random.Rng, size: Size) -> List<u8> {
-  List.filled_by(size, _ => "ACGT"[rng.below(4)])
-}
-
-fn fibonacci_word(size: Size) -> List<u8> {
-  var word: List<u8> = ['a', 'b'], previous_size = 1
-  while word.size < size {
-    previous_word = copy word[..previous_size]
-    previous_size = word.size
-    word.append(previous_word)
-  }
-
-  word.truncate(size)
-  word
-}
-
-// As in source code, a few tokens are common and most are rare.
-fn random_tokens(edit rng: random.Rng, size: Size) -> List<Text> {
-  List.filled_by(size, _ => "name{rng.below(1 << rng.below(17))}")
-}
-
-fn main() {
-  [argument] = Env.args() else fail Usage {}
-  size = argument.to_int() else fail Usage {}
-  if size < 1000 { fail Usage {} }
-
-  var rng = random.new(1)
-  measure("genome", List.filled_by(20, _ => random_bases(edit rng, size / 20)))
-  measure("short reads", List.filled_by(size / 50, _ => random_bases(edit rng, 50)))
-  measure("one symbol", [List.filled(size, u8('a'))])
-  measure("Fibonacci word", [fibonacci_word(size)])
-  measure("equal sequences", List.filled(100, random_bases(edit rng, size / 100)))
-  measure("text tokens", List.filled_by(100, _ => random_tokens(edit rng, size / 100)))
-  measure("all different", [List.filled_by(size, _ => rng.below(1 << 50))])
+  0
 }

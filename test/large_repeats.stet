@@ -5,11 +5,9 @@ import random
 import runtime
 import suffixes { Occurrence, SuffixArray }
 import tasks
-import /load/inputs
+import /bench/inputs { less }
 
 data WrongAnswer { input: Text, question: Text }
-
-fn less<T: Ordered>(a: T, b: T) -> Bool { a < b }
 
 fn check(is_right: Bool, input: Str, question: Str) {
   if not is_right { fail WrongAnswer { input, question } }

@@ -1,6 +1,15 @@
-// Makes up the callers' sequences and fragments.
+// Makes up sequences and fragments, for the timings and the tests. The digests in test/digests.sh
+// depend on every number that's drawn for a caller, so a change to those loses that check.
 
 import random { Rng }
+
+// A genome tool with whole chromosomes, the same with short reads, and a code checker.
+pub type Caller = genome | reads | code
+
+// How much of the callers' full load to make.
+pub type Percent = Int where it >= 1
+
+pub fn less<T: Ordered>(a: T, b: T) -> Bool { a < b }
 
 // A number from low to high, where each doubling is as likely as the next.
 fn skewed(edit rng: Rng, low: Int, high: Int) -> Int {

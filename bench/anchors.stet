@@ -1,18 +1,11 @@
-// Times the searches at each anchor on the inputs of main.stet, and checks some of their answers
-// against a scan. Its argument is a percentage of the full load.
+// Times the searches at each anchor on the callers' inputs, and checks some of their answers
+// against a scan.
 
 import random
 import suffixes { Anchor, Occurrence, SuffixArray }
-import ./inputs
+import ./inputs { Percent, less }
 
 data WrongAnswer { input: Text, anchor: Anchor }
-data Usage {}
-
-Usage is Shown {
-  fn text(self) -> Text { "give a percentage of the full load" }
-}
-
-fn less<T: Ordered>(a: T, b: T) -> Bool { a < b }
 
 // The part of a sequence that a fragment of some length has to equal, to lie at the anchor.
 fn span(size: Size, length: Size, anchor: Anchor) -> (Size, Size) {
@@ -66,11 +59,7 @@ fn measure<T: Ordered + Copy>(input: Str, sequences: [List<T>]) {
   }
 }
 
-fn main() {
-  [argument] = Env.args() else fail Usage {}
-  percent = argument.to_int() else fail Usage {}
-  if percent < 1 { fail Usage {} }
-
+pub fn run(percent: Percent) {
   measure("genome", inputs.chromosomes(percent))
   measure("reads", inputs.reads(percent))
   measure("code", inputs.code(percent))

@@ -3,11 +3,11 @@
 # The expected answers came from the package's first version, which shared none of today's sorting
 # or searching code.
 set -e
-stet build load/main.stet -o tmp/load-test
+stet build bench/main.stet -o tmp/digests-test
 
 check() {
   for cores in 1 4; do
-    answers=$(STET_CORES=$cores timeout 120 tmp/load-test "$1" 10)
+    answers=$(STET_CORES=$cores timeout 120 tmp/digests-test callers "$1" 10)
     if [ "$answers" != "$2" ]; then
       echo "$1 on $cores cores gave: $answers" >&2
       exit 1

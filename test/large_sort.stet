@@ -3,7 +3,7 @@
 // valleys that go straight to recursion, and for groups that are too long for the vector sort.
 
 import random
-import /load/inputs
+import /bench/inputs
 import /src/induced_sort { sort_suffixes }
 import /src/order_check { is_suffix_array }
 import /src/packed_text { PackedText }

@@ -3,6 +3,5 @@
 # time limit only catches the worst slips, so it's test/work.py that holds each call to its cost.
 set -e
 stet build bench/main.stet -o tmp/large-test
-timeout 120 tmp/large-test 2000000
-stet build load/anchors.stet -o tmp/anchors-test
-timeout 120 tmp/anchors-test 10
+timeout 120 tmp/large-test hostile 2000000
+timeout 120 tmp/large-test anchors 10

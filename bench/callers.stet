@@ -4,20 +4,10 @@
 
 import random
 import suffixes { Occurrence, SuffixArray }
-import ./inputs
-
-data Usage {}
-
-Usage is Shown {
-  fn text(self) -> Text {
-    "give genome, reads or code, and a percentage of the full load"
-  }
-}
+import ./inputs { Caller, Percent, less }
 
 // Fragments are made a batch at a time, so that they don't hide the index's use of memory.
 const batch_count = 20
-
-fn less<T: Ordered>(a: T, b: T) -> Bool { a < b }
 
 fn mix(digest: u64, number: Int) -> u64 { digest *% 1_000_003 +% u64(number) }
 
@@ -27,7 +17,12 @@ fn mix_hits(digest: u64, hits: [Occurrence]) -> u64 {
   mixed
 }
 
-fn run<T: Ordered + Copy + Owned>(sequences: [List<T>], shortest: Int, longest: Int, percent: Int) {
+fn measure<T: Ordered + Copy + Owned>(
+  sequences: [List<T>],
+  shortest: Int,
+  longest: Int,
+  percent: Int,
+) {
   var rng = random.new(2), digest: u64 = 0
   var started = Clock.monotonic()
   index = SuffixArray.new(sequences, less)
@@ -83,18 +78,10 @@ fn run<T: Ordered + Copy + Owned>(sequences: [List<T>], shortest: Int, longest: 
   Log.line("repeats {repeating.ms()} ms, total {total.ms()} ms")
 }
 
-fn main() {
-  [caller, argument] = Env.args() else fail Usage {}
-  percent = argument.to_int() else fail Usage {}
-  if percent < 1 { fail Usage {} }
-
-  if caller == "genome" {
-    run(inputs.chromosomes(percent), 8, 100, percent)
-  } else if caller == "reads" {
-    run(inputs.reads(percent), 8, 100, percent)
-  } else if caller == "code" {
-    run(inputs.code(percent), 3, 50, percent)
-  } else {
-    fail Usage {}
+pub fn run(caller: Caller, percent: Percent) {
+  match caller {
+    :genome => measure(inputs.chromosomes(percent), 8, 100, percent)
+    :reads => measure(inputs.reads(percent), 8, 100, percent)
+    :code => measure(inputs.code(percent), 3, 50, percent)
   }
 }
