@@ -3,7 +3,7 @@
 
 import random
 import suffixes { SuffixArray }
-import ./inputs { less }
+import ./inputs { fibonacci_word, less, random_bases }
 
 // How many symbols each input has.
 pub type SymbolCount = Int where it >= 1000
@@ -59,22 +59,6 @@ fn measure<T: Ordered + Copy>(input: Str, sequences: [List<T>]) {
       + "locate {hits.size} hits {(located - counted).ms()} ms, "
       + "repeats {(finished - located).ms()} ms"
   )
-}
-
-fn random_bases(edit rng: random.Rng, size: Size) -> List<u8> {
-  List.filled_by(size, _ => "ACGT"[rng.below(4)])
-}
-
-fn fibonacci_word(size: Size) -> List<u8> {
-  var word: List<u8> = ['a', 'b'], previous_size = 1
-  while word.size < size {
-    previous_word = copy word[..previous_size]
-    previous_size = word.size
-    word.append(previous_word)
-  }
-
-  word.truncate(size)
-  word
 }
 
 // As in source code, a few tokens are common and most are rare.

@@ -30,8 +30,16 @@ fn cut<T: Plain>(take symbols: List<T>, sizes: [Int]) -> List<List<T>> {
   })
 }
 
-fn random_bases(edit rng: Rng, size: Int) -> List<u8> {
+pub fn random_bases(edit rng: Rng, size: Int) -> List<u8> {
   List.filled_by(size, _ => "ACGT"[rng.below(4)])
+}
+
+// A Fibonacci word has long repeats at every scale, so induced sorting recurses deeply on it.
+pub fn fibonacci_word(size: Size) -> List<u8> {
+  var shorter: List<u8> = [1], word: List<u8> = [1, 2]
+  while word.size < size { (shorter, word) = (word, word + shorter) }
+  word.truncate(size)
+  word
 }
 
 fn mutated(edit rng: Rng, original: [u8], percent: Int) -> List<u8> {

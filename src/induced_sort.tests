@@ -1,4 +1,5 @@
 import random
+import /bench/inputs
 import /test/naive
 import /test/samples
 
@@ -40,7 +41,7 @@ test "a repetitive text is sorted as a plain sort does it, at each width" (seed:
 }
 
 test "a text that needs many levels of recursion" {
-  text = samples.fibonacci_word(each(2583, 2584, 3000))
+  text = inputs.fibonacci_word(each(2583, 2584, 3000))
   expect sorted<u32>(text, 3) == naive.sorted_suffixes(text)
 }
 

@@ -10,6 +10,9 @@ import /src/packed_text { PackedText }
 
 const size = 9_000_000
 
+// The first Fibonacci number past that size, so that the word is a whole one.
+const fibonacci_size = 9_227_465
+
 data Unsorted { input: Text, position_bits: Int }
 
 fn check(input: Str, code_count: Size, codes: [u32]) {
@@ -36,15 +39,7 @@ fn main() {
   check("one code", 2, List.filled(size, u32(1)))
   check("equal stretches", 4, noise(edit rng, size / 100, 4).repeat(100))
   check("many codes", 300_000, noise(edit rng, size, 300_000))
-
-  var word: List<u32> = [1, 2], previous_size = 1
-  while word.size < size {
-    previous = copy word[..previous_size]
-    previous_size = word.size
-    word.append(previous)
-  }
-
-  check("a Fibonacci word", 3, word)
+  check("a Fibonacci word", 3, inputs.fibonacci_word(fibonacci_size).map(code => u32(code)))
 
   // Half of the suffixes are valleys, and their codes are too wide for a digit to tell any apart.
   check("a zigzag", 1 << 20, List.filled_by(size, at => u32(rng.below(4) + 4 * (at % 2))))

@@ -11,14 +11,6 @@ pub fn each_text(code_count: Int, max_size: Int, visit: fn([u8])) {
   }
 }
 
-// A Fibonacci word has long repeats at every scale, so induced sorting recurses deeply on it.
-pub fn fibonacci_word(size: Size) -> List<u8> {
-  var shorter: List<u8> = [1], word: List<u8> = [1, 2]
-  while word.size < size { (shorter, word) = (word, word + shorter) }
-  word.truncate(size)
-  word
-}
-
 // Random codes, mixed with copies of earlier runs.
 pub fn repetitive_text(seed: u32, size: Size, code_count: Int) -> List<u8> {
   var rng = random.new(seed), text = List<u8>()

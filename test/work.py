@@ -22,7 +22,7 @@ INPUTS = {
     "one symbol": "[List.filled(size, 1)]",
     "two runs of one symbol": "List.filled(2, List.filled(size / 2, 1))",
     "many runs of one symbol": "List.filled_by(size / 512, at => List.filled(512 - at, 1))",
-    "a Fibonacci word": "[as_ints(samples.fibonacci_word(size))]",
+    "a Fibonacci word": "[as_ints(inputs.fibonacci_word(size))]",
     "a few long runs": "[List.filled_by(size, at => Int(at % (size / 4) == 0))]",
     "random bases": "[noise(size, 4)]",
     "equal sequences": "List.filled(size / 512, noise(512, 4))",
@@ -49,10 +49,10 @@ LIMITS = {
 
 PROGRAM = f"""
 import random
+import ./bench/inputs
 import ./src/ids {{ Ids }}
 import ./src/ranking
 import ./test/helpers {{ as_ints, less }}
-import ./test/samples
 fn noise(size: Size, kinds: Int) -> List<Int> {{
   var rng = random.new(1)
   List.filled_by(size, _ => rng.below(kinds))
