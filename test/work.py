@@ -33,20 +33,6 @@ INPUTS = {
     "two copies of symbols that all differ": "List.filled(2, List.filled_by(size / 2, at => at))",
 }
 
-# In units of work. Each is about twice the most that any input takes today.
-LIMITS = {
-    "building, for each symbol": 1300,
-    "ranking in short batches, for each symbol and each halving of the text": 100,
-    "repeats, for each symbol": 400,
-    "locating, for each hit": 400,
-    "counting, for each of a fragment's symbols and each halving of the text": 140,
-    "maximal repeats, for each symbol and each halving of the text": 150,
-    "longest shared repeats, for each symbol and each halving of the text": 100,
-    "locating a repeat, for each hit": 400,
-    "locating at an anchor, for each hit": 600,
-    "counting at an anchor, for each of a fragment's symbols and each halving of the text": 500,
-}
-
 PROGRAM = f"""
 import random
 import ./bench/inputs
@@ -117,7 +103,11 @@ def work_for(sequences):
 
 
 def costs_at(size, work):
-    """Returns a cost for each of LIMITS. Each call makes the input, and each query builds first."""
+    """Returns what each cost is for, its limit and its amount, in units of work.
+
+    Each call makes the input, and each query builds first. Each limit is about twice the most that
+    any input takes today.
+    """
     made, built, halvings = work[size, "input", 0][0], work[size, "new", 0][0], math.log2(size)
     located, hits = work[size, "locate", 0]
     listed = work[size, "maximal", 0][0]
@@ -129,16 +119,26 @@ def costs_at(size, work):
         return max((work[size, call, length][0] - built) / (length + 2) for length in LENGTHS)
 
     return [
-        (built - made) / size,
-        (work[size, "rank", 0][0] - made) / size / halvings,
-        (work[size, "repeats", 0][0] - built) / size,
-        (located - built) / (hits + halvings),
-        counting("count") / QUERIES / halvings,
-        (listed - built) / size / halvings,
-        (work[size, "shared", 0][0] - built) / size / halvings,
-        (repeat_located - listed) / repeat_hits,
-        (anchor_located - built) / (anchor_hits + len(ANCHORS) * halvings),
-        counting("count anchored") / len(ANCHORS) / QUERIES / halvings,
+        ("building, for each symbol",
+         1300, (built - made) / size),
+        ("ranking in short batches, for each symbol and each halving of the text",
+         100, (work[size, "rank", 0][0] - made) / size / halvings),
+        ("repeats, for each symbol",
+         400, (work[size, "repeats", 0][0] - built) / size),
+        ("locating, for each hit",
+         400, (located - built) / (hits + halvings)),
+        ("counting, for each of a fragment's symbols and each halving of the text",
+         140, counting("count") / QUERIES / halvings),
+        ("maximal repeats, for each symbol and each halving of the text",
+         150, (listed - built) / size / halvings),
+        ("longest shared repeats, for each symbol and each halving of the text",
+         100, (work[size, "shared", 0][0] - built) / size / halvings),
+        ("locating a repeat, for each hit",
+         400, (repeat_located - listed) / repeat_hits),
+        ("locating at an anchor, for each hit",
+         600, (anchor_located - built) / (anchor_hits + len(ANCHORS) * halvings)),
+        ("counting at an anchor, for each of a fragment's symbols and each halving of the text",
+         500, counting("count anchored") / len(ANCHORS) / QUERIES / halvings),
     ]
 
 
@@ -146,7 +146,7 @@ problems = []
 for name, sequences in INPUTS.items():
     work = work_for(sequences)
     for size in SIZES:
-        for (what, limit), cost in zip(LIMITS.items(), costs_at(size, work)):
+        for what, limit, cost in costs_at(size, work):
             if not 0 < cost <= limit:
                 problems.append(f"{name}, at {size} symbols: {what}: {cost:.0f}, of {limit} allowed")
 
