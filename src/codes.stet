@@ -2,11 +2,15 @@
 // from 1, and each sequence is followed by a separator. No symbol has the separator's code, so no
 // fragment can match across it.
 
+// This has to be 0, because a packed text reads as if zeros followed it, and a window's separators
+// are found as its codes that have no bit set.
 pub const separator = 0
 pub const first_symbol_code = 1
 
-// What a lookup gives for a symbol that has no code.
-pub const unknown = 0
+// What a lookup gives for a symbol that has no code. It's also the floor of a symbol that comes
+// before all the known ones, so it has to be the code just below theirs, which is the separator's.
+// `Ranking.merge` relies on that when it puts such a symbol next after the separator.
+pub const unknown = separator
 
 // The codes from low to high, including both.
 pub data CodeRange { low: Size, high: Size }

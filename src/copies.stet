@@ -14,11 +14,16 @@ type Stretch { distance: Int = 0, start: Int = 0, end: Int = 0, is_first_smaller
 
 const max_stretch_count = 1 << 13
 
+// Each job fills a table of its own, so a small job gets a small one, which costs little beside the
+// windows that it may read. The table's size only affects speed.
+const budget_per_stretch = 256
+
 // A stretch that's shorter is quick to read again, and would only push out a longer one.
 const min_stretch_bits = 8 * window_bits
 
 pub fn Comparer.new(budget: Size) -> Comparer {
-  Comparer { budget, stretches: List.filled(min(budget / 256 + 1, max_stretch_count), Stretch {}) }
+  count = min(budget / budget_per_stretch + 1, max_stretch_count)
+  Comparer { budget, stretches: List.filled(count, Stretch {}) }
 }
 
 // Whether the suffix at a is smaller than the one at b, given that they share `depth` bits. They

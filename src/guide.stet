@@ -164,13 +164,16 @@ pub fn Guide.slots(self, text: PackedText, order: [Position], keys: KeyRange) ->
   }
 }
 
+// A line of the cache has 64 bytes, which is this many 32-bit positions.
+const slots_per_cache_line = 16
+
 // Guesses where a cell's slots are, so as to wait for those and for the table at the same time.
 inline fn Guide.prefetch(self, order: [Position], cell: Size) {
   @samples_before.prefetch(cell)
   row = cell / cells_per_row
   (first, next) = (@outline[row].to_int(), @outline[row + 1].to_int())
   guess = (first + (next - first) * (cell % cells_per_row) / cells_per_row) * slots_per_sample
-  for line in -1..=2 { order.prefetch(guess + 16 * line) }
+  for line in -1..=2 { order.prefetch(guess + slots_per_cache_line * line) }
 }
 
 // A *gram* is as many codes as a small table can be indexed by. The estimate is from a window's

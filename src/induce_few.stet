@@ -9,9 +9,15 @@ import parallel
 import ./cell { Cell, prefetch_distance }
 import ./packed_text { PackedText }
 
-pub const max_code_count = 128
+const max_code_count = 128
 
 const piece_count = 16
+
+// Whether this is the better way for a text. It fills tables that have an entry for each pair of
+// codes, and if the text had fewer suffixes than that, those would be most of the work.
+pub inline fn suits(text: PackedText) -> Bool {
+  text.code_count <= max_code_count and text.code_count.pow(2) <= text.size
+}
 
 // The valleys have to be at the start of the order.
 pub fn from_valleys<Position: Cell>(

@@ -34,7 +34,7 @@ fn sort_into<Position: Cell>(text: PackedText, tuning: Tuning, edit order: [Posi
 
   (valley_count, ties) = sort_valleys(text, tuning, edit order)
   if not ties.is_empty() { break_ties(text, tuning, ties, valley_count, edit order) }
-  if text.code_count <= induce_few.max_code_count and text.code_count.pow(2) <= text.size {
+  if induce_few.suits(text) {
     induce_few.from_valleys(text, valley_count, tuning.grain, edit order)
   } else {
     induce.from_valleys(text, valley_count, edit order)

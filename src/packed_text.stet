@@ -262,7 +262,9 @@ pub inline fn PackedText.key(self, at: Int, count: Int) -> Int {
   claim if count >= 0 { result == @key_at(at, count) }
 
   window = @window(at * @code_bits)
-  key = Int(window >> 7) >> (window_bits - count * @code_bits)
+
+  // Dropping the bits that aren't sure to be there also makes the window fit an Int.
+  key = Int(window >> (64 - window_bits)) >> (window_bits - count * @code_bits)
   proof if count >= 0 {
     top_bits_are_number(window, @bytes, at * @code_bits, count * @code_bits)
   }
@@ -299,10 +301,13 @@ pub fn PackedText.is_same(self, a: Int, b: Int, count: Size) -> Bool {
   true
 }
 
+// Every width of code is below this, so no two sizes and widths make the same shape.
+const code_bits_limit = 64
+
 // A hash that's the same for equal texts. The bytes alone wouldn't say how wide the codes are, or
 // how many separators are at the end.
 pub fn PackedText.fingerprint(self) -> u64 {
-  shape = u64(@size * 64 + @code_bits)
+  shape = u64(@size * code_bits_limit + @code_bits)
   siphash13([0; 16], shape, @bytes[..(@size * @code_bits).ceil_div(8)])
 }
 
