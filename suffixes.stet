@@ -12,7 +12,9 @@ import ./src/anchors { Matches, is_anchored }
 import ./src/codes { separator }
 import ./src/intervals { Wanted }
 import ./src/layout { Layout, places_compare }
-import ./src/maximal { are_listed, comes_before, first_position, is_covered, is_right, slots_of }
+import ./src/maximal {
+  are_listed, comes_before, first_position, is_covered, is_right, slots_of_repeat,
+}
 import ./src/meaning {
   are_occurrences, can_extend, fragment_at, has_room, has_symbol, is_earlier, is_maximal_repeat,
   is_repeated, lies_at, occurrence_count, occurs, occurs_in, occurs_twice, sequence_count,
@@ -275,7 +277,9 @@ pub fn SuffixArray.longest_shared_repeats(self, min_sequences: Int) -> List<Maxi
 pub fn SuffixArray.locate_repeat(self, repeat: MaximalRepeat) -> List<Occurrence> {
   // It never returns for a repeat with another fingerprint.
   claim @tables.owns(repeat)
-  claim if @is_built() { @tables.are_places_of(slots_of(repeat), @layout, result) }
+  claim if @is_built() {
+    @tables.are_places_of(slots_of_repeat(repeat), @layout, result)
+  }
 
   @tables.locate_repeat(repeat, @layout)
 }

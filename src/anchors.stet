@@ -8,7 +8,7 @@ part proofs/anchors
 
 import ./cell { Cell }
 import ./codes { KeyRange, separator }
-import ./lookup { stay_inside }
+import ./lookup { slots_stay_inside }
 import ./packed_text { PackedText }
 import ./search { Slots, is_shared, narrow, no_slots, sorted_is_in_order }
 import ./suffix_order {
@@ -91,7 +91,7 @@ pub fn keep<Position: Cell>(
 ) -> Matches {
   spec is_ready = is_sorted(text, order)
     and text.ends_with_separator()
-    and stay_inside(text, order, slots, length)
+    and slots_stay_inside(text, order, slots, length)
   claim if is_ready { result.fit(text, order) }
   claim if is_ready {
     every position in 0..text.size {

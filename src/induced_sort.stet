@@ -57,7 +57,7 @@ fn break_ties<Position: Cell>(
   decreases (order.size, 0)
 
   needed = needed_valleys(text, order[..count], ties)
-  slots = slots_of(needed, order[..count], tuning.grain)
+  slots = needed_slots(needed, order[..count], tuning.grain)
   rest = order.size - slots.size
   shorter = name_valleys(needed, slots, ties, order[..rest], edit order[rest..])
 
@@ -100,7 +100,7 @@ fn needed_valleys<Position: Cell>(
 }
 
 // Returns the slots of the needed valleys, in ascending order.
-fn slots_of<Position: Cell>(needed: Marks, valleys: [Position], grain: Size) -> List<Position> {
+fn needed_slots<Position: Cell>(needed: Marks, valleys: [Position], grain: Size) -> List<Position> {
   chunks = parallel.filled_by(valleys.size.ceil_div(grain), chunk => {
     own = valleys.chunk_up_to(chunk, grain)
     var slots = List.filled(own.size, Position.from_int(0)), count = 0

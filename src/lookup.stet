@@ -18,7 +18,7 @@ import ./symbol_order {
 import ./symbol_tree { SymbolTree }
 
 // Whether none of these suffixes comes to a separator within `length` codes.
-pub spec fn stay_inside<Position: Cell>(
+pub spec fn slots_stay_inside<Position: Cell>(
   text: PackedText,
   order: [Position],
   slots: Slots,
@@ -53,7 +53,7 @@ pub fn with_few_symbols<Position: Cell, Symbol>(
   spec alphabet = few.symbols()
   spec is_built =
     is_sorted(text, order) and guide.fits(text, order) and text.code_count == alphabet.size + 1
-  claim if is_built { stay_inside(text, order, result, fragment.size) }
+  claim if is_built { slots_stay_inside(text, order, result, fragment.size) }
   claim if is_built and is_ranked(alphabet, before) {
     are_matches(alphabet, text, order, result, fragment, before)
   }
@@ -154,7 +154,7 @@ pub fn with_many_symbols<Position: Cell, Symbol>(
     and guide.fits(text, order)
     and text.code_count == alphabet.size + 1
     and text.ends_with_separator()
-  claim if is_built { stay_inside(text, order, result, fragment.size) }
+  claim if is_built { slots_stay_inside(text, order, result, fragment.size) }
   claim if is_built and is_ranked(alphabet, before) {
     are_matches(alphabet, text, order, result, fragment, before)
   }
@@ -220,7 +220,7 @@ inline fn matches_among<Position: Cell, Symbol>(
   spec alphabet = tree.symbols
   spec is_ready =
     is_sorted(text, order) and text.ends_with_separator() and is_shared(text, order, slots, depth)
-  claim if is_ready { stay_inside(text, order, result, fragment.size) }
+  claim if is_ready { slots_stay_inside(text, order, result, fragment.size) }
   claim if is_ready and is_ranked(alphabet, before) {
     every slot, suffix in order {
       result.has(slot)

@@ -35,7 +35,7 @@ pub type MaximalRepeat {
 // Returns its slots in the order of the text with this fingerprint. In any other text's order, they
 // would hold suffixes that have nothing to do with it.
 internal fn MaximalRepeat.slots_in(self, fingerprint: u64) -> Slots {
-  claim is_from(self, fingerprint) and result == slots_of(self)
+  claim is_from(self, fingerprint) and result == slots_of_repeat(self)
 
   if @fingerprint != fingerprint { panic("this repeat was listed by another index") }
   Slots { start: @start, end: @start + @occurrence_count }
@@ -54,7 +54,7 @@ pub spec fn is_from(repeat: MaximalRepeat, fingerprint: u64) -> Bool {
   repeat.fingerprint == fingerprint
 }
 
-pub spec fn slots_of(repeat: MaximalRepeat) -> Slots {
+pub spec fn slots_of_repeat(repeat: MaximalRepeat) -> Slots {
   Slots {
     start: repeat.start,
     end: Size.of(repeat.start + repeat.occurrence_count) else repeat.start,
@@ -97,7 +97,7 @@ pub spec fn has_slots<Position: Cell>(
 ) -> Bool {
   opaque
 
-  slots = slots_of(repeat)
+  slots = slots_of_repeat(repeat)
   slots.start + repeat.occurrence_count == slots.end <= text.size and every other in 0..text.size {
     slots.has(slot_of(order, other))
       == (shared(text, first_position(repeat, layout), other) >= repeat.length)

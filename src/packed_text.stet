@@ -320,11 +320,16 @@ pub inline fn squeeze(codes: u64, bits: Int) -> u64 {
   fours = (((twos >> 16) & 0x0000_ffff_0000_ffff) << (2 * bits)) | (twos & 0x0000_ffff_0000_ffff)
   eights = ((fours >> 32) << (4 * bits)) | (fours & 0xffff_ffff)
   proof if all_fit(bytes_of(codes), bits) {
-    prove every at in 0..8 { field_of(codes, at, 8) == bytes_of(codes)[at] } by { cases at }
-    prove every at in 0..8 { field_of(codes, at, 8) >> bits == 0 }
+    prove every at in 0..8 { field_from_highest(codes, at, 8) == bytes_of(codes)[at] } by {
+      cases at
+    }
+
+    prove every at in 0..8 { field_from_highest(codes, at, 8) >> bits == 0 }
     prove codes & (((u64(1) << bits) - 1) * 0x0101_0101_0101_0101) == codes by { cases bits }
     prove eights >> (8 * bits) == 0 by { cases bits }
-    prove every at in 0..8 { field_of(eights, at, bits) == field_of(codes, at, 8) } by {
+    prove every at in 0..8 {
+      field_from_highest(eights, at, bits) == field_from_highest(codes, at, 8)
+    } by {
       cases bits, at
     }
 

@@ -9,7 +9,7 @@ import ./induced_sort { sort_suffixes }
 import ./intervals { Wanted }
 import ./layout { Layout, Occurrence, places_compare }
 import ./lookup
-import ./maximal { MaximalRepeat, are_listed, first_position, is_from, slots_of }
+import ./maximal { MaximalRepeat, are_listed, first_position, is_from, slots_of_repeat }
 import ./packed_text { PackedText }
 import ./ranking { check_strict }
 import ./search { Slots }
@@ -512,7 +512,7 @@ pub fn Tables.longest_repeats(self) -> (Size, List<Slots>) {
 
 // Whether a repeat's slots are those of just its occurrences.
 pub spec fn Tables.has_slots_of(self, repeat: MaximalRepeat, layout: Layout) -> Bool {
-  slots = slots_of(repeat)
+  slots = slots_of_repeat(repeat)
   slots.start + repeat.occurrence_count == slots.end <= @text().size
     and every other in 0..@text().size {
       slots.has(@slot_for(other))
@@ -545,7 +545,7 @@ fn Columns.maximal_repeats(self, layout: Layout, wanted: Wanted) -> List<Maximal
 pub fn Tables.locate_repeat(self, repeat: MaximalRepeat, layout: Layout) -> List<Occurrence> {
   claim @owns(repeat)
   claim if @has_sorted_suffixes() and layout.size == @text().size {
-    @are_places_of(slots_of(repeat), layout, result)
+    @are_places_of(slots_of_repeat(repeat), layout, result)
   }
 
   @occurrences(repeat.slots_in(@fingerprint()), layout)

@@ -51,7 +51,7 @@ proof fn length_falls_slowly<Position: Cell>(
 }
 
 // One of a key's codes, counting from its lowest.
-spec fn field_of(key: u64, at: Int, bits: CodeBits) -> u64 {
+spec fn field_from_lowest(key: u64, at: Int, bits: CodeBits) -> u64 {
   require 0 <= at * bits < 64
 
   (key >> (at * bits)) & ((u64(1) << bits) - 1)
@@ -59,9 +59,9 @@ spec fn field_of(key: u64, at: Int, bits: CodeBits) -> u64 {
 
 proof fn stops_mark_fields(bits: CodeBits, a: u64, b: u64, at: Int) {
   require 0 <= at < window_bits / bits
-  claim (field_of(stops_of(keys_of_ones[bits], bits, a, b), at, bits) == 0)
-      == (field_of(a, at, bits) != separator
-        and field_of(a, at, bits) == field_of(b, at, bits)) by {
+  claim (field_from_lowest(stops_of(keys_of_ones[bits], bits, a, b), at, bits) == 0)
+      == (field_from_lowest(a, at, bits) != separator
+        and field_from_lowest(a, at, bits) == field_from_lowest(b, at, bits)) by {
     cases bits
   }
 }
@@ -82,7 +82,9 @@ proof fn highest_field(stops: u64, bits: CodeBits, count: Int) {
 
   claim 0 <= clear <= count and (clear == count) == (stops == 0)
   claim every at in 0..count {
-    if at >= count - 1 - clear { (field_of(stops, at, bits) == 0) == (at >= count - clear) }
+    if at >= count - 1 - clear {
+      (field_from_lowest(stops, at, bits) == 0) == (at >= count - clear)
+    }
   }
 }
 

@@ -7,7 +7,7 @@ spec fn have_one_start<Position: Cell>(
   slots: Slots,
   length: Int,
 ) -> Bool {
-  is_shared(text, order, slots, length) and stay_inside(text, order, slots, length)
+  is_shared(text, order, slots, length) and slots_stay_inside(text, order, slots, length)
 }
 
 // Whether a suffix starts with the fragment's first `length` symbols.

@@ -287,10 +287,16 @@ proof fn interval_makes_repeat<Position: Cell>(
     rows_of(text, order, layout).has(interval, wanted),
     repeat.is_of(interval, layout)
   claim is_right(repeat, text, layout, wanted) and has_slots(repeat, text, order, layout)
-  claim are_sharers(text, order, slots_of(repeat), first_position(repeat, layout), repeat.length)
+  claim are_sharers(
+    text,
+    order,
+    slots_of_repeat(repeat),
+    first_position(repeat, layout),
+    repeat.length,
+  )
 
   (rows, slots, position) =
-    (rows_of(text, order, layout), slots_of(repeat), first_position(repeat, layout))
+    (rows_of(text, order, layout), slots_of_repeat(repeat), first_position(repeat, layout))
   prove every slot in slots.start..slots.end {
     if rows.suffixes[slot].position == position { slot == slot_of(order, position) }
   } by {
@@ -387,7 +393,14 @@ proof fn intervals_make_list<Position: Cell>(
     interval_makes_repeat(text, order, layout, wanted, found[at - 1], a)
     interval_makes_repeat(text, order, layout, wanted, found[at], b)
     if a.length == b.length and a.first == b.first {
-      sharers_are_unique(text, order, slots_of(a), slots_of(b), first_position(a, layout), a.length)
+      sharers_are_unique(
+        text,
+        order,
+        slots_of_repeat(a),
+        slots_of_repeat(b),
+        first_position(a, layout),
+        a.length,
+      )
     }
   }
 

@@ -298,12 +298,12 @@ proof fn repeat_is_true<Symbol>(
     index.tables.has_slots_of(repeat, index.layout)
   claim is_true_entry(repeat, sequences, wanted, before)
   claim every hits: List<Occurrence> {
-    if index.tables.are_places_of(slots_of(repeat), index.layout, hits) {
+    if index.tables.are_places_of(slots_of_repeat(repeat), index.layout, hits) {
       are_hits_of(hits, repeat, sequences, before)
     }
   }
 
-  (text, own, slots) = (index.tables.text(), repeat.first, slots_of(repeat))
+  (text, own, slots) = (index.tables.text(), repeat.first, slots_of_repeat(repeat))
   index_is_ready(index, sequences, before)
   unfold is_right(repeat, text, index.layout, wanted)
   position = index.layout.position(own)
@@ -422,7 +422,7 @@ proof fn listed_are_maximal<Symbol>(
     every repeat in repeats {
       every hits: List<Occurrence> {
         if index.tables.lists(repeats, index.layout, wanted)
-            and index.tables.are_places_of(slots_of(repeat), index.layout, hits) {
+            and index.tables.are_places_of(slots_of_repeat(repeat), index.layout, hits) {
           are_hits_of(hits, repeat, sequences, before)
         }
       }

@@ -164,19 +164,19 @@ proof fn groups_read_back(bytes: [u8], codes: [u8], bits: CodeBits) {
 // A word whose fields are some codes is their key.
 proof fn fields_make_key(word: u64, codes: [Int], bits: Size, count: Int) {
   require 1 <= bits <= 7, codes.size == 8, 0 <= count <= 8, word >> (8 * bits) == 0
-  require every at in 0..8 { field_of(word, at, bits) == codes[at] }
+  require every at in 0..8 { field_from_highest(word, at, bits) == codes[at] }
   decreases count
   claim word >> ((8 - count) * bits) == key_of(codes[..count], bits)
 
   if count > 0 {
     fields_make_key(word, codes, bits, count - 1)
     prove word >> ((8 - count) * bits)
-      == (word >> ((9 - count) * bits)) * (1 << bits) + field_of(word, count - 1, bits)
+      == (word >> ((9 - count) * bits)) * (1 << bits) + field_from_highest(word, count - 1, bits)
   }
 }
 
 // One of eight fields, counting from the highest.
-spec fn field_of(word: u64, at: Int, bits: Size) -> u64 {
+spec fn field_from_highest(word: u64, at: Int, bits: Size) -> u64 {
   require 0 <= at < 8, bits <= 8
 
   (word >> ((7 - at) * bits)) & ((u64(1) << bits) - 1)
