@@ -150,15 +150,17 @@ pub type Repeat { pub readonly length: Size, pub readonly occurrences: List<Occu
 //
 // This takes time that's linear in the sequences' total length.
 pub fn SuffixArray.longest_repeats(self) -> List<Repeat> {
-  spec is_built = @tables.has_sorted_suffixes() and @layout.size == @tables.text().size
-  claim if is_built { @has_longest(result) }
+  claim if @tables.is_sorted_for(@layout) { @has_longest(result) }
 
   (length, runs) = @tables.longest_repeats()
   var repeats =
     runs.map(slots => Repeat { length, occurrences: @tables.occurrences(slots, @layout) })
   spec unsorted = repeats
   repeats.sort_by_int(repeat => @layout.position_of(repeat.occurrences[0]))
-  proof if is_built { runs_make_repeats(self, length, runs, unsorted, repeats) }
+  proof if @tables.is_sorted_for(@layout) {
+    runs_make_repeats(self, length, runs, unsorted, repeats)
+  }
+
   repeats
 }
 
@@ -237,10 +239,6 @@ pub fn Repeat.fragment<Symbol>(self, sequences: [List<Symbol>]) -> [Symbol] {
 // that it occurs in, and its `first` occurrence. `repeat.fragment(sequences)` gives its symbols.
 pub type MaximalRepeat = maximal.MaximalRepeat
 
-spec fn SuffixArray.is_built(self) -> Bool {
-  @tables.has_sorted_suffixes() and @layout.size == @tables.text().size
-}
-
 // Returns each maximal repeat that has at least min_length symbols, and occurs in at least
 // min_sequences different sequences. A minimum below 1 acts as 1. The longest come first, and equal
 // lengths are ordered by first occurrence.
@@ -252,7 +250,7 @@ pub fn SuffixArray.maximal_repeats(
   min_sequences: Int,
 ) -> List<MaximalRepeat> {
   claim every repeat in result { @tables.owns(repeat) }
-  claim if @is_built() {
+  claim if @tables.is_sorted_for(@layout) {
     @tables.lists(result, @layout, Wanted { min_length, min_sequences, only_longest: false })
   }
 
@@ -263,7 +261,7 @@ pub fn SuffixArray.maximal_repeats(
 // order. This takes at worst n log n time too, but doesn't hold the shorter ones in memory.
 pub fn SuffixArray.longest_shared_repeats(self, min_sequences: Int) -> List<MaximalRepeat> {
   claim every repeat in result { @tables.owns(repeat) }
-  claim if @is_built() {
+  claim if @tables.is_sorted_for(@layout) {
     @tables.lists(result, @layout, Wanted { min_length: 1, min_sequences, only_longest: true })
   }
 
@@ -277,7 +275,7 @@ pub fn SuffixArray.longest_shared_repeats(self, min_sequences: Int) -> List<Maxi
 pub fn SuffixArray.locate_repeat(self, repeat: MaximalRepeat) -> List<Occurrence> {
   // It never returns for a repeat with another fingerprint.
   claim @tables.owns(repeat)
-  claim if @is_built() {
+  claim if @tables.is_sorted_for(@layout) {
     @tables.are_places_of(slots_of_repeat(repeat), @layout, result)
   }
 

@@ -144,9 +144,9 @@ fn starts_like<Position: Cell>(
   slots: Slots,
   length: Size,
 ) -> Starts {
-  spec is_built = is_sorted(text, order) and text.ends_with_separator()
-  claim if is_built { result.fit(text, order) }
-  claim if is_built {
+  spec is_sorted_and_ended = is_sorted(text, order) and text.ends_with_separator()
+  claim if is_sorted_and_ended { result.fit(text, order) }
+  claim if is_sorted_and_ended {
     every position in 0..text.size {
       result.has(order, position)
         == (slots.start < slots.end
@@ -155,10 +155,10 @@ fn starts_like<Position: Cell>(
     }
   }
 
-  proof if is_built { suffixes_have_slots(text, order) }
+  proof if is_sorted_and_ended { suffixes_have_slots(text, order) }
   if slots.size() == 0 { return Starts { has_first: false, separators: no_slots } }
   example = order[slots.start].to_int()
-  proof if is_built { last_separator_is_smallest(text, order) }
+  proof if is_sorted_and_ended { last_separator_is_smallest(text, order) }
   Starts {
     has_first: text.is_same(0, example, length),
     separators: separators_before(text, order, example, length),

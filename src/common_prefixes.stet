@@ -31,6 +31,11 @@ pub spec fn CommonPrefixes.fits(self, text: PackedText, order: [Position]) -> Bo
     and every at, sample in @samples { sample.to_int() == length_at(text, order, at * spacing) }
 }
 
+// Whether the suffixes are sorted too, so that every length can be worked out from the samples.
+pub spec fn CommonPrefixes.measures(self, text: PackedText, order: [Position]) -> Bool {
+  is_sorted(text, order) and @fits(text, order)
+}
+
 // Each part of the text starts with nothing known, so this has to be a constant to keep the time
 // linear.
 const part_count = 32
@@ -183,7 +188,7 @@ fn measure_part<Position: Cell>(
 
 // Returns how much the suffix in this slot shares with its neighbour.
 pub fn CommonPrefixes.length(self, text: PackedText, order: [Position], slot: Size) -> Size {
-  claim if is_sorted(text, order) and @fits(text, order) { result == length_in(text, order, slot) }
+  claim if @measures(text, order) { result == length_in(text, order, slot) }
 
   if slot == 0 { return 0 }
   suffix = order[slot].to_int()
@@ -216,15 +221,16 @@ pub spec fn is_longest(lengths: [Int], length: Int, runs: [Slots]) -> Bool {
 
 // Returns the greatest length, and each run of slots whose suffixes share that much, unless it's 0.
 pub fn CommonPrefixes.longest(self, text: PackedText, order: [Position]) -> (Size, List<Slots>) {
-  spec is_built = is_sorted(text, order) and @fits(text, order)
   spec lengths = lengths_by_slot(text, order)
-  claim if is_built { is_longest(lengths, result.0, result.1) }
+  claim if @measures(text, order) { is_longest(lengths, result.0, result.1) }
 
   // Only a suffix that's a little before a long sample can share as much as the longest sample.
   at_least = max(@samples.max()?.to_int() else 0, 1)
   shortfalls = @samples[1..].map(sample => u8(min(at_least - sample.to_int(), spacing + 1)))
   prove every slot, suffix in order {
-    if is_built and lengths[slot] >= at_least { may_be_long(shortfalls, suffix.to_int()) }
+    if @measures(text, order) and lengths[slot] >= at_least {
+      may_be_long(shortfalls, suffix.to_int())
+    }
   } by {
     slot_has_suffix(text, order, slot)
     length_falls_slowly(text, order, suffix.to_int(), spacing - suffix.to_int() % spacing)
@@ -251,8 +257,7 @@ fn CommonPrefixes.best_in(
   at_least: Size,
 ) -> Best {
   spec lengths = lengths_by_slot(text, order)
-  spec is_ready = is_sorted(text, order)
-    and @fits(text, order)
+  spec is_ready = @measures(text, order)
     and 0 < range.start
     and range.end <= order.size
     and every slot, suffix in order {

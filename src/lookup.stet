@@ -28,6 +28,15 @@ pub spec fn slots_stay_inside<Position: Cell>(
     and every slot in slots.start..slots.end { stays_inside(text, order[slot].to_int(), length) }
 }
 
+// Whether the suffixes are sorted, and the guide is theirs.
+spec fn is_guided<Position: Cell>(
+  text: PackedText,
+  order: [Position],
+  guide: Guide<Position>,
+) -> Bool {
+  is_sorted(text, order) and guide.fits(text, order)
+}
+
 // Whether these are all the slots whose suffixes start with the fragment, and no others.
 pub spec fn are_matches<Position: Cell, Symbol>(
   alphabet: [Symbol],
@@ -51,10 +60,9 @@ pub fn with_few_symbols<Position: Cell, Symbol>(
   before: fn(Symbol, Symbol) -> Bool,
 ) -> Slots {
   spec alphabet = few.symbols()
-  spec is_built =
-    is_sorted(text, order) and guide.fits(text, order) and text.code_count == alphabet.size + 1
-  claim if is_built { slots_stay_inside(text, order, result, fragment.size) }
-  claim if is_built and is_ranked(alphabet, before) {
+  spec can_search_few = is_guided(text, order, guide) and text.code_count == alphabet.size + 1
+  claim if can_search_few { slots_stay_inside(text, order, result, fragment.size) }
+  claim if can_search_few and is_ranked(alphabet, before) {
     are_matches(alphabet, text, order, result, fragment, before)
   }
 
@@ -62,8 +70,8 @@ pub fn with_few_symbols<Position: Cell, Symbol>(
   var slots = Slots { start: 0, end: order.size }, matched = 0
   while matched < fragment.size and slots.size() > 0 {
     invariant matched == 0 or size <= matched <= fragment.size
-    invariant if is_built { have_one_start(text, order, slots, matched) }
-    invariant if is_built and is_ranked(alphabet, before) {
+    invariant if can_search_few { have_one_start(text, order, slots, matched) }
+    invariant if can_search_few and is_ranked(alphabet, before) {
       every slot, suffix in order {
         slots.has(slot) == starts_as(alphabet, text, suffix.to_int(), fragment, matched, before)
       }
@@ -87,13 +95,13 @@ pub fn with_few_symbols<Position: Cell, Symbol>(
 
     slots = refine(text, order, guide, slots, depth, KeyRange { size, low: key, high: key })
     spec codes = codes_in(key, size, few.code_bits())
-    proof if is_built {
+    proof if can_search_few {
       prove few.code_bits() == text.code_bits
       key_lengthens_start(text, order, slots, depth, codes)
     }
 
     prove every slot, suffix in order {
-      if is_built and is_ranked(alphabet, before) {
+      if can_search_few and is_ranked(alphabet, before) {
         slots.has(slot)
           == starts_as(alphabet, text, suffix.to_int(), fragment, depth + size, before)
       }
@@ -117,9 +125,8 @@ inline fn refine<Position: Cell>(
   depth: Size,
   keys: KeyRange,
 ) -> Slots {
-  spec is_built = is_sorted(text, order) and guide.fits(text, order)
   claim result.end <= order.size
-  claim if is_built and is_shared(text, order, slots, depth) {
+  claim if is_guided(text, order, guide) and is_shared(text, order, slots, depth) {
     every slot, suffix in order {
       result.has(slot)
         == ((depth == 0 or slots.has(slot))
@@ -128,7 +135,7 @@ inline fn refine<Position: Cell>(
   }
 
   start = if depth == 0 { guide.slots(text, order, keys) } else { slots }
-  proof if is_built and is_shared(text, order, slots, depth) {
+  proof if is_guided(text, order, guide) and is_shared(text, order, slots, depth) {
     sorted_is_in_order(text, order, start, depth, keys.size)
   }
 
@@ -150,12 +157,11 @@ pub fn with_many_symbols<Position: Cell, Symbol>(
 ) -> Slots {
   spec alphabet = tree.symbols
   spec floors = floors_of(alphabet, fragment, before)
-  spec is_built = is_sorted(text, order)
-    and guide.fits(text, order)
+  spec can_search_many = is_guided(text, order, guide)
     and text.code_count == alphabet.size + 1
     and text.ends_with_separator()
-  claim if is_built { slots_stay_inside(text, order, result, fragment.size) }
-  claim if is_built and is_ranked(alphabet, before) {
+  claim if can_search_many { slots_stay_inside(text, order, result, fragment.size) }
+  claim if can_search_many and is_ranked(alphabet, before) {
     are_matches(alphabet, text, order, result, fragment, before)
   }
 
@@ -169,7 +175,7 @@ pub fn with_many_symbols<Position: Cell, Symbol>(
 
   var slots = Slots { start: 0, end: order.size }, depth = 0
   while depth < fragment.size and slots.size() > few_suffixes {
-    invariant if is_built and is_ranked(alphabet, before) {
+    invariant if can_search_many and is_ranked(alphabet, before) {
       every slot, suffix in order {
         if slots.has(slot) {
           has_codes(text, suffix.to_int(), floors, depth)
@@ -185,12 +191,12 @@ pub fn with_many_symbols<Position: Cell, Symbol>(
     (keys, exact_count) =
       estimate(tree, text, fragment[depth..], slots.size(), before) else return no_slots
     slots = refine(text, order, guide, slots, depth, keys)
-    proof if is_built {
+    proof if can_search_many {
       range_lengthens_start(text, order, slots, depth, keys, exact_count)
     }
 
     prove every slot, suffix in order {
-      if is_built and is_ranked(alphabet, before) {
+      if can_search_many and is_ranked(alphabet, before) {
         if slots.has(slot) {
           has_codes(text, suffix.to_int(), floors, depth + exact_count)
         } else {

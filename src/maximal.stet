@@ -142,6 +142,16 @@ pub spec fn are_listed(
     }
 }
 
+// Whether the order, the common prefixes and the layout all belong to the text.
+spec fn can_list<Position: Cell>(
+  text: PackedText,
+  order: [Position],
+  prefixes: CommonPrefixes<Position>,
+  layout: Layout,
+) -> Bool {
+  prefixes.measures(text, order) and layout.size == text.size
+}
+
 pub fn list<Position: Cell>(
   text: PackedText,
   order: [Position],
@@ -150,9 +160,8 @@ pub fn list<Position: Cell>(
   wanted: Wanted,
   fingerprint: u64,
 ) -> List<MaximalRepeat> {
-  spec is_built = is_sorted(text, order) and prefixes.fits(text, order) and layout.size == text.size
   claim every repeat in result { is_from(repeat, fingerprint) }
-  claim if is_built {
+  claim if can_list(text, order, prefixes, layout) {
     are_listed(result, text, layout, wanted)
       and every repeat in result { has_slots(repeat, text, order, layout) }
   }
@@ -161,7 +170,7 @@ pub fn list<Position: Cell>(
   spec unsorted = found
   parallel.sort_with(edit found, is_listed_before)
   repeats = parallel.map(found, interval => repeat_of(interval, layout, fingerprint))
-  proof if is_built {
+  proof if can_list(text, order, prefixes, layout) {
     sorting_keeps_wanted(rows_of(text, order, layout), wanted, unsorted, found)
     intervals_make_list(text, order, layout, wanted, found, repeats)
   }
@@ -179,13 +188,12 @@ fn find_intervals<Position: Cell>(
   layout: Layout,
   wanted: Wanted,
 ) -> List<Interval<Position>> {
-  spec is_built = is_sorted(text, order) and prefixes.fits(text, order) and layout.size == text.size
   spec rows = rows_of(text, order, layout)
-  claim if is_built { rows.are_wanted(result, wanted) }
+  claim if can_list(text, order, prefixes, layout) { rows.are_wanted(result, wanted) }
 
   var pass = Pass<Position>.new(wanted, layout.starts.size)
   for batch in 0..order.size.ceil_div(batch_size) {
-    invariant if is_built {
+    invariant if can_list(text, order, prefixes, layout) {
       pass.has_reached(min(batch * batch_size, order.size), rows, wanted)
     }
 
@@ -207,7 +215,7 @@ inline fn describe<Position: Cell>(
   layout: Layout,
   slot: Size,
 ) -> Suffix {
-  claim if is_sorted(text, order) and prefixes.fits(text, order) {
+  claim if prefixes.measures(text, order) {
     slot < order.size and result == suffix_in(text, order, layout, slot)
   }
 

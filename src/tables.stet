@@ -49,6 +49,18 @@ pub spec fn Tables.has_sorted_suffixes(self) -> Bool {
   }
 }
 
+// Whether the suffixes are sorted, and the layout is that of a text of this size.
+pub spec fn Tables.is_sorted_for(self, layout: Layout) -> Bool {
+  match self {
+    :short_text(columns) => columns.is_sorted_for(layout)
+    :long_text(columns) => columns.is_sorted_for(layout)
+  }
+}
+
+spec fn Columns.is_sorted_for(self, layout: Layout) -> Bool {
+  is_sorted(@text, @order) and layout.size == @text.size
+}
+
 // The slot of the suffix that starts at a position.
 pub spec fn Tables.slot_for(self, position: Int) -> Int {
   match self {
@@ -146,9 +158,16 @@ proof fn last_slot_counts_once(tables: Tables, slots: Slots, end: Int) {
 }
 
 pub spec fn Tables.is_searchable<Symbol>(self, alphabet: Alphabet<Symbol>) -> Bool {
-  @has_sorted_suffixes()
-    and @text().ends_with_separator()
-    and @text().code_count == alphabet.symbols().size + 1
+  match self {
+    :short_text(columns) => columns.is_searchable(alphabet)
+    :long_text(columns) => columns.is_searchable(alphabet)
+  }
+}
+
+spec fn Columns.is_searchable<Position: Cell, Symbol>(self, alphabet: Alphabet<Symbol>) -> Bool {
+  is_sorted(@text, @order)
+    and @text.ends_with_separator()
+    and @text.code_count == alphabet.symbols().size + 1
 }
 
 // Whether these are just the positions where the text spells a fragment, and the anchor allows it.
@@ -263,17 +282,14 @@ fn Columns.find<Position: Cell, Symbol>(
   before: fn(Symbol, Symbol) -> Bool,
   anchor: Anchor,
 ) -> Matches {
-  spec is_built = is_sorted(@text, @order)
-    and @text.ends_with_separator()
-    and @text.code_count == alphabet.symbols().size + 1
-  claim if is_built { result.fit(@text, @order) }
-  claim if is_built {
+  claim if @is_searchable(alphabet) { result.fit(@text, @order) }
+  claim if @is_searchable(alphabet) {
     every position in 0..@text.size {
       if result.has(@order, position) { stays_inside(@text, position, fragment.size) }
     }
   }
 
-  claim if is_built and is_ranked(alphabet.symbols(), before) {
+  claim if @is_searchable(alphabet) and is_ranked(alphabet.symbols(), before) {
     every position in 0..@text.size {
       result.has(@order, position)
         == (spells(alphabet.symbols(), @text, position, fragment, before)
@@ -282,7 +298,7 @@ fn Columns.find<Position: Cell, Symbol>(
   }
 
   prove every position in 0..@text.size {
-    if is_built {
+    if @is_searchable(alphabet) {
       @order.get(slot_of(@order, position)) is some(suffix) and suffix.to_int() == position
     }
   } by {
@@ -296,7 +312,7 @@ fn Columns.find<Position: Cell, Symbol>(
 
   prove every own in slots.start..slots.end {
     every slot, suffix in @order {
-      if is_built and is_ranked(alphabet.symbols(), before) {
+      if @is_searchable(alphabet) and is_ranked(alphabet.symbols(), before) {
         slots.has(slot) == agree(@text, @order[own].to_int(), suffix.to_int(), fragment.size)
       }
     }
@@ -327,10 +343,7 @@ pub spec fn Tables.can_locate(self, matches: Matches, layout: Layout) -> Bool {
 
 // Returns where the matches start, in the text's order.
 pub fn Tables.locate(self, matches: Matches, layout: Layout) -> List<Occurrence> {
-  spec is_ready = @has_sorted_suffixes()
-    and layout.size == @text().size
-    and @can_have(matches)
-    and @can_locate(matches, layout)
+  spec is_ready = @is_sorted_for(layout) and @can_have(matches) and @can_locate(matches, layout)
   claim if is_ready { @are_located(matches, layout, result) }
 
   match matches {
@@ -371,7 +384,7 @@ proof fn starts_are_located(
   ends: [Occurrence],
   places: [Occurrence],
 ) {
-  require tables.has_sorted_suffixes(), layout.size == tables.text().size
+  require tables.is_sorted_for(layout)
   require tables.can_have(:starts(starts)), tables.can_locate(:starts(starts), layout)
   require tables.are_places_of(starts.separators, layout, ends),
     are_starts_after(places, ends, starts.has_first)
@@ -401,9 +414,7 @@ proof fn starts_are_located(
 // Returns where the suffixes in these slots start, in the text's order.
 pub fn Tables.occurrences(self, slots: Slots, layout: Layout) -> List<Occurrence> {
   claim result.size == slots.size()
-  claim if @has_sorted_suffixes() and layout.size == @text().size {
-    @are_places_of(slots, layout, result)
-  }
+  claim if @is_sorted_for(layout) { @are_places_of(slots, layout, result) }
 
   match self {
     :short_text(columns) => columns.occurrences(slots, layout)
@@ -412,11 +423,10 @@ pub fn Tables.occurrences(self, slots: Slots, layout: Layout) -> List<Occurrence
 }
 
 fn Columns.occurrences(self, slots: Slots, layout: Layout) -> List<Occurrence> {
-  spec is_built = is_sorted(@text, @order) and layout.size == @text.size
   claim result.size == slots.size()
-  claim if is_built { are_ascending(layout, result) }
+  claim if @is_sorted_for(layout) { are_ascending(layout, result) }
   claim every place: Occurrence {
-    if is_built {
+    if @is_sorted_for(layout) {
       result.has(place)
         == (layout.has(place) and slots.has(slot_of(@order, layout.position(place))))
     }
@@ -425,14 +435,14 @@ fn Columns.occurrences(self, slots: Slots, layout: Layout) -> List<Occurrence> {
   suffixes = @order[slots.start..slots.end]
   prove every late in 0..suffixes.size {
     every early in 0..late {
-      if is_built { suffixes[early].to_int() != suffixes[late].to_int() }
+      if @is_sorted_for(layout) { suffixes[early].to_int() != suffixes[late].to_int() }
     }
   } by {
     slots_compare(@text, @order, slots.start + early, slots.start + late)
   }
 
   prove every position in 0..@text.size {
-    if is_built {
+    if @is_sorted_for(layout) {
       slots.has(slot_of(@order, position)) == suffixes.any(suffix => suffix.to_int() == position)
     }
   } by {
@@ -530,7 +540,7 @@ pub spec fn Tables.owns(self, repeat: MaximalRepeat) -> Bool { is_from(repeat, @
 
 pub fn Tables.maximal_repeats(self, layout: Layout, wanted: Wanted) -> List<MaximalRepeat> {
   claim every repeat in result { @owns(repeat) }
-  claim if @has_sorted_suffixes() and layout.size == @text().size { @lists(result, layout, wanted) }
+  claim if @is_sorted_for(layout) { @lists(result, layout, wanted) }
 
   match self {
     :short_text(columns) => columns.maximal_repeats(layout, wanted)
@@ -544,9 +554,7 @@ fn Columns.maximal_repeats(self, layout: Layout, wanted: Wanted) -> List<Maximal
 
 pub fn Tables.locate_repeat(self, repeat: MaximalRepeat, layout: Layout) -> List<Occurrence> {
   claim @owns(repeat)
-  claim if @has_sorted_suffixes() and layout.size == @text().size {
-    @are_places_of(slots_of_repeat(repeat), layout, result)
-  }
+  claim if @is_sorted_for(layout) { @are_places_of(slots_of_repeat(repeat), layout, result) }
 
   @occurrences(repeat.slots_in(@fingerprint()), layout)
 }
