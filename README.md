@@ -169,7 +169,8 @@ For some less usual inputs, run `tmp/bench hostile 10000000`.
 | Rank the symbols, and pack their ranks into one text | alphabet, few_symbols, ranking, symbol_tree, ids, packed_text |
 | Sort the valleys (LMS suffixes) by their first symbols, and any that still tie by recursion | induced_sort, valleys, valley_sort, copies |
 | Induce the order of all the other suffixes | induce, induce_few |
-| Find the common-prefix lengths of neighbouring suffixes, keeping one in 64 | common_prefixes, runs |
+| Find the common-prefix lengths of neighbouring suffixes, keeping one in 64 | common_prefixes, slot_chunks |
+| Find the longest repeats, from the greatest of those lengths | longest |
 | List the maximal repeats, in one pass over the sorted suffixes | maximal, intervals |
 | Fingerprint the text with SipHash, and mark each repeat with that | packed_text, maximal |
 | Search, starting from a table of roughly where each prefix is | lookup, guide, search |

@@ -12,18 +12,17 @@ import parallel
 import ./cell { Cell, prefetch_distance }
 import ./codes { separator }
 import ./packed_text { CodeBits, PackedText, key_has_fields, keys_of_ones, window_bits }
-import ./runs { Best, are_runs, is_run, runs_skip }
 import ./search { Slots }
+import ./slot_chunks { chunk_count, chunk_of, slots_per_chunk }
 import ./suffix_order {
-  agree, is_sorted, length_in, neighbours_share_more, rests_are_in_order, shared, shared_is_longest,
-  shared_is_mutual, shared_splits, slot_has_suffix, slot_of, slots_compare, stays_inside,
-  suffix_has_slot,
+  is_sorted, length_in, neighbours_share_more, rests_are_in_order, shared, shared_is_longest,
+  shared_splits, slot_has_suffix, slot_of, slots_compare, suffix_has_slot,
 }
 
 // samples[k] is the length for the suffix at k * spacing, or 0 if that's past the end.
-pub type CommonPrefixes<Position: Cell> { samples: List<Position> }
+pub type CommonPrefixes<Position: Cell> { pub readonly samples: List<Position> }
 
-const spacing = 64
+pub const spacing = 64
 
 // Whether the samples are the right ones for this text.
 pub spec fn CommonPrefixes.fits(self, text: PackedText, order: [Position]) -> Bool {
@@ -202,176 +201,6 @@ pub fn CommonPrefixes.length(self, text: PackedText, order: [Position], slot: Si
 }
 
 pub inline fn CommonPrefixes.prefetch(self, suffix: Size) { @samples.prefetch(suffix / spacing) }
-
-pub spec fn lengths_by_slot<Position: Cell>(text: PackedText, order: [Position]) -> [Int] {
-  claim result.size == order.size
-    and every slot, length in result { length == length_in(text, order, slot) }
-
-  claim every length in result { 0 <= length <= text.size }
-
-  range_list(0, order.size).map(slot => length_in(text, order, slot))
-}
-
-// Whether no slot has more than this length, and these are its runs, of which 0 has none.
-pub spec fn is_longest(lengths: [Int], length: Int, runs: [Slots]) -> Bool {
-  (every each in lengths { each <= length })
-    and runs.is_empty() == (length == 0)
-    and (length == 0 or are_runs(runs, lengths, length, lengths.size))
-}
-
-// Returns the greatest length, and each run of slots whose suffixes share that much, unless it's 0.
-pub fn CommonPrefixes.longest(self, text: PackedText, order: [Position]) -> (Size, List<Slots>) {
-  spec lengths = lengths_by_slot(text, order)
-  claim if @measures(text, order) { is_longest(lengths, result.0, result.1) }
-
-  // Only a suffix that's a little before a long sample can share as much as the longest sample.
-  at_least = max(@samples.max()?.to_int() else 0, 1)
-  shortfalls = @samples[1..].map(sample => u8(min(at_least - sample.to_int(), spacing + 1)))
-  prove every slot, suffix in order {
-    if @measures(text, order) and lengths[slot] >= at_least {
-      may_be_long(shortfalls, suffix.to_int())
-    }
-  } by {
-    slot_has_suffix(text, order, slot)
-    length_falls_slowly(text, order, suffix.to_int(), spacing - suffix.to_int() % spacing)
-  }
-
-  bests = parallel.filled_by(chunk_count(order.size), chunk => {
-    @best_in(text, order, chunk_of(order.size, chunk), shortfalls, at_least)
-  })
-
-  join_bests(bests, proof_only(lengths), proof_only(at_least))
-}
-
-spec fn may_be_long(shortfalls: [u8], suffix: Size) -> Bool {
-  shortfalls.get(suffix / spacing) is some(shortfall) and shortfall <= spacing - suffix % spacing
-}
-
-// Only looks at the slots that the shortfalls don't rule out.
-fn CommonPrefixes.best_in(
-  self,
-  text: PackedText,
-  order: [Position],
-  range: Slots,
-  shortfalls: [u8],
-  at_least: Size,
-) -> Best {
-  spec lengths = lengths_by_slot(text, order)
-  spec is_ready = @measures(text, order)
-    and 0 < range.start
-    and range.end <= order.size
-    and every slot, suffix in order {
-      lengths[slot] < at_least or may_be_long(shortfalls, suffix.to_int())
-    }
-
-  claim result.length >= at_least and (result.length == at_least or not result.slots.is_empty())
-  claim if is_ready { result.is_best_in(lengths, range.start, range.end) }
-
-  var candidates = List<Size>()
-  for slot in range.start..range.end {
-    invariant every late, each in candidates {
-      range.start <= each < slot and every early in 0..late { candidates[early] < each }
-    }
-
-    invariant if is_ready {
-      every seen in range.start..slot { lengths[seen] < at_least or candidates.has(Size(seen)) }
-    }
-
-    suffix = order[slot].to_int()
-    if shortfalls[suffix / spacing] <= spacing - suffix % spacing { candidates.push(slot) }
-  }
-
-  var best = Best { length: at_least, slots: [] }
-  for at, slot in candidates {
-    spec done = if at == 0 { range.start } else { candidates[at - 1] + 1 }
-
-    invariant best.length >= at_least and (best.length == at_least or not best.slots.is_empty())
-    invariant if is_ready { best.is_best_in(lengths, range.start, done) }
-
-    if candidates.get(at + prefetch_distance / 2) is some(ahead) {
-      text.prefetch(order[ahead].to_int())
-      text.prefetch(order[ahead - 1].to_int())
-    }
-
-    length = @length(text, order, slot)
-    if length > best.length { best.slots.clear() }
-    best.length = max(best.length, length)
-    if length == best.length { best.slots.push(slot) }
-  }
-
-  best
-}
-
-// Returns the greatest of the chunks' lengths, and its runs.
-fn join_bests(
-  bests: [Best],
-  lengths: ProofOnly<List<Int>>,
-  at_least: ProofOnly<Int>,
-) -> (Size, List<Slots>) {
-  spec count = Size.of(lengths.size) else 0
-  spec is_ready = count == lengths.size
-    and bests.size == chunk_count(count)
-    and (lengths.first() else 0) == 0
-    and (at_least == 1 or (at_least > 1 and any slot in 1..count { lengths[slot] == at_least }))
-    and every chunk, best in bests {
-      best.is_best_in(lengths, chunk_of(count, chunk).start, chunk_of(count, chunk).end)
-        and best.length >= at_least
-        and (best.length == at_least or not best.slots.is_empty())
-    }
-
-  claim if is_ready { is_longest(lengths, result.0, result.1) }
-
-  var longest: Size = 0, runs = List<Slots>()
-  for chunk, best in bests {
-    invariant every seen in bests[..chunk] { seen.slots.is_empty() or seen.length <= longest }
-    invariant longest == 0
-      or any seen in bests[..chunk] { not seen.slots.is_empty() and seen.length == longest }
-
-    if not best.slots.is_empty() { longest = max(longest, best.length) }
-  }
-
-  prove every slot in 1..count {
-    if is_ready { lengths[slot] < at_least or lengths[slot] <= longest }
-  } by {
-    best = bests[slot / slots_per_chunk]
-    prove lengths[slot] <= best.length
-      and (lengths[slot] == best.length) == best.slots.has(Size(slot))
-  }
-
-  prove every best in bests {
-    if is_ready and not best.slots.is_empty() {
-      0 < best.slots[0] < count and lengths[best.slots[0]] == best.length
-    }
-  }
-
-  if longest == 0 { return (longest, runs) }
-  for chunk, best in bests {
-    spec done = min(max(chunk * slots_per_chunk, 1), count)
-
-    invariant if is_ready { are_runs(runs, lengths, longest, done) }
-
-    spec range = Slots {
-      start: Size(done),
-      end: Size(max(done, min((chunk + 1) * slots_per_chunk, count))),
-    }
-
-    if best.length == longest { best.add_to(edit runs, lengths, proof_only(range)) } else {}
-  }
-
-  (longest, runs)
-}
-
-const slots_per_chunk = 1 << 16
-
-// The slots that have a neighbour are shared out among the cores a chunk at a time.
-inline fn chunk_count(slot_count: Size) -> Size { slot_count.ceil_div(slots_per_chunk) }
-
-inline fn chunk_of(slot_count: Size, chunk: Size) -> Slots {
-  require chunk < chunk_count(slot_count)
-
-  start = chunk * slots_per_chunk
-  Slots { start: max(start, 1), end: min(start + slots_per_chunk, slot_count) }
-}
 
 // How many codes the suffixes at a and b share, given that they share at least `known`.
 inline fn shared_length(text: PackedText, a: Size, b: Size, known: Size) -> Size {

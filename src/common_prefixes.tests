@@ -1,3 +1,4 @@
+import ./longest
 import /test/naive
 import /test/samples
 
@@ -7,7 +8,7 @@ fn lengths_of(codes: [u8], code_count: Size) -> List<u32> {
   prefixes = CommonPrefixes.new(text, order)
   var lengths = List.filled(codes.size, u32(0))
   for slot, suffix in order { lengths[suffix] = u32(prefixes.length(text, order, slot)) }
-  expect prefixes.longest(text, order).0 == (lengths.max() else 0)
+  expect longest.find(prefixes, text, order).0 == (lengths.max() else 0)
   lengths
 }
 
@@ -36,13 +37,4 @@ test "every short text has the lengths that comparing neighbours gives" {
 
 test "a repetitive text has the lengths that comparing neighbours gives" (seed: u32, size: u8) {
   expect_plain_lengths(samples.repetitive_text(seed, 2 * Int(size), 5))
-}
-
-test "a run of slots can cross from one chunk to the next" {
-  // The text is 1, 0, 1, 0 and so on, where a shorter suffix comes before a longer one.
-  count = slots_per_chunk - 100
-  text = PackedText.of(List.filled_by(2 * count, at => u8(1 - at % 2)), 2)
-  order = List.filled_by(2 * count, slot => u32(2 * (count - slot % count) - 1 - slot / count))
-  expect CommonPrefixes.new(text, order).longest(text, order)
-    == (1, [Slots { start: count, end: 2 * count }])
 }

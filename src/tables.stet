@@ -3,11 +3,12 @@
 import ./alphabet { Alphabet, rank_symbols }
 import ./anchors { Anchor, Matches, Starts, is_anchored }
 import ./cell { Cell }
-import ./common_prefixes { CommonPrefixes, longest_are_repeats }
+import ./common_prefixes { CommonPrefixes }
 import ./guide { Guide }
 import ./induced_sort { sort_suffixes }
 import ./intervals { Wanted }
 import ./layout { Layout, Occurrence, places_compare }
+import ./longest { longest_are_repeats }
 import ./lookup
 import ./maximal { MaximalRepeat, are_listed, first_position, is_from, slots_of_repeat }
 import ./packed_text { PackedText }
@@ -515,8 +516,8 @@ pub fn Tables.longest_repeats(self) -> (Size, List<Slots>) {
   }
 
   match self {
-    :short_text(columns) => columns.common_prefixes.longest(columns.text, columns.order)
-    :long_text(columns) => columns.common_prefixes.longest(columns.text, columns.order)
+    :short_text(columns) => longest.find(columns.common_prefixes, columns.text, columns.order)
+    :long_text(columns) => longest.find(columns.common_prefixes, columns.text, columns.order)
   }
 }
 
