@@ -37,7 +37,7 @@ pub fn random_bases(edit rng: Rng, size: Int) -> List<u8> {
 // A Fibonacci word has long repeats at every scale, so induced sorting recurses deeply on it.
 pub fn fibonacci_word(size: Size) -> List<u8> {
   var shorter: List<u8> = [1], word: List<u8> = [1, 2]
-  while word.size < size { (shorter, word) = (word, word + shorter) }
+  while word.size < size { (shorter, word) = (copy word, word + shorter) }
   word.truncate(size)
   word
 }
