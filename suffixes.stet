@@ -5,33 +5,18 @@
 
 pub module
 
-part src/proofs/maximal_repeats, src/proofs/suffixes
+part src/proofs/suffixes/longest_repeats
+part src/proofs/suffixes/maximal_repeats
+part src/proofs/suffixes/occurrences
 
 import ./src/alphabet { Alphabet, is_text_of }
-import ./src/anchors { Matches, is_anchored }
-import ./src/codes { separator }
+import ./src/anchors
 import ./src/intervals { Wanted }
-import ./src/layout { Layout, places_compare }
-import ./src/maximal {
-  are_listed, comes_before, first_position, is_covered, is_right, slots_of_repeat,
-}
-import ./src/meaning {
-  are_occurrences, can_extend, fragment_at, has_room, has_symbol, is_earlier, is_maximal_repeat,
-  is_repeated, lies_at, occurrence_count, occurs, occurs_in, occurs_twice, sequence_count,
-  starts_at,
-}
-import ./src/search { Slots }
-import ./src/suffix_order {
-  shared, shared_is_longest, shared_is_mutual, shared_splits, stays_inside,
-}
-import ./src/symbol_order {
-  floor_divides, is_code_of, is_consistent, is_ranked, spellings_agree, spells, start_of,
-  third_fits_in, tie_shares_code, ties,
-}
-import ./src/tables { Tables, are_ascending, matches_count_positions, slots_count_positions }
-import ./src/text_repeats {
-  branches, code_before, extends_left, is_shared_with, is_wanted, sequences_sharing,
-}
+import ./src/layout { Layout }
+import ./src/maximal { comes_before, slots_of_repeat }
+import ./src/meaning { are_occurrences, fragment_at, has_room, is_maximal_repeat, occurrence_count }
+import ./src/symbol_order { is_consistent }
+import ./src/tables { Tables, matches_count_positions, slots_count_positions }
 
 // A place where a fragment starts. Its `sequence` is a position in the list that was indexed, and
 // its `offset` is a position in that sequence.

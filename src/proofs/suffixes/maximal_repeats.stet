@@ -1,4 +1,14 @@
+// Carries the maximal repeats over from the text to the user's sequences.
+
 part of suffixes
+
+import /src/maximal { are_listed, first_position, is_covered, is_right }
+import /src/meaning { can_extend, has_symbol, occurs_in, occurs_twice, sequence_count }
+import /src/suffix_order { shared_is_mutual, shared_splits }
+import /src/symbol_order { floor_divides, tie_shares_code }
+import /src/text_repeats {
+  branches, code_before, extends_left, is_shared_with, is_wanted, sequences_sharing,
+}
 
 // Whether the index is these sequences', and they have a fragment that isn't empty at a place.
 spec fn SuffixArray.holds(
