@@ -9,7 +9,7 @@ import ./codes { separator }
 import ./common_prefixes { CommonPrefixes }
 import ./intervals { Interval, Pass, Suffix, Wanted }
 import ./layout { Layout, Occurrence, places_compare }
-import ./meaning { fragment_at, has_room, is_earlier }
+import ./meaning { comes_before, fragment_at, has_room, is_earlier }
 import ./packed_text { PackedText }
 import ./search { Slots }
 import ./suffix_order {
@@ -63,11 +63,6 @@ pub spec fn slots_of_repeat(repeat: MaximalRepeat) -> Slots {
 
 pub spec fn first_position(repeat: MaximalRepeat, layout: Layout) -> Int {
   (layout.starts.get(repeat.first.sequence) else 0) + repeat.first.offset
-}
-
-pub spec fn comes_before(repeat: MaximalRepeat, other: MaximalRepeat) -> Bool {
-  repeat.length > other.length
-    or (repeat.length == other.length and is_earlier(repeat.first, other.first))
 }
 
 // Whether it's wanted, and has its true first occurrence and number of sequences.

@@ -1,8 +1,12 @@
-// The spec's words for what an answer should be, for the claims in suffixes.stet. They only speak
-// of the user's sequences and comparison. None of this is compiled.
+// The spec's words for what an answer should be, for the claims in suffixes.stet and
+// claims.stet. They only speak of the user's sequences, comparison and answers, and never of how
+// the index works. None of this is compiled.
 
+import ../suffixes { Repeat }
 import ./anchors { Anchor }
+import ./intervals { Wanted }
 import ./layout { Occurrence }
+import ./maximal { MaximalRepeat }
 import ./symbol_order { ties }
 
 // Whether a fragment starts at a place, and ends inside the same sequence.
@@ -103,6 +107,47 @@ pub spec fn is_repeated<Symbol>(
     and occurs(sequences, b, fragment_at(sequences, a, length), before)
 }
 
+// Whether these are just the longest fragments that occur twice, by first occurrence.
+pub spec fn are_longest_repeats<Symbol>(
+  repeats: [Repeat],
+  sequences: [List<Symbol>],
+  before: fn(Symbol, Symbol) -> Bool,
+) -> Bool {
+  length = repeats.first()?.length else 0
+
+  // Each has all the occurrences of the fragment at its first, and a Repeat has at least two.
+  are_whole = every repeat in repeats {
+    first = repeat.occurrences[0]
+    repeat.length == length
+      and has_room(sequences, first, length)
+      and are_occurrences(
+        repeat.occurrences,
+        sequences,
+        fragment_at(sequences, first, length),
+        before,
+        :anywhere,
+      )
+  }
+
+  // So none is given twice.
+  are_in_order = every at in 1..repeats.size {
+    is_earlier(repeats[at - 1].occurrences[0], repeats[at].occurrences[0])
+  }
+
+  // Nothing longer is repeated, and nothing as long is left out.
+  are_all = every a: Occurrence {
+    every b: Occurrence {
+      every size: Size {
+        if is_repeated(sequences, a, b, size, before) {
+          size < length or (size == length and repeats.any(repeat => repeat.occurrences.has(a)))
+        }
+      }
+    }
+  }
+
+  are_whole and are_in_order and are_all
+}
+
 // Whether a symbol is at some distance from a place, in the same sequence.
 pub spec fn has_symbol<Symbol>(
   sequences: [List<Symbol>],
@@ -182,4 +227,99 @@ pub spec fn sequence_count<Symbol>(
   opaque
 
   range_list(0, sequences.size).count(number => occurs_in(sequences, number, fragment, before))
+}
+
+// Whether a fragment is a maximal repeat that reaches the minimums.
+pub spec fn qualifies<Symbol>(
+  sequences: [List<Symbol>],
+  fragment: [Symbol],
+  wanted: Wanted,
+  before: fn(Symbol, Symbol) -> Bool,
+) -> Bool {
+  is_maximal_repeat(sequences, fragment, before)
+    and fragment.size >= wanted.min_length
+    and sequence_count(sequences, fragment, before) >= wanted.min_sequences
+}
+
+// Whether an entry's fragment qualifies, and has the counts and the first occurrence that it says.
+pub spec fn is_true_entry<Symbol>(
+  repeat: MaximalRepeat,
+  sequences: [List<Symbol>],
+  wanted: Wanted,
+  before: fn(Symbol, Symbol) -> Bool,
+) -> Bool {
+  opaque
+
+  if not has_room(sequences, repeat.first, repeat.length) { return false }
+  fragment = fragment_at(sequences, repeat.first, repeat.length)
+  qualifies(sequences, fragment, wanted, before)
+    and repeat.occurrence_count
+      == occurrence_count(sequences, sequences.size, fragment, before, :anywhere)
+    and repeat.sequence_count == sequence_count(sequences, fragment, before)
+    and every place: Occurrence {
+      if occurs(sequences, place, fragment, before) { not is_earlier(place, repeat.first) }
+    }
+}
+
+// Whether a fragment is one of the repeats, or is shorter than they are if only the longest count.
+pub spec fn accounts_for<Symbol>(
+  repeats: [MaximalRepeat],
+  sequences: [List<Symbol>],
+  fragment: [Symbol],
+  wanted: Wanted,
+  before: fn(Symbol, Symbol) -> Bool,
+) -> Bool {
+  opaque
+
+  any repeat in repeats {
+    (repeat.length == fragment.size and occurs(sequences, repeat.first, fragment, before))
+      or (wanted.only_longest and repeat.length > fragment.size)
+  }
+}
+
+pub spec fn comes_before(repeat: MaximalRepeat, other: MaximalRepeat) -> Bool {
+  repeat.length > other.length
+    or (repeat.length == other.length and is_earlier(repeat.first, other.first))
+}
+
+// Whether these are just the maximal repeats that are wanted, in order.
+pub spec fn are_maximal_repeats<Symbol>(
+  repeats: [MaximalRepeat],
+  sequences: [List<Symbol>],
+  wanted: Wanted,
+  before: fn(Symbol, Symbol) -> Bool,
+) -> Bool {
+  are_true = every repeat in repeats {
+    is_true_entry(repeat, sequences, wanted, before)
+      and (not wanted.only_longest or repeat.length == repeats[0].length)
+  }
+
+  // So none is given twice.
+  are_in_order = every at in 1..repeats.size { comes_before(repeats[at - 1], repeats[at]) }
+  are_all = every fragment: List<Symbol> {
+    if qualifies(sequences, fragment, wanted, before) {
+      accounts_for(repeats, sequences, fragment, wanted, before)
+    }
+  }
+
+  are_true and are_in_order and are_all
+}
+
+// Whether these are the places that a naive scan finds for a repeat's fragment.
+pub spec fn are_hits_of<Symbol>(
+  hits: [Occurrence],
+  repeat: MaximalRepeat,
+  sequences: [List<Symbol>],
+  before: fn(Symbol, Symbol) -> Bool,
+) -> Bool {
+  opaque
+
+  has_room(sequences, repeat.first, repeat.length)
+    and are_occurrences(
+      hits,
+      sequences,
+      fragment_at(sequences, repeat.first, repeat.length),
+      before,
+      :anywhere,
+    )
 }
