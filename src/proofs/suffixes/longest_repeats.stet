@@ -2,11 +2,11 @@
 
 part of suffixes
 
-import /src/meaning { is_earlier, is_repeated }
-import /src/search { Slots }
-import /src/suffix_order { shared, shared_is_longest }
-import /src/symbol_order { spellings_agree }
-import /src/tables { are_ascending }
+import ../../meaning { is_earlier, is_repeated }
+import ../../search { Slots }
+import ../../suffix_order { shared, shared_is_longest }
+import ../../symbol_order { spellings_agree }
+import ../../tables { are_ascending }
 
 // How many codes the text has in common at two places.
 spec fn SuffixArray.shared_at(self, a: Occurrence, b: Occurrence) -> Int {

@@ -2,15 +2,15 @@
 
 part of suffixes
 
-import /src/maximal { are_listed, first_position, is_covered, is_right }
-import /src/meaning {
+import ../../maximal { are_listed, first_position, is_covered, is_right }
+import ../../meaning {
   accounts_for, can_extend, has_symbol, is_true_entry, occurs_in, occurs_twice, qualifies,
   sequence_count,
 }
-import /src/suffix_order { shared_is_mutual, shared_splits }
-import /src/symbol_order { floor_divides, tie_shares_code }
-import /src/tables { slots_count_positions }
-import /src/text_repeats {
+import ../../suffix_order { shared_is_mutual, shared_splits }
+import ../../symbol_order { floor_divides, tie_shares_code }
+import ../../tables { slots_count_positions }
+import ../../text_repeats {
   branches, code_before, extends_left, is_shared_with, is_wanted, sequences_sharing,
 }
 

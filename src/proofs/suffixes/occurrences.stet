@@ -2,10 +2,10 @@
 
 part of suffixes
 
-import /src/anchors { Matches, is_anchored }
-import /src/codes { separator }
-import /src/meaning { lies_at, occurs, starts_at }
-import /src/symbol_order { is_code_of, is_ranked, spells, start_of, ties }
+import ../../anchors { Matches, is_anchored }
+import ../../codes { separator }
+import ../../meaning { lies_at, occurs, starts_at }
+import ../../symbol_order { is_code_of, is_ranked, spells, start_of, ties }
 
 proof fn layout_has_starts<Symbol>(layout: Layout, sequences: [List<Symbol>], count: Int) {
   require lays_out(layout, sequences), 0 <= count <= sequences.size
