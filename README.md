@@ -151,10 +151,10 @@ Check a change with `stet prove --thorough`, and then `stet test --thorough --sc
 
 | Place | What it holds |
 |-|-|
-| suffixes.stet, suffixes.tests | The public calls, and worked examples of each |
+| suffixes.stet, suffixes.tests | The public calls, and the tests that compare their answers with a naive scan |
 | src/ | The modules below, each with any tests of its own beside it |
 | src/proofs/ | The longer proofs, in a file or a folder that's named for their module |
-| test/ | The comparisons with a naive scan, the tests' shared helpers, and scripts that check costs and large inputs |
+| test/ | Worked examples and other tests of the public calls, the slow models, the tests' shared helpers, and scripts that check costs and large inputs |
 | bench/ | The timing program, and the generated inputs that it shares with the tests |
 | proofs/found/ | The proofs that `stet prove` saved |
 

@@ -33,12 +33,11 @@ INPUTS = {
     "two copies of symbols that all differ": "List.filled(2, List.filled_by(size / 2, at => at))",
 }
 
+# This runs inside suffixes.stet, and also sees what suffixes.tests imports.
 PROGRAM = f"""
-import random
 import ./bench/inputs
 import ./src/ids {{ Ids }}
 import ./src/ranking
-import ./test/helpers {{ as_ints, less }}
 fn noise(size: Size, kinds: Int) -> List<Int> {{
   var rng = random.new(1)
   List.filled_by(size, _ => rng.below(kinds))
